@@ -1,0 +1,21 @@
+// Counts and money. The input can hold any number, so these sums and products fail if they don't
+// fit.
+
+pub type Count = Int where it >= 0
+pub type Positive = Int where it >= 1
+
+pub type Usd = Decimal(2)
+pub type Price = Usd where it >= 0
+
+pub data TooLarge {}
+
+pub fn add(a: Count, b: Count) -> Count { a.checked_add(b) else fail TooLarge {} }
+
+pub fn multiply(a: Count, b: Count) -> Count { a.checked_mul(b) else fail TooLarge {} }
+
+pub fn cost(count: Count, price: Price) -> Price { Usd.units(multiply(count, price.units)) }
+
+expect add(Int.max_value() - 1, 1) == Int.max_value()
+expect add(Int.max_value(), 1) fails TooLarge {}
+expect multiply(1 << 32, 1 << 31) fails TooLarge {}
+expect cost(3, 19.99) == 59.97

@@ -1,0 +1,102 @@
+// Turns a number of licenses into an order: whole packs, less the discounts.
+import ./amounts { Count, Positive, Price, Usd }
+
+pub type Hundredths = Decimal(2)
+pub type Percent = Hundredths where 0 <= it <= 100
+
+// A discount on the whole of an order that supplies at least `from_licenses`.
+pub data VolumeTier { from_licenses: Positive, percent: Percent }
+
+// How a vendor sells one kind of license.
+pub data Pricing {
+  pack_size: Positive = 1,
+  pack_price: Price,
+  volume_discounts: List<VolumeTier> = [],
+  education_percent: Percent = 0,
+}
+
+pub type Order {
+  pub readonly pricing: Pricing,
+  pub readonly required: Count,
+  pub readonly packs: Count,
+  pub readonly supplied: Count,
+  pub readonly list_price: Price,
+  pub readonly volume_percent: Percent,
+  pub readonly volume_discount: Price,
+  pub readonly education_discount: Price,
+  pub readonly total: Price,
+}
+  // The packs are whole, there are enough of them, and none could be left out.
+  claim @supplied == @packs * @pricing.pack_size
+  claim @required <= @supplied < @required + @pricing.pack_size
+
+  // The amounts add up. None is negative, so the total is between zero and the list price.
+  claim @list_price.units == @packs * @pricing.pack_price.units
+  claim @total + @volume_discount + @education_discount == @list_price
+
+// Orders the fewest packs that supply `required` licenses. The volume discount comes off the list
+// price, and the education discount comes off what's left.
+pub fn Pricing.order(self, required: Count) -> Order {
+  claim if succeeds { result.required == required and result.pricing == self }
+  claim if succeeds {
+    result.volume_percent == @volume_percent(result.supplied)
+      and is_rounded_share(result.volume_discount, result.list_price.units, result.volume_percent)
+      and is_rounded_share(
+        result.education_discount,
+        result.list_price.units - result.volume_discount.units,
+        @education_percent,
+      )
+  }
+
+  // It fails only if the licenses or the cents don't fit in an Int.
+  spec fewest_packs = required.ceil_div(@pack_size)
+  claim fails == (fewest_packs * max(@pack_size, @pack_price.units) > Int.max_value())
+
+  packs = required.ceil_div(@pack_size)
+  supplied = amounts.multiply(packs, @pack_size)
+  list_price = amounts.cost(packs, @pack_price)
+  volume_percent = @volume_percent(supplied)
+  volume_discount = discount(list_price, volume_percent)
+  education_discount = discount(list_price - volume_discount, @education_percent)
+
+  Order {
+    pricing: self,
+    required,
+    packs,
+    supplied,
+    list_price,
+    volume_percent,
+    volume_discount,
+    education_discount,
+    total: list_price - volume_discount - education_discount,
+  }
+}
+
+// Returns the best discount among the tiers that `supplied` licenses reach, in whatever order the
+// vendor lists them.
+fn Pricing.volume_percent(self, supplied: Count) -> Percent {
+  claim every tier in @volume_discounts {
+    if supplied >= tier.from_licenses { result >= tier.percent }
+  }
+
+  claim result == 0
+    or any tier in @volume_discounts { supplied >= tier.from_licenses and result == tier.percent }
+
+  var best: Percent = 0
+  for tier in @volume_discounts {
+    if supplied >= tier.from_licenses { best = max(best, tier.percent) }
+  }
+
+  best
+}
+
+fn discount(price: Price, percent: Percent) -> Price {
+  claim result <= price and is_rounded_share(result, price.units, percent)
+
+  price.mul_div(percent.units, 100_00, :half_up) else never
+}
+
+// Whether `share` is `percent` of `cents`, to the nearest cent, with half a cent rounded up.
+spec fn is_rounded_share(share: Usd, cents: Int, percent: Percent) -> Bool {
+  -50_00 < share.units * 100_00 - cents * percent.units <= 50_00
+}
