@@ -1,0 +1,53 @@
+import ./inventory { Device }
+import ./pricing { Pricing }
+import ./terms { Measure }
+
+fn sold_per(measure: Measure, pack_price: Price = 10, pack_size: amounts.Positive = 1) -> Product {
+  Product { vendor: "Acme", measure, pricing: Pricing { pack_size, pack_price } }
+}
+
+fn terms_for(product: Product) -> Terms { Terms { products: Map.of_pairs([("app", product)]) } }
+
+fn laptop(id: Name) -> Device { Device { id, software: ["app"] } }
+
+test "each device with the product needs one license, however often it lists it" {
+  district = Inventory {
+    devices: [laptop("a"), Device { id: "b" }, Device { id: "c", software: ["app", "app"] }],
+  }
+
+  quoted = make(district, terms_for(sold_per(:device, pack_size: 5)))
+  expect quoted.lines["app"].licensing is :device(licensing)
+    and licensing.count.devices == ["a", "c"]
+    and (licensing.order.required, licensing.order.supplied) == (2, 5)
+  expect quoted.total == 10
+}
+
+test "a product that nobody has costs nothing" {
+  quoted = make(Inventory {}, terms_for(sold_per(:device)))
+  expect quoted.lines.keys() == ["app"] and quoted.total == 0
+}
+
+test "an installation with no terms is refused" {
+  district = Inventory { devices: [Device { id: "a", software: ["app", "App"] }] }
+  expect make(district, terms_for(sold_per(:device))) fails :no_terms(Installation {
+    product: "App",
+    id: "a",
+  })
+}
+
+test "a device that's listed twice is refused" {
+  district = Inventory { devices: [laptop("lab-1"), laptop("LAB-1 ")] }
+  expect make(district, terms_for(sold_per(:device))) fails :repeated_machine("LAB-1 ")
+}
+
+test "a line or a total that's too large is refused" {
+  dear = sold_per(:device, pack_price: 90_000_000_000_000_000)
+  expect make(Inventory { devices: [laptop("a"), laptop("b")] }, terms_for(dear)) fails :too_large(
+    "app"
+  )
+
+  both = Inventory { devices: [Device { id: "a", software: ["app", "more"] }] }
+  expect make(both, Terms {
+    products: Map.of_pairs([("app", dear), ("more", dear)]),
+  }) fails :too_large("more")
+}
