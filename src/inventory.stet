@@ -1,4 +1,5 @@
 // What a district has, and the software that's installed on it.
+import json { Json }
 import unicode
 
 pub type Name = Text where not it.is_blank(), "can't be blank"
@@ -7,6 +8,7 @@ pub type Name = Text where not it.is_blank(), "can't be blank"
 pub data Device { id: Name, software: List<Name> = [] }
 
 pub data Inventory { devices: List<Device> = [] }
+pub Inventory is Json
 
 // Returns the first id that a second machine also has, ignoring case and surrounding spaces.
 pub fn Inventory.repeated_machine_id(self) -> Name? {
