@@ -47,6 +47,37 @@ test "a quote shows its count, its packs and each discount" with scenarios {
   })
 }
 
+test "a staff count shows how people were weighted" with scenarios {
+  district = """
+    \{"staff": [
+      \{"id": "a", "school": "Elm", "weekly_hours": 20, "software": ["App"]},
+      \{"id": "a", "school": "Oak", "weekly_hours": 20, "software": ["App"]},
+      \{"id": "b", "school": "Oak", "weekly_hours": 17.5, "software": ["App"]}
+    ]}
+    """
+  (part_time, row, together) = each(
+    (`"in_full"`, "counted in full = 1", "2"),
+    (`"pro_rata"`, "17.5 hours in all / 35 hours = 0.5", "1.5"),
+    (`{"fraction": {"numerator": 1, "denominator": 3}}`, "at 1/3 each = about 0.34", "about 1.34"),
+  )
+  expected = """
+    App (Acme)
+      Per staff: 2 people = 2 licenses
+        1 person at more than one school, counted once
+        1 full-time, at 35 hours a week or more = 1
+        1 part-time, {row}
+        Together {together}, rounded up to 2
+      Order: 2 needed, 2 packs of 1 = 2 licenses (0 spare)
+        List price, at $10.00 a pack  $20.00
+        Cost                          $20.00
+
+    App    $20.00
+    Total  $20.00
+    """
+  offered = app_terms(`{"staff": {"full_time_hours": 35, "part_time": ` + part_time + "}}")
+  with_tool(() => { expect run_quote(district, offered) == printed(expected) })
+}
+
 test "a name can't add a row to the quote" with scenarios {
   expected = """
     App (Ac\u{fffd}me)
@@ -63,7 +94,7 @@ test "a name can't add a row to the quote" with scenarios {
 test "an inventory that can't be quoted exits with 1" with scenarios {
   with_tool(() => {
     expect run_quote(`{"devices": [{"id": "a", "software": ["Ap"]}]}`, app_terms(per_device))
-      == stopped(1, `"a" has "Ap", which isn't in the terms`)
+      == stopped(1, `device "a" has "Ap", which isn't in the terms`)
     expect run_quote(`{"devices": [{"id": "a"}, {"id": "A"}]}`, app_terms(per_device))
       == stopped(1, `more than one machine has the id "A"`)
   })

@@ -3,11 +3,13 @@ import ./amounts { Price }
 import ./devices { DeviceCount }
 import ./inventory { Inventory, Name }
 import ./pricing { Order }
-import ./terms { Product, Terms }
+import ./staff { Person, StaffCount }
+import ./terms { Place, Product, Terms, can_cover }
 
 // How a product's licenses were counted, and the order that supplies them.
-pub type Licensing = device(DeviceLicensing)
+pub type Licensing = staff(StaffLicensing) | device(DeviceLicensing)
 
+pub data StaffLicensing { count: StaffCount, order: Order }
 pub data DeviceLicensing { count: DeviceCount, order: Order }
 
 pub data Line { vendor: Name, licensing: Licensing, total: Price }
@@ -15,18 +17,23 @@ pub data Line { vendor: Name, licensing: Licensing, total: Price }
 // It has a line for every product in the terms, even one that nobody has installed.
 pub data Quote { lines: Map<Name, Line>, total: Price }
 
-pub data Installation { product: Name, id: Name }
+pub data Installation { product: Name, place: Place, id: Name }
 
 // Why there's no quote.
-pub type Refusal = repeated_machine(id: Name) | no_terms(Installation) | too_large(product: Name)
+pub type Refusal =
+  | repeated_machine(id: Name)
+  | no_terms(Installation)
+  | wrong_measure(Installation)
+  | too_large(product: Name)
 
 pub fn make(district: Inventory, terms: Terms) -> Quote {
   if district.repeated_machine_id() is some(id) { fail Refusal.repeated_machine(id) }
   check_installations(district, terms)
 
+  people = staff.people(district.staff)
   var lines = Map<Name, Line>(), total: Price = 0
   for name, product in terms.products {
-    line = make_line(district, name, product) catch _ { fail Refusal.too_large(name) }
+    line = make_line(district, people, name, product) catch _ { fail Refusal.too_large(name) }
     total = total.checked_add(line.total) else fail Refusal.too_large(name)
     lines[name] = line
   }
@@ -36,25 +43,32 @@ pub fn make(district: Inventory, terms: Terms) -> Quote {
 
 // Fails at the first installation that the quote would leave without a license.
 fn check_installations(district: Inventory, terms: Terms) {
-  for device in district.devices {
-    for product in device.software {
-      if not terms.products.has(product) {
-        fail Refusal.no_terms(Installation { product, id: device.id })
-      }
+  for job in district.staff { check_software(terms, job.software, :person, job.id) }
+  for device in district.devices { check_software(terms, device.software, :device, device.id) }
+}
+
+fn check_software(terms: Terms, software: [Name], place: Place, id: Name) {
+  for name in software {
+    product =
+      terms.products.get(name) else fail Refusal.no_terms(Installation { product: name, place, id })
+    if not can_cover(product.measure, place) {
+      fail Refusal.wrong_measure(Installation { product: name, place, id })
     }
   }
 }
 
-fn make_line(district: Inventory, name: Name, product: Product) -> Line {
-  match product.measure {
+fn make_line(district: Inventory, people: Map<Text, Person>, name: Name, product: Product) -> Line {
+  Product { vendor, measure, pricing } = product
+  match measure {
+    :staff(staff_terms) => {
+      count = staff_terms.count(people, name)
+      order = pricing.order(count.licenses)
+      Line { vendor, total: order.total, licensing: :staff(StaffLicensing { count, order }) }
+    }
     :device => {
       count = devices.count(district, name)
-      order = product.pricing.order(count.licenses())
-      Line {
-        vendor: product.vendor,
-        total: order.total,
-        licensing: :device(DeviceLicensing { count, order }),
-      }
+      order = pricing.order(count.licenses())
+      Line { vendor, total: order.total, licensing: :device(DeviceLicensing { count, order }) }
     }
   }
 }

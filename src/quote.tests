@@ -1,5 +1,6 @@
-import ./inventory { Device }
+import ./inventory { Device, Job }
 import ./pricing { Pricing }
+import ./staff { StaffTerms }
 import ./terms { Measure }
 
 fn sold_per(measure: Measure, pack_price: Price = 10, pack_size: amounts.Positive = 1) -> Product {
@@ -7,6 +8,8 @@ fn sold_per(measure: Measure, pack_price: Price = 10, pack_size: amounts.Positiv
 }
 
 fn terms_for(product: Product) -> Terms { Terms { products: Map.of_pairs([("app", product)]) } }
+
+const per_staff = Measure.staff(StaffTerms { full_time_hours: 40, part_time: :pro_rata })
 
 fn laptop(id: Name) -> Device { Device { id, software: ["app"] } }
 
@@ -31,8 +34,21 @@ test "an installation with no terms is refused" {
   district = Inventory { devices: [Device { id: "a", software: ["app", "App"] }] }
   expect make(district, terms_for(sold_per(:device))) fails :no_terms(Installation {
     product: "App",
+    place: :device,
     id: "a",
   })
+}
+
+test "an installation that its terms can't count is refused" {
+  expect make(
+    Inventory { devices: [laptop("a")] },
+    terms_for(sold_per(per_staff)),
+  ) fails :wrong_measure(Installation { product: "app", place: :device, id: "a" })
+
+  teacher = Job { id: "t", school: "Elm", weekly_hours: 40, software: ["app"] }
+  expect make(Inventory { staff: [teacher] }, terms_for(sold_per(:device))) fails :wrong_measure(
+    Installation { product: "app", place: :person, id: "t" }
+  )
 }
 
 test "a device that's listed twice is refused" {

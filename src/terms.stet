@@ -2,8 +2,21 @@
 import json { Json }
 import ./inventory { Name }
 import ./pricing { Pricing }
+import ./staff { StaffTerms }
 
-pub type Measure = device
+pub type Measure = staff(StaffTerms) | device
+
+// Where a product can be installed.
+pub table Place | noun: Str {
+  person        | "person"
+  device        | "device"
+}
+
+pub table can_cover(measure: Measure, place: Place) -> Bool {
+  :staff(_) | :person => true
+  :device   | :device => true
+  _         | _       => false
+}
 
 pub data Product { vendor: Name, measure: Measure, pricing: Pricing }
 

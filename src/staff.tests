@@ -1,0 +1,47 @@
+const a_third = PartTime.fraction(Fraction { numerator: 1, denominator: 3 })
+
+fn job(id: Name, weekly_hours: WeeklyHours, school: Name = "Elm") -> Job {
+  Job { id, school, weekly_hours, software: ["app"] }
+}
+
+fn counted(part_time: PartTime, roster: [Job]) -> StaffCount {
+  StaffTerms { full_time_hours: 40, part_time }.count(people(roster), "app")
+}
+
+test "part-time people are weighted, and the sum is rounded up once" {
+  roster = [job("a", 40), job("b", 30), job("c", 30), job("d", 20)]
+  expect counted(:in_full, roster).licenses == 4
+  expect counted(:pro_rata, roster).licenses == 3
+  expect counted(a_third, roster).licenses == 2
+  expect counted(:pro_rata, roster + [job("e", 0.01)]).licenses == 4
+  expect counted(a_third, roster + [job("e", 0.01)]).licenses == 3
+}
+
+test "someone at two schools is one person, however their id is typed" {
+  count =
+    counted(each(:in_full, :pro_rata, a_third), [job("Zoë", 30), job(" ZOE\u{308}", 30, "Oak")])
+  expect count.licenses == 1 and count.parts == count.parts_per_license
+  expect count.people.values().map(person => (person.id, person.schools, person.weekly_hours))
+    == [("Zoë", ["Elm", "Oak"], 60)]
+}
+
+test "hours at a school without the product still make someone full-time" {
+  elsewhere = Job { id: "a", school: "Oak", weekly_hours: 20 }
+  expect counted(a_third, [job("a", 20), elsewhere]).parts == 3
+  expect counted(a_third, [elsewhere, job("a", 20)]).parts == 3
+  expect counted(a_third, [elsewhere, job("a", 19.99)]).parts == 1
+  expect counted(a_third, [elsewhere]).licenses == 0
+}
+
+test "two jobs at one school are one school" {
+  expect people([job("a", 10), job("a", 5, "elm")])["a"].schools == ["Elm"]
+}
+
+test "overtime doesn't add to the count" {
+  expect counted(:pro_rata, [job("a", 60), job("b", 60)]).licenses == 2
+}
+
+test "weights that are too large to add up are refused" {
+  tiny = PartTime.fraction(Fraction { numerator: 1, denominator: Int.max_value() })
+  expect counted(tiny, [job("a", 40), job("b", 40)]) fails amounts.TooLarge {}
+}
