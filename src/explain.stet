@@ -77,7 +77,13 @@ fn weight(group: [WeightedPerson], count: StaffCount) -> Text {
 }
 
 fn device_rows(count: DeviceCount) -> List<Text> {
-  ["Per device: {count.devices.size.with_noun("device")} = {licenses(count.licenses())}"]
+  var kinds: List<Text> = [count.devices.size.with_noun("device")]
+  if not count.servers.is_empty() { kinds.push(count.servers.size.with_noun("server")) }
+  if not count.virtual_machines.is_empty() {
+    kinds.push(count.virtual_machines.size.with_noun("virtual machine"))
+  }
+
+  ["Per device: {kinds.join(" + ")} = {licenses(count.licenses())}"]
 }
 
 fn order_rows(title: Str, order: Order) -> List<Text> {

@@ -1,6 +1,7 @@
 // What a district has, and the software that's installed on it.
 import json { Json }
 import unicode
+import ./amounts { Positive }
 
 pub type Name = Text where not it.is_blank(), "can't be blank"
 
@@ -12,15 +13,32 @@ pub data Job { id: Name, school: Name, weekly_hours: WeeklyHours, software: List
 
 pub data Device { id: Name, software: List<Name> = [] }
 
+pub data VirtualMachine { id: Name, cores: Positive, software: List<Name> = [] }
+
+// A physical server. Its own `software` runs outside any virtual machine.
+pub data Server {
+  id: Name,
+  processors: Positive,
+  cores_per_processor: Positive,
+  software: List<Name> = [],
+  virtual_machines: List<VirtualMachine> = [],
+}
+
 // Each `software` list in it names products exactly as the vendors' terms do.
-pub data Inventory { staff: List<Job> = [], devices: List<Device> = [] }
+pub data Inventory { staff: List<Job> = [], devices: List<Device> = [], servers: List<Server> = [] }
 pub Inventory is Json
+
+pub fn Server.guests_with(self, product: Name) -> List<VirtualMachine> {
+  @virtual_machines.filter(guest => guest.software.has(product))
+}
 
 // Returns the first id that a second machine also has, ignoring case and surrounding spaces.
 pub fn Inventory.repeated_machine_id(self) -> Name? {
+  guests = @servers.flat_map(server => server.virtual_machines)
+  ids = @devices.map(it => it.id) + @servers.map(it => it.id) + guests.map(it => it.id)
   var seen = Set<Text>()
-  for device in @devices {
-    if not seen.add(unicode.name_key(device.id)) { return device.id }
+  for id in ids {
+    if not seen.add(unicode.name_key(id)) { return id }
   }
 
   none

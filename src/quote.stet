@@ -45,6 +45,12 @@ pub fn make(district: Inventory, terms: Terms) -> Quote {
 fn check_installations(district: Inventory, terms: Terms) {
   for job in district.staff { check_software(terms, job.software, :person, job.id) }
   for device in district.devices { check_software(terms, device.software, :device, device.id) }
+  for server in district.servers {
+    check_software(terms, server.software, :server, server.id)
+    for guest in server.virtual_machines {
+      check_software(terms, guest.software, :virtual_machine, guest.id)
+    }
+  }
 }
 
 fn check_software(terms: Terms, software: [Name], place: Place, id: Name) {

@@ -1,4 +1,4 @@
-import ./inventory { Device, Job }
+import ./inventory { Device, Job, Server, VirtualMachine }
 import ./pricing { Pricing }
 import ./staff { StaffTerms }
 import ./terms { Measure }
@@ -13,6 +13,12 @@ const per_staff = Measure.staff(StaffTerms { full_time_hours: 40, part_time: :pr
 
 fn laptop(id: Name) -> Device { Device { id, software: ["app"] } }
 
+// An 8-core server, with a 2-core virtual machine for each id in `guests`.
+fn host(id: Name, guests: [Name], software: List<Name> = []) -> Server {
+  virtual_machines = guests.map(guest => VirtualMachine { id: guest, cores: 2, software: ["app"] })
+  Server { id, processors: 1, cores_per_processor: 8, software, virtual_machines }
+}
+
 test "each device with the product needs one license, however often it lists it" {
   district = Inventory {
     devices: [laptop("a"), Device { id: "b" }, Device { id: "c", software: ["app", "app"] }],
@@ -23,6 +29,19 @@ test "each device with the product needs one license, however often it lists it"
     and licensing.count.devices == ["a", "c"]
     and (licensing.order.required, licensing.order.supplied) == (2, 5)
   expect quoted.total == 10
+}
+
+test "servers and virtual machines count as devices" {
+  district = Inventory {
+    devices: [laptop("a")],
+    servers: [host("s", ["v"], ["app"]), host("t", ["w"])],
+  }
+
+  quoted = make(district, terms_for(sold_per(:device)))
+  expect quoted.lines["app"].licensing is :device(licensing)
+    and licensing.count
+      == DeviceCount { devices: ["a"], servers: ["s"], virtual_machines: ["v", "w"] }
+  expect quoted.total == 40
 }
 
 test "a product that nobody has costs nothing" {
@@ -51,7 +70,13 @@ test "an installation that its terms can't count is refused" {
   )
 }
 
-test "a device that's listed twice is refused" {
+test "a machine that's listed twice is refused" {
+  moved = Inventory { servers: [host("s", ["v"]), host("t", ["v"])] }
+  expect make(moved, terms_for(sold_per(:device))) fails :repeated_machine("v")
+
+  both = Inventory { devices: [laptop("s")], servers: [host("s", [])] }
+  expect make(both, terms_for(sold_per(:device))) fails :repeated_machine("s")
+
   district = Inventory { devices: [laptop("lab-1"), laptop("LAB-1 ")] }
   expect make(district, terms_for(sold_per(:device))) fails :repeated_machine("LAB-1 ")
 }

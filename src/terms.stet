@@ -7,15 +7,17 @@ import ./staff { StaffTerms }
 pub type Measure = staff(StaffTerms) | device
 
 // Where a product can be installed.
-pub table Place | noun: Str {
-  person        | "person"
-  device        | "device"
+pub table Place   | noun: Str {
+  person          | "person"
+  device          | "device"
+  server          | "server"
+  virtual_machine | "virtual machine"
 }
 
 pub table can_cover(measure: Measure, place: Place) -> Bool {
-  :staff(_) | :person => true
-  :device   | :device => true
-  _         | _       => false
+  :staff(_) | :person                                => true
+  :device   | :device or :server or :virtual_machine => true
+  _         | _                                      => false
 }
 
 pub data Product { vendor: Name, measure: Measure, pricing: Pricing }
