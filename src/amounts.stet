@@ -11,6 +11,12 @@ pub data TooLarge {}
 
 pub fn add(a: Count, b: Count) -> Count { a.checked_add(b) else fail TooLarge {} }
 
+pub fn sum(counts: [Count]) -> Count {
+  var total: Count = 0
+  for count in counts { total = add(total, count) }
+  total
+}
+
 pub fn multiply(a: Count, b: Count) -> Count { a.checked_mul(b) else fail TooLarge {} }
 
 pub fn cost(count: Count, price: Price) -> Price { Usd.units(multiply(count, price.units)) }

@@ -1,0 +1,164 @@
+// Counts the licenses for a server product. Each server is licensed either as a whole host, or one
+// virtual machine at a time.
+import ./amounts { Count, Positive, Price }
+import ./inventory { Name, Server, VirtualMachine }
+import ./pricing { Pricing }
+
+// What one license is for.
+pub type HostUnit = core | processor | server
+pub type GuestUnit = core | virtual_machine
+
+// A set of licenses for all of a server's units covers `installations_covered` installations on it,
+// or any number if that's none.
+pub data HostTerms {
+  unit: HostUnit,
+  minimum_cores_per_processor: Count = 0,
+  minimum_cores: Count = 0,
+  installations_covered: Positive? = none,
+}
+  where unit is :core or (minimum_cores_per_processor == 0 and minimum_cores == 0),
+    "can have minimum cores only if its unit is core"
+
+// Without its own `pricing`, a virtual machine takes the same licenses that a host does.
+pub data GuestTerms { unit: GuestUnit, minimum_cores: Count = 0, pricing: Pricing? = none }
+  where unit is :core or minimum_cores == 0, "can have minimum cores only if its unit is core"
+
+// The vendor permits a method if it has terms for it.
+pub data ServerTerms { per_host: HostTerms? = none, per_virtual_machine: GuestTerms? = none }
+  where per_host is not none or (per_virtual_machine is some(terms) and terms.pricing is none),
+    "needs per_host, or else per_virtual_machine with no pricing of its own"
+
+pub type Method = per_host | per_virtual_machine
+
+// Why a server takes its method.
+pub type Reason = only_method | installed_on_host | cheaper | same_price
+
+// Each `list_price` is rounded to the cent, to be shown. The choice is made on exact prices.
+pub data HostCount { licenses_per_set: Count, sets: Count, licenses: Count, list_price: Price }
+pub data GuestCount { each_guest: List<Count>, licenses: Count, list_price: Price }
+
+pub data Guest { id: Name, cores: Positive }
+
+// A server that has the product, with the count for each method that could cover it.
+pub data ServerChoice {
+  id: Name,
+  processors: Positive,
+  cores_per_processor: Positive,
+  is_installed_on_host: Bool,
+  guests: List<Guest>,  // The virtual machines that have the product.
+  per_host: HostCount?,
+  per_virtual_machine: GuestCount?,
+  method: Method,
+  reason: Reason,
+  licenses: Count,
+}
+
+pub data ServerCount {
+  terms: ServerTerms,
+  servers: List<ServerChoice>,
+  host_licenses: Count,
+  guest_licenses: Count,
+}
+
+// Chooses a method for each server that has the product. `pricing` is the product's.
+pub fn ServerTerms.count(self, pricing: Pricing, servers: [Server], product: Name) -> ServerCount {
+  require @per_host is not none or every server in servers { not server.software.has(product) }
+
+  var choices = List<ServerChoice>(), host_licenses: Count = 0, guest_licenses: Count = 0
+  for server in servers {
+    if not server.software.has(product) and server.guests_with(product).is_empty() { continue }
+    choice = @choose(pricing, server, product)
+    match choice.method {
+      :per_host => host_licenses = amounts.add(host_licenses, choice.licenses)
+      :per_virtual_machine => guest_licenses = amounts.add(guest_licenses, choice.licenses)
+    }
+
+    choices.push(choice)
+  }
+
+  ServerCount { terms: self, servers: choices, host_licenses, guest_licenses }
+}
+
+fn ServerTerms.choose(self, pricing: Pricing, server: Server, product: Name) -> ServerChoice {
+  require @per_host is not none or not server.software.has(product)
+
+  is_installed_on_host = server.software.has(product)
+  guests = server.guests_with(product)
+  guest_pricing = @per_virtual_machine?.pricing else pricing
+  installations = guests.size + Int(is_installed_on_host)
+  per_host = @per_host.map(terms => terms.count(pricing, server, installations))
+
+  // Licensing the virtual machines wouldn't cover an installation on the host itself.
+  per_virtual_machine = if is_installed_on_host {
+    none
+  } else {
+    @per_virtual_machine.map(terms => terms.count(guest_pricing, guests))
+  }
+
+  (method, reason, licenses): (Method, Reason, Count) = match (per_host, per_virtual_machine) {
+    (some(host), some(guest))
+      if is_cheaper(guest.licenses, guest_pricing, host.licenses, pricing) =>
+        (:per_virtual_machine, :cheaper, guest.licenses)
+    (some(host), some(guest))
+      if is_cheaper(host.licenses, pricing, guest.licenses, guest_pricing) =>
+        (:per_host, :cheaper, host.licenses)
+    (some(host), some(_)) => (:per_host, :same_price, host.licenses)
+    (some(host), none) if @per_virtual_machine is none => (:per_host, :only_method, host.licenses)
+    (some(host), none) => (:per_host, :installed_on_host, host.licenses)
+    (none, some(guest)) => (:per_virtual_machine, :only_method, guest.licenses)
+    (none, none) => never
+  }
+
+  ServerChoice {
+    id: server.id,
+    processors: server.processors,
+    cores_per_processor: server.cores_per_processor,
+    is_installed_on_host,
+    guests: guests.map(guest => Guest { id: guest.id, cores: guest.cores }),
+    per_host,
+    per_virtual_machine,
+    method,
+    reason,
+    licenses,
+  }
+}
+
+fn HostTerms.count(self, pricing: Pricing, server: Server, installations: Count) -> HostCount {
+  licenses_per_set = match @unit {
+    :core => {
+      cores_each = max(server.cores_per_processor, @minimum_cores_per_processor)
+      max(amounts.multiply(server.processors, cores_each), @minimum_cores)
+    }
+    :processor => server.processors
+    :server => 1
+  }
+
+  sets = if @installations_covered is some(covered) { installations.ceil_div(covered) } else { 1 }
+  licenses = amounts.multiply(licenses_per_set, sets)
+  HostCount { licenses_per_set, sets, licenses, list_price: list_price(pricing, licenses) }
+}
+
+fn GuestTerms.count(self, pricing: Pricing, guests: [VirtualMachine]) -> GuestCount {
+  each_guest = guests.map(guest => @licenses_for(guest))
+  licenses = amounts.sum(each_guest)
+  GuestCount { each_guest, licenses, list_price: list_price(pricing, licenses) }
+}
+
+fn GuestTerms.licenses_for(self, guest: VirtualMachine) -> Count {
+  match @unit {
+    :core => max(guest.cores, @minimum_cores)
+    :virtual_machine => 1
+  }
+}
+
+// Packs are shared by the whole district, so a server pays for just its share of them.
+fn list_price(pricing: Pricing, licenses: Count) -> Price {
+  amounts.cost(licenses, pricing.pack_price).div(pricing.pack_size, :half_up)
+}
+
+// Compares two list prices exactly, by multiplying both by the two pack sizes.
+fn is_cheaper(licenses: Count, pricing: Pricing, other: Count, other_pricing: Pricing) -> Bool {
+  cents = amounts.cost(licenses, pricing.pack_price).units
+  other_cents = amounts.cost(other, other_pricing.pack_price).units
+  i128(cents) * other_pricing.pack_size < i128(other_cents) * pricing.pack_size
+}
