@@ -19,6 +19,8 @@ pub fn sum(counts: [Count]) -> Count {
 
 pub fn multiply(a: Count, b: Count) -> Count { a.checked_mul(b) else fail TooLarge {} }
 
+pub fn add_prices(a: Price, b: Price) -> Price { Usd.units(add(a.units, b.units)) }
+
 pub fn cost(count: Count, price: Price) -> Price { Usd.units(multiply(count, price.units)) }
 
 expect add(Int.max_value() - 1, 1) == Int.max_value()

@@ -5,7 +5,8 @@ import ./amounts { Price }
 import ./devices { DeviceCount }
 import ./inventory { Hours }
 import ./pricing { Hundredths, Order, Percent }
-import ./quote { Installation, Licensing, Quote, Refusal }
+import ./quote { Installation, Licensing, Quote, Refusal, ServerLicensing }
+import ./servers { GuestCount, GuestTerms, HostCount, HostTerms, ServerChoice, ServerTerms }
 import ./staff { StaffCount, WeightedPerson }
 
 pub fn quote(quoted: Quote) -> Text {
@@ -38,6 +39,7 @@ fn licensing_rows(licensing: Licensing) -> List<Text> {
   match licensing {
     :staff(it) => staff_rows(it.count) + order_rows("Order", it.order)
     :device(it) => device_rows(it.count) + order_rows("Order", it.order)
+    :server(it) => server_rows(it)
   }
 }
 
@@ -84,6 +86,84 @@ fn device_rows(count: DeviceCount) -> List<Text> {
   }
 
   ["Per device: {kinds.join(" + ")} = {licenses(count.licenses())}"]
+}
+
+fn server_rows(licensing: ServerLicensing) -> List<Text> {
+  ServerLicensing { count, order, guest_order } = licensing
+  heading = "Per server: {count.servers.size.with_noun("server")} "
+    + "= {licenses(count.host_licenses)} for hosts + {count.guest_licenses.with_commas()} for virtual machines"
+  choices = count.servers.flat_map(server => choice_rows(server, count.terms))
+  orders = match guest_order {
+    some(separate) =>
+      order_rows("Order for hosts", order) + order_rows("Order for virtual machines", separate)
+    none => order_rows("Order", order)
+  }
+
+  [heading] + indented(choices) + orders
+}
+
+fn choice_rows(server: ServerChoice, terms: ServerTerms) -> List<Text> {
+  method = match server.method {
+    :per_host => "per host"
+    :per_virtual_machine => "per virtual machine"
+  }
+
+  reason = match server.reason {
+    :only_method => "the only method that's permitted"
+    :installed_on_host => "since it's installed on the host itself"
+    :cheaper => "which is cheaper at list price"
+    :same_price => "at the same list price as the other method"
+  }
+
+  var rows = List<Text>()
+  if (server.per_host, terms.per_host) is (some(count), some(host_terms)) {
+    rows += host_rows(server, count, host_terms)
+  }
+
+  if (server.per_virtual_machine, terms.per_virtual_machine) is (some(count), some(guest_terms)) {
+    rows += guest_rows(server, count, guest_terms)
+  }
+
+  ["{server.id}: {licenses(server.licenses)} {method}, {reason}"] + indented(rows)
+}
+
+fn host_rows(server: ServerChoice, count: HostCount, terms: HostTerms) -> List<Text> {
+  processors = server.processors.with_noun("processor")
+  units = match terms.unit {
+    :core => "{processors} of {server.cores_per_processor.with_noun("core")}"
+      + minimum(terms.minimum_cores_per_processor, " a processor")
+      + minimum(terms.minimum_cores, " a server")
+    :processor => processors
+    :server => "1 server"
+  }
+
+  covered = (server.guests.size + Int(server.is_installed_on_host)).with_noun("installation")
+  sets = match terms.installations_covered {
+    some(limit) => "{covered}, at {limit.with_commas()} to a set = {count.sets.with_noun("set")} of {count.licenses_per_set.with_commas()}"
+    none => "{covered}, with no limit"
+  }
+
+  ["Per host: {licenses(count.licenses)}, listed at {dollars(count.list_price)}"]
+    + indented(["{units} = {count.licenses_per_set.with_commas()}", sets])
+}
+
+fn guest_rows(server: ServerChoice, count: GuestCount, terms: GuestTerms) -> List<Text> {
+  var rows = List<Text>()
+  for at, guest in server.guests {
+    units = match terms.unit {
+      :core => guest.cores.with_noun("core") + minimum(terms.minimum_cores)
+      :virtual_machine => "1 virtual machine"
+    }
+
+    rows.push("{guest.id}: {units} = {count.each_guest[at].with_commas()}")
+  }
+
+  ["Per virtual machine: {licenses(count.licenses)}, listed at {dollars(count.list_price)}"]
+    + indented(rows)
+}
+
+fn minimum(cores: Int, scope: Str = "") -> Text {
+  if cores == 0 { "" } else { ", at least {cores.with_commas()}{scope}" }
 }
 
 fn order_rows(title: Str, order: Order) -> List<Text> {

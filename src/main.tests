@@ -78,6 +78,90 @@ test "a staff count shows how people were weighted" with scenarios {
   with_tool(() => { expect run_quote(district, offered) == printed(expected) })
 }
 
+const two_servers = """
+  \{"servers": [
+    \{"id": "big", "processors": 2, "cores_per_processor": 6, "software": ["App"],
+      "virtual_machines": [\{"id": "a", "cores": 2, "software": ["App"]},
+        \{"id": "b", "cores": 2, "software": ["App"]}]},
+    \{"id": "small", "processors": 1, "cores_per_processor": 4,
+      "virtual_machines": [\{"id": "c", "cores": 2, "software": ["App"]}]}
+  ]}
+  """
+
+test "a server count shows each method, and why one was taken" with scenarios {
+  measure = `{"server": {"per_virtual_machine": {"unit": "core", "minimum_cores": 8}, `
+    + `"per_host": {"unit": "core", "minimum_cores_per_processor": 8, "minimum_cores": 16, `
+    + `"installations_covered": 2}}}`
+  expected = """
+    App (Acme)
+      Per server: 2 servers = 32 licenses for hosts + 8 for virtual machines
+        big: 32 licenses per host, since it's installed on the host itself
+          Per host: 32 licenses, listed at $320.00
+            2 processors of 6 cores, at least 8 a processor, at least 16 a server = 16
+            3 installations, at 2 to a set = 2 sets of 16
+        small: 8 licenses per virtual machine, which is cheaper at list price
+          Per host: 16 licenses, listed at $160.00
+            1 processor of 4 cores, at least 8 a processor, at least 16 a server = 16
+            1 installation, at 2 to a set = 1 set of 16
+          Per virtual machine: 8 licenses, listed at $80.00
+            c: 2 cores, at least 8 = 8
+      Order: 40 needed, 40 packs of 1 = 40 licenses (0 spare)
+        List price, at $10.00 a pack  $400.00
+        Cost                          $400.00
+
+    App    $400.00
+    Total  $400.00
+    """
+  with_tool(() => {
+    expect run_quote(two_servers, app_terms(measure)) == printed(expected)
+  })
+}
+
+test "virtual machines with their own pricing get their own order" with scenarios {
+  measure = `{"server": {"per_host": {"unit": "processor"}, `
+    + `"per_virtual_machine": {"unit": "virtual_machine", "pricing": {"pack_price": 4}}}}`
+  expected = """
+    App (Acme)
+      Per server: 2 servers = 2 licenses for hosts + 1 for virtual machines
+        big: 2 licenses per host, since it's installed on the host itself
+          Per host: 2 licenses, listed at $20.00
+            2 processors = 2
+            3 installations, with no limit
+        small: 1 license per virtual machine, which is cheaper at list price
+          Per host: 1 license, listed at $10.00
+            1 processor = 1
+            1 installation, with no limit
+          Per virtual machine: 1 license, listed at $4.00
+            c: 1 virtual machine = 1
+      Order for hosts: 2 needed, 2 packs of 1 = 2 licenses (0 spare)
+        List price, at $10.00 a pack  $20.00
+        Cost                          $20.00
+      Order for virtual machines: 1 needed, 1 pack of 1 = 1 license (0 spare)
+        List price, at $4.00 a pack  $4.00
+        Cost                         $4.00
+
+    App    $24.00
+    Total  $24.00
+    """
+  with_tool(() => {
+    expect run_quote(two_servers, app_terms(measure)) == printed(expected)
+  })
+}
+
+test "server terms that make no sense are refused" with scenarios {
+  (terms_json, problem) = each(
+    (`{}`, ": needs per_host, or else per_virtual_machine with no pricing of its own"),
+    (
+      `{"per_host": {"unit": "server", "minimum_cores": 4}}`,
+      ".per_host: can have minimum cores only if its unit is core",
+    ),
+  )
+  with_tool(() => {
+    expect run_quote("\{}", app_terms(`{"server": ` + terms_json + "}"))
+      == stopped(2, "terms.json: products.App.measure.server{problem}")
+  })
+}
+
 test "a name can't add a row to the quote" with scenarios {
   expected = """
     App (Ac\u{fffd}me)
@@ -95,6 +179,10 @@ test "an inventory that can't be quoted exits with 1" with scenarios {
   with_tool(() => {
     expect run_quote(`{"devices": [{"id": "a", "software": ["Ap"]}]}`, app_terms(per_device))
       == stopped(1, `device "a" has "Ap", which isn't in the terms`)
+    expect run_quote(
+      two_servers,
+      app_terms(`{"server": {"per_virtual_machine": {"unit": "core"}}}`),
+    ) == stopped(1, `server "big" has "App", whose terms can't cover a server`)
     expect run_quote(`{"devices": [{"id": "a"}, {"id": "A"}]}`, app_terms(per_device))
       == stopped(1, `more than one machine has the id "A"`)
   })

@@ -2,15 +2,20 @@
 import ./amounts { Price }
 import ./devices { DeviceCount }
 import ./inventory { Inventory, Name }
-import ./pricing { Order }
+import ./pricing { Order, Pricing }
+import ./servers { ServerCount }
 import ./staff { Person, StaffCount }
-import ./terms { Place, Product, Terms, can_cover }
+import ./terms { Place, Product, Terms }
 
 // How a product's licenses were counted, and the order that supplies them.
-pub type Licensing = staff(StaffLicensing) | device(DeviceLicensing)
+pub type Licensing = staff(StaffLicensing) | device(DeviceLicensing) | server(ServerLicensing)
 
 pub data StaffLicensing { count: StaffCount, order: Order }
 pub data DeviceLicensing { count: DeviceCount, order: Order }
+
+// If virtual machines have their own pricing, their licenses are in `guest_order`. Otherwise they
+// share the hosts' packs and volume discount, in `order`.
+pub data ServerLicensing { count: ServerCount, order: Order, guest_order: Order? }
 
 pub data Line { vendor: Name, licensing: Licensing, total: Price }
 
@@ -57,7 +62,7 @@ fn check_software(terms: Terms, software: [Name], place: Place, id: Name) {
   for name in software {
     product =
       terms.products.get(name) else fail Refusal.no_terms(Installation { product: name, place, id })
-    if not can_cover(product.measure, place) {
+    if not product.measure.can_cover(place) {
       fail Refusal.wrong_measure(Installation { product: name, place, id })
     }
   }
@@ -76,5 +81,21 @@ fn make_line(district: Inventory, people: Map<Text, Person>, name: Name, product
       order = pricing.order(count.licenses())
       Line { vendor, total: order.total, licensing: :device(DeviceLicensing { count, order }) }
     }
+    :server(server_terms) => {
+      licensing = order_for_servers(server_terms.count(pricing, district.servers, name), pricing)
+      total = amounts.add_prices(licensing.order.total, licensing.guest_order?.total else 0)
+      Line { vendor, total, licensing: :server(licensing) }
+    }
   }
+}
+
+fn order_for_servers(take count: ServerCount, pricing: Pricing) -> ServerLicensing {
+  if count.terms.per_virtual_machine?.pricing is some(guest_pricing) {
+    order = pricing.order(count.host_licenses)
+    guest_order = guest_pricing.order(count.guest_licenses)
+    return ServerLicensing { count, order, guest_order }
+  }
+
+  order = pricing.order(amounts.add(count.host_licenses, count.guest_licenses))
+  ServerLicensing { count, order, guest_order: none }
 }

@@ -1,5 +1,5 @@
 import ./inventory { Device, Job, Server, VirtualMachine }
-import ./pricing { Pricing }
+import ./servers { GuestTerms, HostTerms, ServerTerms }
 import ./staff { StaffTerms }
 import ./terms { Measure }
 
@@ -42,6 +42,35 @@ test "servers and virtual machines count as devices" {
     and licensing.count
       == DeviceCount { devices: ["a"], servers: ["s"], virtual_machines: ["v", "w"] }
   expect quoted.total == 40
+}
+
+fn per_core(guest_pricing: Pricing?) -> Measure {
+  :server(ServerTerms {
+    per_host: HostTerms { unit: :core },
+    per_virtual_machine: GuestTerms { unit: :core, pricing: guest_pricing },
+  })
+}
+
+test "hosts and virtual machines share packs, unless they're priced separately" {
+  district = Inventory { servers: [host("s", ["u"], ["app"]), host("t", ["v"])] }
+  shared = make(district, terms_for(sold_per(per_core(none), pack_size: 10)))
+  expect shared.lines["app"].licensing is :server(it)
+    and (it.order.required, it.order.packs) == (10, 1)
+    and it.guest_order is none
+  expect shared.total == 10
+
+  apart = make(district, terms_for(sold_per(per_core(Pricing { pack_price: 3 }), pack_size: 10)))
+  expect apart.lines["app"].licensing is :server(it)
+    and (it.order.required, it.guest_order?.required) == (8, 2)
+  expect apart.total == 16
+}
+
+test "a host's installation is refused if only virtual machines can be licensed" {
+  guests_only = Measure.server(ServerTerms { per_virtual_machine: GuestTerms { unit: :core } })
+  expect make(
+    Inventory { servers: [host("s", ["v"], ["app"])] },
+    terms_for(sold_per(guests_only)),
+  ) fails :wrong_measure(Installation { product: "app", place: :server, id: "s" })
 }
 
 test "a product that nobody has costs nothing" {

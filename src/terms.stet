@@ -2,9 +2,10 @@
 import json { Json }
 import ./inventory { Name }
 import ./pricing { Pricing }
+import ./servers { ServerTerms }
 import ./staff { StaffTerms }
 
-pub type Measure = staff(StaffTerms) | device
+pub type Measure = staff(StaffTerms) | device | server(ServerTerms)
 
 // Where a product can be installed.
 pub table Place   | noun: Str {
@@ -14,10 +15,12 @@ pub table Place   | noun: Str {
   virtual_machine | "virtual machine"
 }
 
-pub table can_cover(measure: Measure, place: Place) -> Bool {
-  :staff(_) | :person                                => true
-  :device   | :device or :server or :virtual_machine => true
-  _         | _                                      => false
+pub fn Measure.can_cover(self, place: Place) -> Bool {
+  match self {
+    :staff(_) => place is :person
+    :device => place is :device | :server | :virtual_machine
+    :server(terms) => place is :virtual_machine or (place is :server and terms.per_host is not none)
+  }
 }
 
 pub data Product { vendor: Name, measure: Measure, pricing: Pricing }
