@@ -12,6 +12,8 @@ pub data TooLarge {}
 pub fn add(a: Count, b: Count) -> Count { a.checked_add(b) else fail TooLarge {} }
 
 pub fn sum(counts: [Count]) -> Count {
+  claim if succeeds { result == counts.sum() }
+
   var total: Count = 0
   for count in counts { total = add(total, count) }
   total

@@ -1,5 +1,7 @@
 // Counts the licenses for a server product. Each server is licensed either as a whole host, or one
 // virtual machine at a time.
+part server_rules
+
 import ./amounts { Count, Positive, Price }
 import ./inventory { Name, Server, VirtualMachine }
 import ./pricing { Pricing }
@@ -64,6 +66,8 @@ pub data ServerCount {
 pub fn ServerTerms.count(self, pricing: Pricing, servers: [Server], product: Name) -> ServerCount {
   require @per_host is not none or every server in servers { not server.software.has(product) }
 
+  claim if succeeds { is_counted(result, self, pricing, servers, product) }
+
   var choices = List<ServerChoice>(), host_licenses: Count = 0, guest_licenses: Count = 0
   for server in servers {
     if not server.software.has(product) and server.guests_with(product).is_empty() { continue }
@@ -81,6 +85,26 @@ pub fn ServerTerms.count(self, pricing: Pricing, servers: [Server], product: Nam
 
 fn ServerTerms.choose(self, pricing: Pricing, server: Server, product: Name) -> ServerChoice {
   require @per_host is not none or not server.software.has(product)
+
+  claim if succeeds { is_chosen(result, self, pricing, server, product) }
+
+  // A product that's licensed by the core never runs on a core that has no license.
+  claim if succeeds
+      and result.method is :per_host
+      and @per_host?.unit == :core
+      and has_product(server, product) {
+    result.licenses >= server.processors * server.cores_per_processor
+  }
+
+  claim if succeeds
+      and result.method is :per_virtual_machine
+      and @per_virtual_machine?.unit == :core {
+    result.licenses >= server.virtual_machines.sum(guest => if guest.software.has(product) {
+      guest.cores
+    } else {
+      0
+    })
+  }
 
   is_installed_on_host = server.software.has(product)
   guests = server.guests_with(product)
@@ -124,6 +148,8 @@ fn ServerTerms.choose(self, pricing: Pricing, server: Server, product: Name) -> 
 }
 
 fn HostTerms.count(self, pricing: Pricing, server: Server, installations: Count) -> HostCount {
+  claim if succeeds { result.licenses == host_needs(self, server, installations) }
+
   licenses_per_set = match @unit {
     :core => {
       cores_each = max(server.cores_per_processor, @minimum_cores_per_processor)
@@ -139,6 +165,8 @@ fn HostTerms.count(self, pricing: Pricing, server: Server, installations: Count)
 }
 
 fn GuestTerms.count(self, pricing: Pricing, guests: [VirtualMachine]) -> GuestCount {
+  claim if succeeds { result.licenses == guests_need(self, guests) }
+
   each_guest = guests.map(guest => @licenses_for(guest))
   licenses = amounts.sum(each_guest)
   GuestCount { each_guest, licenses, list_price: list_price(pricing, licenses) }
@@ -158,6 +186,10 @@ fn list_price(pricing: Pricing, licenses: Count) -> Price {
 
 // Compares two list prices exactly, by multiplying both by the two pack sizes.
 fn is_cheaper(licenses: Count, pricing: Pricing, other: Count, other_pricing: Pricing) -> Bool {
+  claim if succeeds {
+    result == not is_no_dearer(other, other_pricing, licenses, pricing)
+  }
+
   cents = amounts.cost(licenses, pricing.pack_price).units
   other_cents = amounts.cost(other, other_pricing.pack_price).units
   i128(cents) * other_pricing.pack_size < i128(other_cents) * pricing.pack_size

@@ -32,8 +32,12 @@ pub data StaffCount {
 // Merges the rosters into one person for each id. Schools type the same id in different ways, so
 // the key ignores case and surrounding spaces.
 pub fn people(roster: [Job]) -> Map<Text, Person> {
+  claim is_merged(result, roster)
+
   var merged = Map<Text, Person>()
-  for job in roster {
+  for at, job in roster {
+    invariant is_merged(merged, roster[..at])
+
     key = unicode.name_key(job.id)
     if edit merged.get(key) is some(person) {
       person.add_job(job)
@@ -62,8 +66,25 @@ fn Person.add_job(edit self, job: Job) {
 
 // Weights everyone who has the product, and rounds up once, for the whole district.
 pub fn StaffTerms.count(self, everyone: Map<Text, Person>, product: Name) -> StaffCount {
+  claim if succeeds { is_counted(result, self, everyone, product) }
+
+  // Nobody needs more than one license, and a few hours are never rounded down to none.
+  claim if succeeds { result.licenses <= result.people.size }
+  claim if succeeds and not result.people.is_empty() { result.licenses >= 1 }
+
   var counted = Map<Text, WeightedPerson>(), parts: Count = 0
   for key, person in everyone {
+    invariant every other, who in everyone {
+      counted.has(other) == (not _rest.has(other) and who.software.has(product))
+    }
+
+    invariant every other, weighted in counted {
+      is_weighted(weighted, @parts_per_license(), self, everyone.get(other))
+    }
+
+    invariant parts == counted.values().sum(weighted => weighted.parts)
+    invariant counted.size <= parts <= counted.size * @parts_per_license()
+
     if not person.software.has(product) { continue }
     Person { id, schools, weekly_hours, .. } = person
     weight = @parts(weekly_hours)
@@ -91,11 +112,72 @@ fn StaffTerms.parts_per_license(self) -> Positive {
 fn StaffTerms.parts(self, weekly_hours: TotalHours) -> Positive {
   // However many jobs someone has, they never need more than one license.
   claim result <= @parts_per_license()
+  claim is_weight(result, @parts_per_license(), self, weekly_hours)
 
   if @is_full_time(weekly_hours) { return @parts_per_license() }
   match @part_time {
     :in_full => 1
     :pro_rata => weekly_hours.units
     :fraction(share) => share.numerator
+  }
+}
+
+// Whether `everyone` has one person for each id in the roster, with the hours and the software of
+// all their jobs.
+pub spec fn is_merged(everyone: Map<Text, Person>, roster: [Job]) -> Bool {
+  (every job in roster {
+    everyone.get(unicode.name_key(job.id)) is some(person)
+      and every name in job.software { person.software.has(name) }
+  })
+    and every key, person in everyone {
+      key == unicode.name_key(person.id)
+        and person.weekly_hours.units == roster.sum(job => if unicode.name_key(job.id) == key {
+          job.weekly_hours.units
+        } else {
+          0
+        })
+        and every name in person.software {
+          any job in roster { unicode.name_key(job.id) == key and job.software.has(name) }
+        }
+    }
+}
+
+// Whether `count` has just the people with the product, each weighted as the terms say, and the
+// fewest licenses that reach their total weight.
+pub spec fn is_counted(
+  count: StaffCount,
+  terms: StaffTerms,
+  everyone: Map<Text, Person>,
+  product: Name,
+) -> Bool {
+  count.terms == terms
+    and (every key, person in everyone { count.people.has(key) == person.software.has(product) })
+    and (every key, weighted in count.people {
+      is_weighted(weighted, count.parts_per_license, terms, everyone.get(key))
+    })
+    and count.parts == count.people.values().sum(person => person.parts)
+    and (count.licenses - 1) * count.parts_per_license
+      < count.parts
+      <= count.licenses * count.parts_per_license
+}
+
+spec fn is_weighted(
+  weighted: WeightedPerson,
+  whole: Int,
+  terms: StaffTerms,
+  person: Person?,
+) -> Bool {
+  person is some(it)
+    and weighted.weekly_hours == it.weekly_hours
+    and is_weight(weighted.parts, whole, terms, it.weekly_hours)
+}
+
+// Whether `parts / whole` of a license is what the terms ask for someone with these hours.
+spec fn is_weight(parts: Int, whole: Int, terms: StaffTerms, hours: Hours) -> Bool {
+  if hours >= terms.full_time_hours { return parts == whole }
+  match terms.part_time {
+    :in_full => parts == whole
+    :pro_rata => parts * terms.full_time_hours.units == whole * hours.units
+    :fraction(share) => parts * share.denominator == whole * share.numerator
   }
 }
