@@ -7,13 +7,41 @@ import ./inventory { Inventory, Name }
 pub data DeviceCount { devices: List<Name>, servers: List<Name>, virtual_machines: List<Name> }
 
 pub fn count(district: Inventory, product: Name) -> DeviceCount {
+  claim is_counted(result, district, product)
+
+  var virtual_machines = List<Name>()
+  for server in district.servers {
+    virtual_machines += server.guests_with(product).map(it => it.id)
+  }
+
   DeviceCount {
     devices: district.devices.filter(it => it.software.has(product)).map(it => it.id),
     servers: district.servers.filter(it => it.software.has(product)).map(it => it.id),
-    virtual_machines: district.servers.flat_map(it => it.guests_with(product)).map(it => it.id),
+    virtual_machines,
   }
 }
 
 pub fn DeviceCount.licenses(self) -> Count {
   @devices.size + @servers.size + @virtual_machines.size
+}
+
+// Whether `count` names every machine with the product, and has no more ids than there are such
+// machines.
+pub spec fn is_counted(count: DeviceCount, district: Inventory, product: Name) -> Bool {
+  (every it in district.devices {
+    if it.software.has(product) { count.devices.has(it.id) }
+  })
+    and (every it in district.servers {
+      if it.software.has(product) { count.servers.has(it.id) }
+    })
+    and (every server in district.servers {
+      every it in server.virtual_machines {
+        if it.software.has(product) { count.virtual_machines.has(it.id) }
+      }
+    })
+    and count.devices.size == district.devices.count(it => it.software.has(product))
+    and count.servers.size == district.servers.count(it => it.software.has(product))
+    and count.virtual_machines.size == district.servers.sum(
+      server => server.virtual_machines.count(it => it.software.has(product))
+    )
 }

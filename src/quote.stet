@@ -1,7 +1,10 @@
 // The library's entry point: `quote.make` prices a district's inventory under the vendors' terms.
+part quote_rules
+
+import unicode
 import ./amounts { Price }
 import ./devices { DeviceCount }
-import ./inventory { Inventory, Name }
+import ./inventory { Inventory, Name, Server, VirtualMachine }
 import ./pricing { Order, Pricing }
 import ./servers { ServerCount }
 import ./staff { Person, StaffCount }
@@ -32,15 +35,48 @@ pub type Refusal =
   | too_large(product: Name)
 
 pub fn make(district: Inventory, terms: Terms) -> Quote {
+  claim if succeeds { covers_everything(result, district) }
+  claim if succeeds {
+    every name, product in terms.products {
+      result.lines.get(name) is some(line)
+        and is_priced(line, district, staff.people(district.staff), name, product)
+    }
+  }
+
+  claim if succeeds {
+    every name, _ in result.lines { terms.products.has(name) }
+  }
+
+  claim if succeeds {
+    result.total.units == result.lines.values().sum(line => line.total.units)
+  }
+
   if district.repeated_machine_id() is some(id) { fail Refusal.repeated_machine(id) }
   check_installations(district, terms)
 
   people = staff.people(district.staff)
   var lines = Map<Name, Line>(), total: Price = 0
   for name, product in terms.products {
+    invariant every done, line in lines {
+      not _rest.has(done)
+        and terms.products.get(done) is some(it)
+        and is_priced(line, district, people, done, it)
+    }
+
+    invariant every other, _ in terms.products { _rest.has(other) or lines.has(other) }
+    invariant total.units == lines.values().sum(line => line.total.units)
+
     line = make_line(district, people, name, product) catch _ { fail Refusal.too_large(name) }
     total = total.checked_add(line.total) else fail Refusal.too_large(name)
     lines[name] = line
+  }
+
+  prove every server in district.servers {
+    every guest in server.virtual_machines {
+      every name in guest.software { covers_guest(lines.get(name), server, guest.id, name) }
+    }
+  } by {
+    guest_is_covered(lines.get(name), district, people, terms, server, guest, name)
   }
 
   Quote { lines, total }
@@ -48,6 +84,8 @@ pub fn make(district: Inventory, terms: Terms) -> Quote {
 
 // Fails at the first installation that the quote would leave without a license.
 fn check_installations(district: Inventory, terms: Terms) {
+  claim succeeds == is_coverable(district, terms)
+
   for job in district.staff { check_software(terms, job.software, :person, job.id) }
   for device in district.devices { check_software(terms, device.software, :device, device.id) }
   for server in district.servers {
@@ -59,6 +97,8 @@ fn check_installations(district: Inventory, terms: Terms) {
 }
 
 fn check_software(terms: Terms, software: [Name], place: Place, id: Name) {
+  claim succeeds == has_terms(terms, software, place)
+
   for name in software {
     product =
       terms.products.get(name) else fail Refusal.no_terms(Installation { product: name, place, id })
@@ -69,6 +109,8 @@ fn check_software(terms: Terms, software: [Name], place: Place, id: Name) {
 }
 
 fn make_line(district: Inventory, people: Map<Text, Person>, name: Name, product: Product) -> Line {
+  claim if succeeds { is_priced(result, district, people, name, product) }
+
   Product { vendor, measure, pricing } = product
   match measure {
     :staff(staff_terms) => {

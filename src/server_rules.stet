@@ -23,6 +23,15 @@ pub spec fn is_counted(
     and count.guest_licenses == licenses_by(:per_virtual_machine, count.servers)
 }
 
+// Whether `count` has licenses for the server, by a method that reaches all of its installations.
+pub spec fn is_covered(count: ServerCount, server: Server, product: Name) -> Bool {
+  any choice in count.servers {
+    choice.id == server.id
+      and choice.licenses >= 1
+      and (choice.method is :per_host or not server.software.has(product))
+  }
+}
+
 spec fn licenses_by(method: Method, choices: [ServerChoice]) -> Int {
   choices.sum(choice => if choice.method == method { choice.licenses } else { 0 })
 }

@@ -67,6 +67,11 @@ pub fn ServerTerms.count(self, pricing: Pricing, servers: [Server], product: Nam
   require @per_host is not none or every server in servers { not server.software.has(product) }
 
   claim if succeeds { is_counted(result, self, pricing, servers, product) }
+  claim if succeeds {
+    every server in servers {
+      if has_product(server, product) { is_covered(result, server, product) }
+    }
+  }
 
   var choices = List<ServerChoice>(), host_licenses: Count = 0, guest_licenses: Count = 0
   for server in servers {

@@ -1,0 +1,141 @@
+// The rules that a whole quote is proved against.
+part of quote
+
+// Whether every listed installation is in a count, and that count's licenses are supplied. This
+// reads only the inventory and the quote, and not the vendors' terms.
+spec fn covers_everything(quoted: Quote, district: Inventory) -> Bool {
+  (every job in district.staff {
+    every name in job.software { covers_person(quoted.lines.get(name), job.id) }
+  })
+    and (every device in district.devices {
+      every name in device.software { covers_device(quoted.lines.get(name), device.id) }
+    })
+    and (every server in district.servers {
+      every name in server.software { covers_host(quoted.lines.get(name), server, name) }
+    })
+    and every server in district.servers {
+      every guest in server.virtual_machines {
+        every name in guest.software {
+          covers_guest(quoted.lines.get(name), server, guest.id, name)
+        }
+      }
+    }
+}
+
+spec fn covers_person(line: Line?, id: Name) -> Bool {
+  line?.licensing is some(:staff(it))
+    and it.count.people.has(unicode.name_key(id))
+    and it.order.supplied * it.count.parts_per_license >= it.count.parts
+}
+
+spec fn covers_device(line: Line?, id: Name) -> Bool {
+  line?.licensing is some(:device(it)) and it.count.devices.has(id) and supplies_devices(it)
+}
+
+spec fn covers_host(line: Line?, server: Server, product: Name) -> Bool {
+  match line?.licensing {
+    some(:device(it)) => it.count.servers.has(server.id) and supplies_devices(it)
+    some(:server(it)) => servers.is_covered(it.count, server, product) and supplies_servers(it)
+    some(:staff(_)) | none => false
+  }
+}
+
+spec fn covers_guest(line: Line?, server: Server, id: Name, product: Name) -> Bool {
+  match line?.licensing {
+    some(:device(it)) => it.count.virtual_machines.has(id) and supplies_devices(it)
+    some(:server(it)) => servers.is_covered(it.count, server, product) and supplies_servers(it)
+    some(:staff(_)) | none => false
+  }
+}
+
+spec fn supplies_devices(it: DeviceLicensing) -> Bool { it.order.supplied >= machines(it.count) }
+
+spec fn supplies_servers(it: ServerLicensing) -> Bool {
+  match it.guest_order {
+    some(separate) =>
+      it.order.supplied >= it.count.host_licenses and separate.supplied >= it.count.guest_licenses
+    none => it.order.supplied >= it.count.host_licenses + it.count.guest_licenses
+  }
+}
+
+spec fn machines(count: DeviceCount) -> Int {
+  count.devices.size + count.servers.size + count.virtual_machines.size
+}
+
+// Whether `line` counts the product as its terms say, and orders that count at their prices.
+spec fn is_priced(
+  line: Line,
+  district: Inventory,
+  people: Map<Text, Person>,
+  name: Name,
+  product: Product,
+) -> Bool {
+  match (product.measure, line.licensing) {
+    (:staff(terms), :staff(it)) => staff.is_counted(it.count, terms, people, name)
+      and is_order_for(it.order, product.pricing, it.count.licenses)
+      and line.total == it.order.total
+    (:device, :device(it)) => devices.is_counted(it.count, district, name)
+      and is_order_for(it.order, product.pricing, machines(it.count))
+      and line.total == it.order.total
+    (:server(terms), :server(it)) => servers.is_counted(
+      it.count, terms, product.pricing, district.servers, name,
+    )
+      and (every server in district.servers {
+        if servers.has_product(server, name) { servers.is_covered(it.count, server, name) }
+      })
+      and are_server_orders(it, product.pricing, terms.per_virtual_machine?.pricing)
+      and line.total.units == it.order.total.units + (it.guest_order?.total.units else 0)
+    else => false
+  }
+}
+
+spec fn are_server_orders(it: ServerLicensing, pricing: Pricing, guest_pricing: Pricing?) -> Bool {
+  match (it.guest_order, guest_pricing) {
+    (some(order), some(separate)) => is_order_for(it.order, pricing, it.count.host_licenses)
+      and is_order_for(order, separate, it.count.guest_licenses)
+    (none, none) =>
+      is_order_for(it.order, pricing, it.count.host_licenses + it.count.guest_licenses)
+    else => false
+  }
+}
+
+spec fn is_order_for(order: Order, pricing: Pricing, licenses: Int) -> Bool {
+  order.pricing == pricing and order.required == licenses
+}
+
+// Whether each installation has terms, with a measure that can cover it where it is.
+spec fn is_coverable(district: Inventory, terms: Terms) -> Bool {
+  (every job in district.staff { has_terms(terms, job.software, :person) })
+    and (every device in district.devices { has_terms(terms, device.software, :device) })
+    and every server in district.servers {
+      has_terms(terms, server.software, :server) and every guest in server.virtual_machines {
+        has_terms(terms, guest.software, :virtual_machine)
+      }
+    }
+}
+
+spec fn has_terms(terms: Terms, software: [Name], place: Place) -> Bool {
+  every name in software {
+    terms.products.get(name) is some(product) and product.measure.can_cover(place)
+  }
+}
+
+proof fn guest_is_covered(
+  line: Line?,
+  district: Inventory,
+  people: Map<Text, Person>,
+  terms: Terms,
+  server: Server,
+  guest: VirtualMachine,
+  name: Name,
+) {
+  require district.servers.has(server), server.virtual_machines.has(guest), guest.software.has(name)
+  require terms.products.get(name) is some(product)
+    and product.measure.can_cover(:virtual_machine)
+    and line is some(it)
+    and is_priced(it, district, people, name, product)
+
+  claim covers_guest(line, server, guest.id, name)
+
+  prove servers.has_product(server, name)
+}
