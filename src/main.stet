@@ -12,9 +12,12 @@ import ./terms { Terms }
 data Options {
   inventory: cli.File,  // the district's staff, devices and servers, as JSON
   terms: cli.File,      // the vendors' terms, as JSON
+  as_json: Bool,        // print the quote as JSON, with every person and machine that was counted
 }
 
-Options is cli.Cli { inventory as "INVENTORY", terms as "TERMS" }
+Options is cli.Cli {
+  inventory as "INVENTORY", terms as "TERMS", as_json as "--json"
+}
 
 // Each case holds the message for the user.
 type Failure = refused(Text) | bad_input(Text) | write_failed(Text)
@@ -36,7 +39,12 @@ fn run(options: Options) {
     fail Failure.refused(explain.refusal(reason))
   }
 
-  output = explain.quote(quoted)
+  output = if options.as_json {
+    "{json.pretty(json.encode(quoted))}\n"
+  } else {
+    explain.quote(quoted)
+  }
+
   io.with_stdout(printer => printer(output)) catch e {
     fail Failure.write_failed("the output is incomplete: {e.text()}")
   }

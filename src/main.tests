@@ -1,4 +1,5 @@
 // These tests run the real main on a simulated machine.
+import json
 import server/scenarios { CommandResult, run_command, write_file }
 
 fn with_tool(scene: fn()) { scenarios.run(main, autostart: false, scene) }
@@ -207,5 +208,24 @@ test "a file that's missing or malformed exits with 2" with scenarios {
     )
     expect run_quote(`{}`, app_terms(per_device, `{"pack_price": 1, "education_percent": 101}`))
       == stopped(2, "terms.json: products.App.pricing.education_percent: must be 0 to 100")
+  })
+}
+
+const example_inventory: [u8] = embed "../example/inventory.json"
+const example_terms: [u8] = embed "../example/terms.json"
+
+test "the example's quote as JSON names who and what was counted" with scenarios {
+  with_tool(() => {
+    write_file("inventory.json", example_inventory)
+    write_file("terms.json", example_terms)
+    quoted = json.decode_strict<quote.Quote>(run_command("--json inventory.json terms.json").stdout)
+    expect quoted.lines.map((name, line) => (name, line.total))
+      == [("Office Suite", 129.60), ("Antivirus", 99.95), ("Database", 6682.50)]
+    expect quoted.total == 6912.05
+    expect quoted.lines["Office Suite"].licensing is :staff(it)
+      and it.count.people.map((_, person) => person.id) == ["E101", "E102", "E103"]
+    expect quoted.lines["Database"].licensing is :server(it)
+      and it.count.servers.map(server => (server.id, server.method))
+        == [("district-1", :per_host), ("oak-1", :per_virtual_machine)]
   })
 }

@@ -1,4 +1,5 @@
 // Turns a number of licenses into an order: whole packs, less the discounts.
+import json { Json }
 import ./amounts { Count, Positive, Price, Usd }
 
 pub type Hundredths = Decimal(2)
@@ -33,6 +34,8 @@ pub type Order {
   // The amounts add up. None is negative, so the total is between zero and the list price.
   claim @list_price.units == @packs * @pricing.pack_price.units
   claim @total + @volume_discount + @education_discount == @list_price
+
+pub Order is Json
 
 // Orders the fewest packs that supply `required` licenses. The volume discount comes off the list
 // price, and the education discount comes off what's left.

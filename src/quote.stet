@@ -1,6 +1,7 @@
 // The library's entry point: `quote.make` prices a district's inventory under the vendors' terms.
 part quote_rules
 
+import json { Json }
 import unicode
 import ./amounts { Price }
 import ./devices { DeviceCount }
@@ -24,6 +25,7 @@ pub data Line { vendor: Name, licensing: Licensing, total: Price }
 
 // It has a line for every product in the terms, even one that nobody has installed.
 pub data Quote { lines: Map<Name, Line>, total: Price }
+pub Quote is Json
 
 pub data Installation { product: Name, place: Place, id: Name }
 
