@@ -104,8 +104,8 @@ fn server_rows(licensing: ServerLicensing) -> List<Text> {
 
 fn choice_rows(server: ServerChoice, terms: ServerTerms) -> List<Text> {
   method = match server.method {
-    :per_host => "per host"
-    :per_virtual_machine => "per virtual machine"
+    :per_host => "licensed as a whole"
+    :per_virtual_machine => "licensed by virtual machine"
   }
 
   reason = match server.reason {
@@ -124,7 +124,7 @@ fn choice_rows(server: ServerChoice, terms: ServerTerms) -> List<Text> {
     rows += guest_rows(server, count, guest_terms)
   }
 
-  ["{server.id}: {licenses(server.licenses)} {method}, {reason}"] + indented(rows)
+  ["{server.id}: {method}, {reason}"] + indented(rows)
 }
 
 fn host_rows(server: ServerChoice, count: HostCount, terms: HostTerms) -> List<Text> {
@@ -143,7 +143,7 @@ fn host_rows(server: ServerChoice, count: HostCount, terms: HostTerms) -> List<T
     none => "{covered}, with no limit"
   }
 
-  ["Per host: {licenses(count.licenses)}, listed at {dollars(count.list_price)}"]
+  ["As a whole: {licenses(count.licenses)}, listed at {dollars(count.list_price)}"]
     + indented(["{units} = {count.licenses_per_set.with_commas()}", sets])
 }
 
@@ -158,7 +158,7 @@ fn guest_rows(server: ServerChoice, count: GuestCount, terms: GuestTerms) -> Lis
     rows.push("{guest.id}: {units} = {count.each_guest[at].with_commas()}")
   }
 
-  ["Per virtual machine: {licenses(count.licenses)}, listed at {dollars(count.list_price)}"]
+  ["By virtual machine: {licenses(count.licenses)}, listed at {dollars(count.list_price)}"]
     + indented(rows)
 }
 

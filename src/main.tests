@@ -96,15 +96,15 @@ test "a server count shows each method, and why one was taken" with scenarios {
   expected = """
     App (Acme)
       Per server: 2 servers = 32 licenses for hosts + 8 for virtual machines
-        big: 32 licenses per host, since it's installed on the host itself
-          Per host: 32 licenses, listed at $320.00
+        big: licensed as a whole, since it's installed on the host itself
+          As a whole: 32 licenses, listed at $320.00
             2 processors of 6 cores, at least 8 a processor, at least 16 a server = 16
             3 installations, at 2 to a set = 2 sets of 16
-        small: 8 licenses per virtual machine, which is cheaper at list price
-          Per host: 16 licenses, listed at $160.00
+        small: licensed by virtual machine, which is cheaper at list price
+          As a whole: 16 licenses, listed at $160.00
             1 processor of 4 cores, at least 8 a processor, at least 16 a server = 16
             1 installation, at 2 to a set = 1 set of 16
-          Per virtual machine: 8 licenses, listed at $80.00
+          By virtual machine: 8 licenses, listed at $80.00
             c: 2 cores, at least 8 = 8
       Order: 40 needed, 40 packs of 1 = 40 licenses (0 spare)
         List price, at $10.00 a pack  $400.00
@@ -124,15 +124,15 @@ test "virtual machines with their own pricing get their own order" with scenario
   expected = """
     App (Acme)
       Per server: 2 servers = 2 licenses for hosts + 1 for virtual machines
-        big: 2 licenses per host, since it's installed on the host itself
-          Per host: 2 licenses, listed at $20.00
+        big: licensed as a whole, since it's installed on the host itself
+          As a whole: 2 licenses, listed at $20.00
             2 processors = 2
             3 installations, with no limit
-        small: 1 license per virtual machine, which is cheaper at list price
-          Per host: 1 license, listed at $10.00
+        small: licensed by virtual machine, which is cheaper at list price
+          As a whole: 1 license, listed at $10.00
             1 processor = 1
             1 installation, with no limit
-          Per virtual machine: 1 license, listed at $4.00
+          By virtual machine: 1 license, listed at $4.00
             c: 1 virtual machine = 1
       Order for hosts: 2 needed, 2 packs of 1 = 2 licenses (0 spare)
         List price, at $10.00 a pack  $20.00
