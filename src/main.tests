@@ -163,6 +163,19 @@ test "server terms that make no sense are refused" with scenarios {
   })
 }
 
+test "a tie and a lone method are explained" with scenarios {
+  host = `"per_host": {"unit": "server"}`
+  guest = `"per_virtual_machine": {"unit": "virtual_machine"}`
+  (methods, reason) = each(
+    (host, "the only method that's permitted"),
+    (host + ", " + guest, "at the same list price as the other method"),
+  )
+  with_tool(() => {
+    output = run_quote(two_servers, app_terms(`{"server": {` + methods + "}}")).stdout
+    expect output.contains("    small: licensed as a whole, {reason}\n")
+  })
+}
+
 test "a name can't add a row to the quote" with scenarios {
   expected = """
     App (Ac\u{fffd}me)
@@ -229,3 +242,21 @@ test "the example's quote as JSON names who and what was counted" with scenarios
         == [("district-1", :per_host), ("oak-1", :per_virtual_machine)]
   })
 }
+
+// Replaces one of the example's numbers. The command may refuse it, but mustn't crash.
+test "an extreme number anywhere gives a quote or a message" with scenarios {
+  extreme = each("0", "-1", "0.01", "90000000000000000", "9223372036854775807")
+  source = concat([example_inventory, "|", example_terms]).into_text() else panic("it's UTF-8")
+  with_tool(() => {
+    for at in 2..source.size {
+      if not (source[at].is_digit() and source[at - 1] == ' ') { continue }
+      changed = source[..at] + extreme + source[source.skip(at, number_bytes)..]
+      (district, some(offered)) = changed.cut('|') else panic("the bar is still there")
+      outcome = run_quote(district, offered)
+      expect outcome.exit_code is 0 | 1 | 2
+      expect outcome.stdout.is_empty() == (outcome.exit_code != 0)
+    }
+  })
+}
+
+const number_bytes = ascii_set("0123456789.")
