@@ -12,3 +12,16 @@
 4. Each server takes a method that the vendor permits, and no permitted method is cheaper at list price.
 5. We buy whole packs, never fewer licenses than we need, and never a pack that we could do without.
 6. A discount never raises a price or takes it below zero, and the quote's amounts add up to the cent.
+
+## Other rules
+- Ids are compared without regard to case or surrounding spaces. Product names have to match the terms exactly.
+- Two people who share an id, even a placeholder such as "TBD", count as one.
+- Devices, servers and virtual machines share one set of ids, and a repeated id is refused. So a virtual machine belongs to one server, and moving among a cluster's hosts isn't priced.
+- A job has more than 0 hours a week, and at most 168. Hours, prices and percentages have at most two decimal places.
+- Staff weights are added up exactly, and rounded up once for each product. The quote shows them rounded up to two places, with "about" if that isn't exact.
+- A product that's listed twice on one machine or person is one installation.
+- A product that's installed on the host itself needs the whole server licensed, and uses up one of a set's `installations_covered`.
+- If both methods have the same list price, the server is licensed as a whole. A difference of less than a cent isn't a tie.
+- A volume tier is reached by the licenses in one order, spare ones included, and its discount applies to all of them. Products aren't pooled, and no extra pack is bought to reach a tier.
+- The education discount comes off what's left after the volume discount. Half a cent of discount is rounded up.
+- A count, or an amount in cents, that doesn't fit in 64 bits is refused. That includes a method's licenses times its pack price, whether or not the server takes that method.
