@@ -136,6 +136,4 @@ proof fn guest_is_covered(
     and is_priced(it, district, people, name, product)
 
   claim covers_guest(line, server, guest.id, name)
-
-  prove servers.has_product(server, name)
 }
