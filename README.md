@@ -57,8 +57,9 @@ import ./terms { Product, Terms }
 fn main() {
   district = Inventory { devices: [Device { id: "lab-1", software: ["Antivirus"] }] }
   pricing = Pricing { pack_size: 5, pack_price: 99.95 }
-  products = Map.of_pairs([("Antivirus", Product { vendor: "Moat", measure: :device, pricing })])
-  quoted = quote.make(district, Terms { products })  // It may fail with a quote.Refusal.
+  antivirus = Product { vendor: "Moat", measure: :device, pricing }
+  offered = Terms { products: Map.of_pairs([("Antivirus", antivirus)]) }
+  quoted = quote.make(district, offered)  // It may fail with a quote.Refusal.
   Console.print(explain.quote(quoted))
 }
 ```
@@ -66,6 +67,7 @@ fn main() {
 ## What's proved
 These hold for every quote that `quote.make` returns.
 - Every listed installation is in its product's count, and the order supplies that count.
+- A per-device count is the number of machines that have the product.
 - Jobs with the same id make one person, with all of their hours. Each person is weighted as the terms say, and the sum is rounded up. It never comes to more licenses than people, or to none when someone has the product.
 - Each server takes a permitted method, with the count that its cores, the minimums and the limit on installations call for. No other method that could cover it is cheaper at list price. Under a per-core method, it never has fewer licenses than the cores that are being licensed.
 - Packs are whole, supply at least the licenses required, and none could be left out.
