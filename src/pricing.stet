@@ -35,21 +35,22 @@ pub type Order {
   claim @list_price.units == @packs * @pricing.pack_price.units
   claim @total + @volume_discount + @education_discount == @list_price
 
+  // The volume discount is the best that the order reaches, and comes off the list price. The
+  // education discount comes off what's left.
+  claim is_best_tier(@volume_percent, @pricing.volume_discounts, @supplied)
+  claim is_rounded_share(@volume_discount, @list_price.units, @volume_percent)
+  claim is_rounded_share(
+    @education_discount,
+    @list_price.units - @volume_discount.units,
+    @pricing.education_percent,
+  )
+
 pub Order is Json
 
 // Orders the fewest packs that supply `required` licenses. The volume discount comes off the list
 // price, and the education discount comes off what's left.
 pub fn Pricing.order(self, required: Count) -> Order {
   claim if succeeds { result.required == required and result.pricing == self }
-  claim if succeeds {
-    result.volume_percent == @volume_percent(result.supplied)
-      and is_rounded_share(result.volume_discount, result.list_price.units, result.volume_percent)
-      and is_rounded_share(
-        result.education_discount,
-        result.list_price.units - result.volume_discount.units,
-        @education_percent,
-      )
-  }
 
   // It fails only if the licenses or the cents don't fit in an Int.
   spec fewest_packs = required.ceil_div(@pack_size)
@@ -78,12 +79,7 @@ pub fn Pricing.order(self, required: Count) -> Order {
 // Returns the best discount among the tiers that `supplied` licenses reach, in whatever order the
 // vendor lists them.
 fn Pricing.volume_percent(self, supplied: Count) -> Percent {
-  claim every tier in @volume_discounts {
-    if supplied >= tier.from_licenses { result >= tier.percent }
-  }
-
-  claim result == 0
-    or any tier in @volume_discounts { supplied >= tier.from_licenses and result == tier.percent }
+  claim is_best_tier(result, @volume_discounts, supplied)
 
   var best: Percent = 0
   for tier in @volume_discounts {
@@ -97,6 +93,16 @@ fn discount(price: Price, percent: Percent) -> Price {
   claim result <= price and is_rounded_share(result, price.units, percent)
 
   price.mul_div(percent.units, 100_00, :half_up) else never
+}
+
+// Whether `percent` is the largest discount among the tiers that `supplied` licenses reach, or 0 if
+// they reach none.
+spec fn is_best_tier(percent: Percent, tiers: [VolumeTier], supplied: Int) -> Bool {
+  (every tier in tiers {
+    if supplied >= tier.from_licenses { percent >= tier.percent }
+  })
+    and (percent == 0
+      or any tier in tiers { supplied >= tier.from_licenses and percent == tier.percent })
 }
 
 // Whether `share` is `percent` of `cents`, to the nearest cent, with half a cent rounded up.

@@ -44,3 +44,17 @@ test "an order that's too large to count is refused" {
   expect ten_packs.order(Int.max_value()) fails amounts.TooLarge {}
   expect ten_packs.order(Int.max_value() / 100) fails amounts.TooLarge {}
 }
+
+test "an order that's read back with the wrong discount is refused" {
+  saved = json.encode(ten_packs.order(100))
+  expect json.decode<Order>(saved).total == 400
+
+  // Each of these still adds up to the list price.
+  (volume, education, percent) = each((100, 450, 10), (100, 450, 20), (200, 300, 20))
+  altered = saved
+    .replace(`"volume_percent":20.00`, "\"volume_percent\":{percent}")
+    .replace(`"volume_discount":200.00`, "\"volume_discount\":{volume}")
+    .replace(`"education_discount":400.00`, "\"education_discount\":{education}")
+    .replace(`"total":400.00`, "\"total\":{1000 - volume - education}")
+  expect json.decode<Order>(altered) fails _
+}
