@@ -18,6 +18,7 @@ pub spec fn is_counted(
     and count.servers.size == running.size
     and (every at in 0..running.size {
       is_chosen(count.servers[at], terms, pricing, running[at], product)
+        and is_explained(count.servers[at], terms, pricing, running[at], product)
     })
     and count.host_licenses == licenses_by(:per_host, count.servers)
     and count.guest_licenses == licenses_by(:per_virtual_machine, count.servers)
@@ -46,8 +47,8 @@ pub spec fn is_chosen(
   product: Name,
 ) -> Bool {
   is_on_host = server.software.has(product)
-  guests = server.virtual_machines.filter(guest => guest.software.has(product))
-  installations = guests.size + Int(is_on_host)
+  guests = guests_running(server, product)
+  installations = installations_on(server, product)
   choice.id == server.id and match choice.method {
     :per_host => terms.per_host is some(host)
       and choice.licenses == host_needs(host, server, installations)
@@ -73,10 +74,113 @@ pub spec fn is_chosen(
   }
 }
 
+// Whether the working beside `choice` is true: the server's own figures, a count for just the
+// methods that could cover it, and the reason.
+pub spec fn is_explained(
+  choice: ServerChoice,
+  terms: ServerTerms,
+  pricing: Pricing,
+  server: Server,
+  product: Name,
+) -> Bool {
+  guests = guests_running(server, product)
+  is_host_shown = match (choice.per_host, terms.per_host) {
+    (some(count), some(host)) =>
+      is_host_working(count, host, pricing, server, installations_on(server, product))
+    (none, none) => true
+    else => false
+  }
+
+  are_guests_shown = match (choice.per_virtual_machine, guest_method(terms, server, product)) {
+    (some(count), some(guest)) => is_guest_working(count, guest, guest.pricing else pricing, guests)
+    (none, none) => true
+    else => false
+  }
+
+  choice.processors == server.processors
+    and choice.cores_per_processor == server.cores_per_processor
+    and choice.is_installed_on_host == server.software.has(product)
+    and choice.guests == guests.map(guest => Guest { id: guest.id, cores: guest.cores })
+    and is_host_shown
+    and are_guests_shown
+    and is_reason_true(choice, terms, pricing)
+}
+
+spec fn is_host_working(
+  count: HostCount,
+  terms: HostTerms,
+  pricing: Pricing,
+  server: Server,
+  installations: Int,
+) -> Bool {
+  count.licenses_per_set == set_needs(terms, server)
+    and count.sets == sets_for(terms, installations)
+    and count.licenses == host_needs(terms, server, installations)
+    and is_list_price(count.list_price, count.licenses, pricing)
+}
+
+spec fn is_guest_working(
+  count: GuestCount,
+  terms: GuestTerms,
+  pricing: Pricing,
+  guests: [VirtualMachine],
+) -> Bool {
+  count.each_guest.size == guests.size
+    and (every at in 0..guests.size { count.each_guest[at] == guest_needs(terms, guests[at]) })
+    and count.licenses == guests_need(terms, guests)
+    and is_list_price(count.list_price, count.licenses, pricing)
+}
+
+// Whether `price` is the licenses' share of the pack price, to the nearest cent, with half a cent
+// rounded up.
+spec fn is_list_price(price: Price, licenses: Int, pricing: Pricing) -> Bool {
+  excess = price.units * pricing.pack_size - licenses * pricing.pack_price.units
+  0 - pricing.pack_size < 2 * excess <= pricing.pack_size
+}
+
+// Whether the reason is true of the counts beside it. Just one reason is true of any server, and a
+// tie goes to the whole host.
+spec fn is_reason_true(choice: ServerChoice, terms: ServerTerms, pricing: Pricing) -> Bool {
+  if terms.per_host is none or terms.per_virtual_machine is none {
+    return choice.reason is :only_method
+  }
+
+  if choice.is_installed_on_host { return choice.reason is :installed_on_host }
+  (some(host), some(guest)) = (choice.per_host, choice.per_virtual_machine) else return false
+  guest_pricing = terms.per_virtual_machine?.pricing else pricing
+  is_tie = is_no_dearer(host.licenses, pricing, guest.licenses, guest_pricing)
+    and is_no_dearer(guest.licenses, guest_pricing, host.licenses, pricing)
+  if is_tie {
+    choice.reason is :same_price and choice.method is :per_host
+  } else {
+    choice.reason is :cheaper
+  }
+}
+
+spec fn guests_running(server: Server, product: Name) -> [VirtualMachine] {
+  server.virtual_machines.filter(guest => guest.software.has(product))
+}
+
+spec fn installations_on(server: Server, product: Name) -> Int {
+  guests_running(server, product).size + Int(server.software.has(product))
+}
+
+// The terms for virtual machines, if licensing those would cover the whole server.
+spec fn guest_method(terms: ServerTerms, server: Server, product: Name) -> GuestTerms? {
+  if server.software.has(product) { none } else { terms.per_virtual_machine }
+}
+
 spec fn host_needs(terms: HostTerms, server: Server, installations: Int) -> Int {
-  sets = if terms.installations_covered is some(limit) { installations.ceil_div(limit) } else { 1 }
+  sets_for(terms, installations) * set_needs(terms, server)
+}
+
+spec fn sets_for(terms: HostTerms, installations: Int) -> Int {
+  if terms.installations_covered is some(limit) { installations.ceil_div(limit) } else { 1 }
+}
+
+spec fn set_needs(terms: HostTerms, server: Server) -> Int {
   real_cores = server.processors * server.cores_per_processor
-  sets * match terms.unit {
+  match terms.unit {
     :core => max(
       real_cores,
       max(server.processors * terms.minimum_cores_per_processor, terms.minimum_cores),
@@ -87,10 +191,36 @@ spec fn host_needs(terms: HostTerms, server: Server, installations: Int) -> Int 
 }
 
 spec fn guests_need(terms: GuestTerms, guests: [VirtualMachine]) -> Int {
-  guests.sum(guest => if terms.unit is :core { max(guest.cores, terms.minimum_cores) } else { 1 })
+  guests.sum(guest => guest_needs(terms, guest))
+}
+
+spec fn guest_needs(terms: GuestTerms, guest: VirtualMachine) -> Int {
+  if terms.unit is :core { max(guest.cores, terms.minimum_cores) } else { 1 }
 }
 
 spec fn is_no_dearer(licenses: Int, pricing: Pricing, other: Int, other_pricing: Pricing) -> Bool {
   licenses * pricing.pack_price.units * other_pricing.pack_size
     <= other * other_pricing.pack_price.units * pricing.pack_size
+}
+
+// Rounding two exact prices to the cent can make them equal, but can't swap them.
+proof fn rounding_keeps_order(
+  price: Price,
+  licenses: Int,
+  pricing: Pricing,
+  other_price: Price,
+  other: Int,
+  other_pricing: Pricing,
+) {
+  about is_list_price(price, licenses, pricing), is_list_price(other_price, other, other_pricing)
+
+  require is_list_price(price, licenses, pricing), is_list_price(other_price, other, other_pricing)
+
+  claim if is_no_dearer(licenses, pricing, other, other_pricing) { price <= other_price }
+
+  sizes = pricing.pack_size * other_pricing.pack_size
+  prove (2 * price.units - 1) * sizes
+    <= 2 * licenses * pricing.pack_price.units * other_pricing.pack_size
+  prove (2 * other_price.units + 1) * sizes
+    > 2 * other * other_pricing.pack_price.units * pricing.pack_size
 }

@@ -92,6 +92,15 @@ fn ServerTerms.choose(self, pricing: Pricing, server: Server, product: Name) -> 
   require @per_host is not none or not server.software.has(product)
 
   claim if succeeds { is_chosen(result, self, pricing, server, product) }
+  claim if succeeds { is_explained(result, self, pricing, server, product) }
+
+  // The prices that are shown never make the other method look cheaper than the one that's taken.
+  claim if succeeds and (result.per_host, result.per_virtual_machine) is (some(host), some(guest)) {
+    match result.method {
+      :per_host => host.list_price <= guest.list_price
+      :per_virtual_machine => guest.list_price <= host.list_price
+    }
+  }
 
   // A product that's licensed by the core never runs on a core that has no license.
   claim if succeeds
@@ -153,7 +162,9 @@ fn ServerTerms.choose(self, pricing: Pricing, server: Server, product: Name) -> 
 }
 
 fn HostTerms.count(self, pricing: Pricing, server: Server, installations: Count) -> HostCount {
-  claim if succeeds { result.licenses == host_needs(self, server, installations) }
+  claim if succeeds {
+    is_host_working(result, self, pricing, server, installations)
+  }
 
   licenses_per_set = match @unit {
     :core => {
@@ -170,7 +181,7 @@ fn HostTerms.count(self, pricing: Pricing, server: Server, installations: Count)
 }
 
 fn GuestTerms.count(self, pricing: Pricing, guests: [VirtualMachine]) -> GuestCount {
-  claim if succeeds { result.licenses == guests_need(self, guests) }
+  claim if succeeds { is_guest_working(result, self, pricing, guests) }
 
   each_guest = guests.map(guest => @licenses_for(guest))
   licenses = amounts.sum(each_guest)
@@ -186,6 +197,8 @@ fn GuestTerms.licenses_for(self, guest: VirtualMachine) -> Count {
 
 // Packs are shared by the whole district, so a server pays for just its share of them.
 fn list_price(pricing: Pricing, licenses: Count) -> Price {
+  claim if succeeds { is_list_price(result, licenses, pricing) }
+
   amounts.cost(licenses, pricing.pack_price).div(pricing.pack_size, :half_up)
 }
 

@@ -63,6 +63,14 @@ test "less than a cent decides" {
   expect chosen(terms, server(2, 8, [1])) == (:per_virtual_machine, :cheaper, 1)
 }
 
+test "a method's list price is shown to the nearest cent, with half a cent rounded up" {
+  (pack_size, pack_price, shown): (Positive, Price, Price) =
+    each((2, 0.05, 0.03), (3, 1, 0.33), (3, 2, 0.67), (201, 1, 0))
+  pricing = Pricing { pack_size, pack_price }
+  choice = flat_terms(:server, pricing).count(pricing, [server(2, 8, [1])], "app").servers[0]
+  expect (choice.per_host?.list_price, choice.per_virtual_machine?.list_price) == (shown, shown)
+}
+
 test "each server is chosen by itself, and one without the product is left out" {
   count = either.count(two_packs, [server(2, 8, [5]), server(2, 8, []), server(2, 8, [20])], "app")
   expect (count.servers.size, count.host_licenses, count.guest_licenses) == (2, 16, 5)
