@@ -33,10 +33,12 @@ pub data StaffCount {
 // the key ignores case and surrounding spaces.
 pub fn people(roster: [Job]) -> Map<Text, Person> {
   claim is_merged(result, roster)
+  claim are_schools_merged(result, roster)
 
   var merged = Map<Text, Person>()
   for at, job in roster {
     invariant is_merged(merged, roster[..at])
+    invariant are_schools_merged(merged, roster[..at])
 
     key = unicode.name_key(job.id)
     if edit merged.get(key) is some(person) {
@@ -142,6 +144,24 @@ pub spec fn is_merged(everyone: Map<Text, Person>, roster: [Job]) -> Bool {
     }
 }
 
+// Whether each person has the schools of all their jobs, once each, and no others.
+pub spec fn are_schools_merged(everyone: Map<Text, Person>, roster: [Job]) -> Bool {
+  (every job in roster {
+    everyone.get(unicode.name_key(job.id)) is some(person)
+      and has_school(person.schools, job.school)
+  })
+    and every key, person in everyone {
+      person.schools.all_distinct(school => unicode.name_key(school))
+        and every school in person.schools {
+          any job in roster { unicode.name_key(job.id) == key and job.school == school }
+        }
+    }
+}
+
+spec fn has_school(schools: [Name], school: Name) -> Bool {
+  any listed in schools { unicode.name_key(listed) == unicode.name_key(school) }
+}
+
 // Whether `count` has just the people with the product, each weighted as the terms say, and the
 // fewest licenses that reach their total weight.
 pub spec fn is_counted(
@@ -168,6 +188,8 @@ spec fn is_weighted(
   person: Person?,
 ) -> Bool {
   person is some(it)
+    and weighted.id == it.id
+    and weighted.schools == it.schools
     and weighted.weekly_hours == it.weekly_hours
     and is_weight(weighted.parts, whole, terms, it.weekly_hours)
 }

@@ -37,6 +37,11 @@ test "two jobs at one school are one school" {
   expect people([job("a", 10), job("a", 5, "elm")])["a"].schools == ["Elm"]
 }
 
+test "someone who travels has all of their schools, in the roster's order" {
+  roster = ["Elm", "Oak", "ELM ", "Ash", "Yew", "ash"].map(school => job("a", 5, school))
+  expect counted(:pro_rata, roster).people["a"].schools == ["Elm", "Oak", "Ash", "Yew"]
+}
+
 test "overtime doesn't add to the count" {
   expect counted(:pro_rata, [job("a", 60), job("b", 60)]).licenses == 2
 }
