@@ -34,12 +34,37 @@ pub fn Server.guests_with(self, product: Name) -> List<VirtualMachine> {
 
 // Returns the first id that a second machine also has, ignoring case and surrounding spaces.
 pub fn Inventory.repeated_machine_id(self) -> Name? {
+  claim if result is some(id) { is_repeated(self, id) } else { has_distinct_machines(self) }
+
   guests = @servers.flat_map(server => server.virtual_machines)
   ids = @devices.map(it => it.id) + @servers.map(it => it.id) + guests.map(it => it.id)
   var seen = Set<Text>()
-  for id in ids {
+  for at, id in ids {
+    invariant ids[..at].all_distinct(it => unicode.name_key(it))
+    invariant every key: Text {
+      seen.has(key) == ids[..at].any(it => unicode.name_key(it) == key)
+    }
+
     if not seen.add(unicode.name_key(id)) { return id }
   }
 
   none
+}
+
+pub spec fn has_distinct_machines(district: Inventory) -> Bool {
+  machine_ids(district).all_distinct(id => unicode.name_key(id))
+}
+
+// Whether a machine has `id`, and an earlier one has an id that counts as the same.
+pub spec fn is_repeated(district: Inventory, id: Name) -> Bool {
+  ids = machine_ids(district)
+  any at in 0..ids.size {
+    ids[at] == id and ids[..at].any(earlier => unicode.name_key(earlier) == unicode.name_key(id))
+  }
+}
+
+spec fn machine_ids(district: Inventory) -> [Name] {
+  district.devices.map(it => it.id)
+    + district.servers.map(it => it.id)
+    + district.servers.flat_map(server => server.virtual_machines).map(it => it.id)
 }

@@ -53,6 +53,13 @@ pub fn make(district: Inventory, terms: Terms) -> Quote {
     result.total.units == result.lines.values().sum(line => line.total.units)
   }
 
+  // A district with a repeated machine, or an installation that can't be covered, gets no quote.
+  claim if succeeds {
+    inventory.has_distinct_machines(district) and is_coverable(district, terms)
+  }
+
+  claim if fails refusal { is_true_refusal(refusal, district, terms) }
+
   if district.repeated_machine_id() is some(id) { fail Refusal.repeated_machine(id) }
   check_installations(district, terms)
 
@@ -87,6 +94,7 @@ pub fn make(district: Inventory, terms: Terms) -> Quote {
 // Fails at the first installation that the quote would leave without a license.
 fn check_installations(district: Inventory, terms: Terms) {
   claim succeeds == is_coverable(district, terms)
+  claim if fails refusal { names_uncoverable(refusal, district, terms) }
 
   for job in district.staff { check_software(terms, job.software, :person, job.id) }
   for device in district.devices { check_software(terms, device.software, :device, device.id) }

@@ -116,7 +116,53 @@ spec fn is_coverable(district: Inventory, terms: Terms) -> Bool {
 
 spec fn has_terms(terms: Terms, software: [Name], place: Place) -> Bool {
   every name in software {
-    terms.products.get(name) is some(product) and product.measure.can_cover(place)
+    terms.products.get(name) is some(product) and counts_place(product, place)
+  }
+}
+
+// Whether the product's measure counts an installation in that place.
+spec fn counts_place(product: Product, place: Place) -> Bool {
+  match place {
+    :person => product.measure is :staff(_)
+    :device => product.measure is :device
+    :server => product.measure is :device
+      or (product.measure is :server(terms) and terms.per_host is not none)
+    :virtual_machine => product.measure is :device | :server(_)
+  }
+}
+
+// Whether the district has the fault that `refusal` names.
+spec fn is_true_refusal(refusal: Refusal, district: Inventory, terms: Terms) -> Bool {
+  match refusal {
+    :repeated_machine(id) => inventory.is_repeated(district, id)
+    :no_terms(_) | :wrong_measure(_) => names_uncoverable(refusal, district, terms)
+    :too_large(name) => terms.products.has(name)
+  }
+}
+
+// Whether `refusal` names one of the district's installations, and why its terms can't cover it.
+spec fn names_uncoverable(refusal: Refusal, district: Inventory, terms: Terms) -> Bool {
+  match refusal {
+    :no_terms(it) => is_listed(it, district) and not terms.products.has(it.product)
+    :wrong_measure(it) => is_listed(it, district)
+      and terms.products.get(it.product) is some(product)
+      and not counts_place(product, it.place)
+    :repeated_machine(_) | :too_large(_) => false
+  }
+}
+
+spec fn is_listed(it: Installation, district: Inventory) -> Bool {
+  match it.place {
+    :person => any job in district.staff { job.id == it.id and job.software.has(it.product) }
+    :device => any device in district.devices {
+      device.id == it.id and device.software.has(it.product)
+    }
+    :server => any server in district.servers {
+      server.id == it.id and server.software.has(it.product)
+    }
+    :virtual_machine => any server in district.servers {
+      any guest in server.virtual_machines { guest.id == it.id and guest.software.has(it.product) }
+    }
   }
 }
 
@@ -131,7 +177,7 @@ proof fn guest_is_covered(
 ) {
   require district.servers.has(server), server.virtual_machines.has(guest), guest.software.has(name)
   require terms.products.get(name) is some(product)
-    and product.measure.can_cover(:virtual_machine)
+    and counts_place(product, :virtual_machine)
     and line is some(it)
     and is_priced(it, district, people, name, product)
 
