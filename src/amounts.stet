@@ -9,10 +9,13 @@ pub type Price = Usd where it >= 0
 
 pub data TooLarge {}
 
+pub spec fn fits(number: Int) -> Bool { number <= Int.max_value() }
+
 pub fn add(a: Count, b: Count) -> Count { a.checked_add(b) else fail TooLarge {} }
 
 pub fn sum(counts: [Count]) -> Count {
   claim if succeeds { result == counts.sum() }
+  claim succeeds == fits(counts.sum())
 
   var total: Count = 0
   for count in counts { total = add(total, count) }

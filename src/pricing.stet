@@ -51,10 +51,8 @@ pub Order is Json
 // price, and the education discount comes off what's left.
 pub fn Pricing.order(self, required: Count) -> Order {
   claim if succeeds { result.required == required and result.pricing == self }
-
-  // It fails only if the licenses or the cents don't fit in an Int.
-  spec fewest_packs = required.ceil_div(@pack_size)
-  claim fails == (fewest_packs * max(@pack_size, @pack_price.units) > Int.max_value())
+  claim if succeeds { result.total.units == order_cents(self, required) }
+  claim succeeds == order_fits(self, required)
 
   packs = required.ceil_div(@pack_size)
   supplied = amounts.multiply(packs, @pack_size)
@@ -93,6 +91,24 @@ fn discount(price: Price, percent: Percent) -> Price {
   claim result <= price and is_rounded_share(result, price.units, percent)
 
   price.mul_div(percent.units, 100_00, :half_up) else never
+}
+
+// Whether the licenses that an order supplies, and its list price in cents, both fit in an Int.
+pub spec fn order_fits(pricing: Pricing, required: Int) -> Bool {
+  fewest_packs = required.ceil_div(pricing.pack_size)
+  amounts.fits(fewest_packs * max(pricing.pack_size, pricing.pack_price.units))
+}
+
+// What an order costs after its discounts, however large it is.
+pub spec fn order_cents(pricing: Pricing, required: Int) -> Int {
+  packs = required.ceil_div(pricing.pack_size)
+  reached = pricing.volume_discounts.filter(tier => packs * pricing.pack_size >= tier.from_licenses)
+  volume = reached.map(tier => tier.percent.units).max() else 0
+  discounted(discounted(packs * pricing.pack_price.units, volume), pricing.education_percent.units)
+}
+
+spec fn discounted(cents: Int, hundredths_of_percent: Int) -> Int {
+  cents - (cents * hundredths_of_percent + 50_00) / 100_00
 }
 
 // Whether `percent` is the largest discount among the tiers that `supplied` licenses reach, or 0 if

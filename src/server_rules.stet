@@ -157,6 +157,79 @@ spec fn is_reason_true(choice: ServerChoice, terms: ServerTerms, pricing: Pricin
   }
 }
 
+// Whether the count's numbers all fit in an Int.
+pub spec fn count_fits(
+  terms: ServerTerms,
+  pricing: Pricing,
+  servers: [Server],
+  product: Name,
+) -> Bool {
+  (every server in servers {
+    if has_product(server, product) { server_fits(terms, pricing, server, product) }
+  })
+    and amounts.fits(licenses_needed(:per_host, terms, pricing, servers, product))
+    and amounts.fits(licenses_needed(:per_virtual_machine, terms, pricing, servers, product))
+}
+
+// Whether both methods can be priced, whichever the server takes.
+spec fn server_fits(terms: ServerTerms, pricing: Pricing, server: Server, product: Name) -> Bool {
+  guest_pricing = terms.per_virtual_machine?.pricing else pricing
+  price_fits(method_needs(:per_host, terms, server, product), pricing)
+    and price_fits(method_needs(:per_virtual_machine, terms, server, product), guest_pricing)
+}
+
+spec fn price_fits(licenses: Int, pricing: Pricing) -> Bool {
+  amounts.fits(licenses) and amounts.fits(licenses * pricing.pack_price.units)
+}
+
+// The licenses for all the servers that take `method`, however many there are.
+pub spec fn licenses_needed(
+  method: Method,
+  terms: ServerTerms,
+  pricing: Pricing,
+  servers: [Server],
+  product: Name,
+) -> Int {
+  servers.sum(
+    server => if has_product(server, product)
+        and best_method(terms, pricing, server, product) == method {
+      method_needs(method, terms, server, product)
+    } else {
+      0
+    }
+  )
+}
+
+spec fn best_method(terms: ServerTerms, pricing: Pricing, server: Server, product: Name) -> Method {
+  guest = guest_method(terms, server, product) else return :per_host
+  whole = method_needs(:per_host, terms, server, product)
+  apart = method_needs(:per_virtual_machine, terms, server, product)
+  if terms.per_host is not none
+      and is_no_dearer(whole, pricing, apart, guest.pricing else pricing) {
+    :per_host
+  } else {
+    :per_virtual_machine
+  }
+}
+
+// The licenses that `method` needs for the server, or 0 if it can't be used there.
+spec fn method_needs(method: Method, terms: ServerTerms, server: Server, product: Name) -> Int {
+  claim result >= 0
+
+  match method {
+    :per_host => if terms.per_host is some(host) {
+      host_needs(host, server, installations_on(server, product))
+    } else {
+      0
+    }
+    :per_virtual_machine => if guest_method(terms, server, product) is some(guest) {
+      guests_need(guest, guests_running(server, product))
+    } else {
+      0
+    }
+  }
+}
+
 spec fn guests_running(server: Server, product: Name) -> [VirtualMachine] {
   server.virtual_machines.filter(guest => guest.software.has(product))
 }

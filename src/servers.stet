@@ -73,6 +73,14 @@ pub fn ServerTerms.count(self, pricing: Pricing, servers: [Server], product: Nam
     }
   }
 
+  claim if succeeds {
+    result.host_licenses == licenses_needed(:per_host, self, pricing, servers, product)
+      and result.guest_licenses
+        == licenses_needed(:per_virtual_machine, self, pricing, servers, product)
+  }
+
+  claim succeeds == count_fits(self, pricing, servers, product)
+
   var choices = List<ServerChoice>(), host_licenses: Count = 0, guest_licenses: Count = 0
   for server in servers {
     if not server.software.has(product) and server.guests_with(product).is_empty() { continue }
@@ -93,6 +101,9 @@ fn ServerTerms.choose(self, pricing: Pricing, server: Server, product: Name) -> 
 
   claim if succeeds { is_chosen(result, self, pricing, server, product) }
   claim if succeeds { is_explained(result, self, pricing, server, product) }
+
+  claim if has_product(server, product) { succeeds == server_fits(self, pricing, server, product) }
+  claim if succeeds { result.method == best_method(self, pricing, server, product) }
 
   // The prices that are shown never make the other method look cheaper than the one that's taken.
   claim if succeeds and (result.per_host, result.per_virtual_machine) is (some(host), some(guest)) {

@@ -70,6 +70,9 @@ fn Person.add_job(edit self, job: Job) {
 pub fn StaffTerms.count(self, everyone: Map<Text, Person>, product: Name) -> StaffCount {
   claim if succeeds { is_counted(result, self, everyone, product) }
 
+  claim if succeeds { result.licenses == licenses_needed(self, everyone, product) }
+  claim succeeds == amounts.fits(parts_needed(self, everyone.entry_list(), product))
+
   // Nobody needs more than one license, and a few hours are never rounded down to none.
   claim if succeeds { result.licenses <= result.people.size }
   claim if succeeds and not result.people.is_empty() { result.licenses >= 1 }
@@ -85,6 +88,8 @@ pub fn StaffTerms.count(self, everyone: Map<Text, Person>, product: Name) -> Sta
     }
 
     invariant parts == counted.values().sum(weighted => weighted.parts)
+    invariant parts + parts_needed(self, _rest.entry_list(), product)
+      == parts_needed(self, everyone.entry_list(), product)
     invariant counted.size <= parts <= counted.size * @parts_per_license()
 
     if not person.software.has(product) { continue }
@@ -201,5 +206,35 @@ spec fn is_weight(parts: Int, whole: Int, terms: StaffTerms, hours: Hours) -> Bo
     :in_full => parts == whole
     :pro_rata => parts * terms.full_time_hours.units == whole * hours.units
     :fraction(share) => parts * share.denominator == whole * share.numerator
+  }
+}
+
+pub spec fn licenses_needed(terms: StaffTerms, everyone: Map<Text, Person>, product: Name) -> Int {
+  parts_needed(terms, everyone.entry_list(), product)
+    .ceil_div(parts_for(terms, terms.full_time_hours))
+}
+
+// The weight of everyone who has the product, in parts of a license, however large it is.
+pub spec fn parts_needed(
+  terms: StaffTerms,
+  everyone: [MapEntry<Text, Person>],
+  product: Name,
+) -> Int {
+  everyone.sum(entry => if entry.value.software.has(product) {
+    parts_for(terms, entry.value.weekly_hours)
+  } else {
+    0
+  })
+}
+
+spec fn parts_for(terms: StaffTerms, hours: TotalHours) -> Int {
+  match terms.part_time {
+    :in_full => 1
+    :pro_rata => min(hours.units, terms.full_time_hours.units)
+    :fraction(share) => if hours < terms.full_time_hours {
+      share.numerator
+    } else {
+      share.denominator
+    }
   }
 }
