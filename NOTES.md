@@ -12,6 +12,7 @@
 4. Each server takes a method that the vendor permits, and no permitted method is cheaper at list price.
 5. We buy whole packs, never fewer licenses than we need, and never a pack that we could do without.
 6. A discount never raises a price or takes it below zero, and the quote's amounts add up to the cent.
+7. A district is refused only for a repeated machine, an installation that can't be covered, or a number that's too large, and the refusal names a fault that's really there.
 
 ## Other rules
 - Ids are compared without regard to case or surrounding spaces. Product names have to match the terms exactly.
@@ -24,4 +25,4 @@
 - If both methods have the same list price, the server is licensed as a whole. A difference of less than a cent isn't a tie.
 - A volume tier is reached by the licenses in one order, spare ones included, and its discount applies to all of them. Products aren't pooled, and no extra pack is bought to reach a tier.
 - The education discount comes off what's left after the volume discount. Half a cent of discount is rounded up.
-- A count, or an amount in cents, that doesn't fit in 64 bits is refused. That includes a method's licenses times its pack price, whether or not the server takes that method.
+- A count, or an amount in cents, that doesn't fit in 64 bits is refused. That includes a method's licenses times its pack price, whether or not the server takes that method, and a product's staff weights, counted in parts of a license.

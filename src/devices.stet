@@ -45,3 +45,9 @@ pub spec fn is_counted(count: DeviceCount, district: Inventory, product: Name) -
       server => server.virtual_machines.count(it => it.software.has(product))
     )
 }
+
+pub spec fn licenses_needed(district: Inventory, product: Name) -> Int {
+  district.devices.count(it => it.software.has(product))
+    + district.servers.count(it => it.software.has(product))
+    + district.servers.sum(server => server.virtual_machines.count(it => it.software.has(product)))
+}

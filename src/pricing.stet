@@ -101,6 +101,8 @@ pub spec fn order_fits(pricing: Pricing, required: Int) -> Bool {
 
 // What an order costs after its discounts, however large it is.
 pub spec fn order_cents(pricing: Pricing, required: Int) -> Int {
+  claim if required >= 0 { result >= 0 }
+
   packs = required.ceil_div(pricing.pack_size)
   reached = pricing.volume_discounts.filter(tier => packs * pricing.pack_size >= tier.from_licenses)
   volume = reached.map(tier => tier.percent.units).max() else 0

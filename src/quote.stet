@@ -53,12 +53,14 @@ pub fn make(district: Inventory, terms: Terms) -> Quote {
     result.total.units == result.lines.values().sum(line => line.total.units)
   }
 
-  // A district with a repeated machine, or an installation that can't be covered, gets no quote.
-  claim if succeeds {
-    inventory.has_distinct_machines(district) and is_coverable(district, terms)
+  // Every sound district gets a quote, and a refusal names a fault that's really there.
+  claim succeeds
+    == (inventory.has_distinct_machines(district)
+      and is_coverable(district, terms)
+      and quote_fits(district, staff.people(district.staff), terms))
+  claim if fails refusal {
+    is_true_refusal(refusal, district, staff.people(district.staff), terms)
   }
-
-  claim if fails refusal { is_true_refusal(refusal, district, terms) }
 
   if district.repeated_machine_id() is some(id) { fail Refusal.repeated_machine(id) }
   check_installations(district, terms)
@@ -74,8 +76,17 @@ pub fn make(district: Inventory, terms: Terms) -> Quote {
 
     invariant every other, _ in terms.products { _rest.has(other) or lines.has(other) }
     invariant total.units == lines.values().sum(line => line.total.units)
+    invariant every done, it in terms.products {
+      _rest.has(done) or line_fits(district, people, done, it)
+    }
+
+    invariant total.units + cents_for(district, people, _rest.entry_list())
+      == cents_for(district, people, terms.products.entry_list())
 
     line = make_line(district, people, name, product) catch _ { fail Refusal.too_large(name) }
+
+    // The lines that are left can only add to the total.
+    prove total.units + line.total.units <= cents_for(district, people, terms.products.entry_list())
     total = total.checked_add(line.total) else fail Refusal.too_large(name)
     lines[name] = line
   }
@@ -120,6 +131,11 @@ fn check_software(terms: Terms, software: [Name], place: Place, id: Name) {
 
 fn make_line(district: Inventory, people: Map<Text, Person>, name: Name, product: Product) -> Line {
   claim if succeeds { is_priced(result, district, people, name, product) }
+  claim if succeeds {
+    result.total.units == line_cents(district, people, name, product)
+  }
+
+  claim succeeds == line_fits(district, people, name, product)
 
   Product { vendor, measure, pricing } = product
   match measure {

@@ -110,6 +110,14 @@ test "a machine that's listed twice is refused" {
   expect make(district, terms_for(sold_per(:device))) fails :repeated_machine("LAB-1 ")
 }
 
+test "a total of the largest amount is still quoted" {
+  both = Inventory { devices: [Device { id: "a", software: ["app", "more"] }] }
+  most = amounts.Usd.units(Int.max_value())
+  products: Map<Name, Product> =
+    Map.of_pairs([("app", sold_per(:device, most - 1)), ("more", sold_per(:device, 1))])
+  expect make(both, Terms { products }).total == most
+}
+
 test "a line or a total that's too large is refused" {
   dear = sold_per(:device, pack_price: 90_000_000_000_000_000)
   expect make(Inventory { devices: [laptop("a"), laptop("b")] }, terms_for(dear)) fails :too_large(

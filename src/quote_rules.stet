@@ -131,12 +131,95 @@ spec fn counts_place(product: Product, place: Place) -> Bool {
   }
 }
 
+// Whether all of a quote's counts and amounts would fit in an Int.
+spec fn quote_fits(district: Inventory, people: Map<Text, Person>, terms: Terms) -> Bool {
+  (every name, product in terms.products { line_fits(district, people, name, product) })
+    and total_fits(district, people, terms)
+}
+
+spec fn total_fits(district: Inventory, people: Map<Text, Person>, terms: Terms) -> Bool {
+  amounts.fits(cents_for(district, people, terms.products.entry_list()))
+}
+
+spec fn line_fits(
+  district: Inventory,
+  people: Map<Text, Person>,
+  name: Name,
+  product: Product,
+) -> Bool {
+  count_fits = match product.measure {
+    :staff(terms) => amounts.fits(staff.parts_needed(terms, people.entry_list(), name))
+    :device => true
+    :server(terms) => servers.count_fits(terms, product.pricing, district.servers, name)
+  }
+
+  (licenses, guest_licenses) = licenses_to_order(district, people, name, product)
+  count_fits
+    and pricing.order_fits(product.pricing, licenses)
+    and pricing.order_fits(pricing_for_guests(product), guest_licenses)
+    and amounts.fits(line_cents(district, people, name, product))
+}
+
+spec fn cents_for(
+  district: Inventory,
+  people: Map<Text, Person>,
+  products: [MapEntry<Name, Product>],
+) -> Int {
+  products.sum(entry => line_cents(district, people, entry.key, entry.value))
+}
+
+spec fn line_cents(
+  district: Inventory,
+  people: Map<Text, Person>,
+  name: Name,
+  product: Product,
+) -> Int {
+  claim result >= 0
+
+  (licenses, guest_licenses) = licenses_to_order(district, people, name, product)
+  pricing.order_cents(product.pricing, licenses)
+    + pricing.order_cents(pricing_for_guests(product), guest_licenses)
+}
+
+// The licenses for a product's own order, and those for a separate order for virtual machines.
+spec fn licenses_to_order(
+  district: Inventory,
+  people: Map<Text, Person>,
+  name: Name,
+  product: Product,
+) -> (Int, Int) {
+  claim result.0 >= 0 and result.1 >= 0
+
+  match product.measure {
+    :staff(terms) => (staff.licenses_needed(terms, people, name), 0)
+    :device => (devices.licenses_needed(district, name), 0)
+    :server(terms) => {
+      hosts = servers.licenses_needed(:per_host, terms, product.pricing, district.servers, name)
+      guests = servers.licenses_needed(
+        :per_virtual_machine, terms, product.pricing, district.servers, name,
+      )
+      if terms.per_virtual_machine?.pricing is none { (hosts + guests, 0) } else { (hosts, guests) }
+    }
+  }
+}
+
+spec fn pricing_for_guests(product: Product) -> Pricing {
+  :server(terms) = product.measure else return product.pricing
+  terms.per_virtual_machine?.pricing else product.pricing
+}
+
 // Whether the district has the fault that `refusal` names.
-spec fn is_true_refusal(refusal: Refusal, district: Inventory, terms: Terms) -> Bool {
+spec fn is_true_refusal(
+  refusal: Refusal,
+  district: Inventory,
+  people: Map<Text, Person>,
+  terms: Terms,
+) -> Bool {
   match refusal {
     :repeated_machine(id) => inventory.is_repeated(district, id)
     :no_terms(_) | :wrong_measure(_) => names_uncoverable(refusal, district, terms)
-    :too_large(name) => terms.products.has(name)
+    :too_large(name) => terms.products.get(name) is some(product)
+      and not (line_fits(district, people, name, product) and total_fits(district, people, terms))
   }
 }
 
