@@ -37,6 +37,9 @@ pub type Refusal =
   | too_large(product: Name)
 
 pub fn make(district: Inventory, terms: Terms) -> Quote {
+  claim never panics
+  claim terminates
+
   claim if succeeds { covers_everything(result, district) }
   claim if succeeds {
     every name, product in terms.products {
