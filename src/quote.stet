@@ -48,10 +48,7 @@ pub fn make(district: Inventory, terms: Terms) -> Quote {
     }
   }
 
-  claim if succeeds {
-    every name, _ in result.lines { terms.products.has(name) }
-  }
-
+  claim if succeeds { result.lines.keys() == terms.products.keys() }
   claim if succeeds {
     result.total.units == result.lines.values().sum(line => line.total.units)
   }
@@ -78,6 +75,7 @@ pub fn make(district: Inventory, terms: Terms) -> Quote {
     }
 
     invariant every other, _ in terms.products { _rest.has(other) or lines.has(other) }
+    invariant lines.keys() + _rest.keys() == terms.products.keys()
     invariant total.units == lines.values().sum(line => line.total.units)
     invariant every done, it in terms.products {
       _rest.has(done) or line_fits(district, people, done, it)
@@ -94,14 +92,7 @@ pub fn make(district: Inventory, terms: Terms) -> Quote {
     lines[name] = line
   }
 
-  prove every server in district.servers {
-    every guest in server.virtual_machines {
-      every name in guest.software { covers_guest(lines.get(name), server, guest.id, name) }
-    }
-  } by {
-    guest_is_covered(lines.get(name), district, people, terms, server, guest, name)
-  }
-
+  proof priced_lines_cover(Quote { lines, total }, district, people, terms)
   Quote { lines, total }
 }
 

@@ -62,7 +62,8 @@ spec fn machines(count: DeviceCount) -> Int {
   count.devices.size + count.servers.size + count.virtual_machines.size
 }
 
-// Whether `line` counts the product as its terms say, and orders that count at their prices.
+// Whether `line` counts the product as its terms say, and orders that count from their vendor at
+// their prices.
 spec fn is_priced(
   line: Line,
   district: Inventory,
@@ -70,7 +71,7 @@ spec fn is_priced(
   name: Name,
   product: Product,
 ) -> Bool {
-  match (product.measure, line.licensing) {
+  line.vendor == product.vendor and match (product.measure, line.licensing) {
     (:staff(terms), :staff(it)) => staff.is_counted(it.count, terms, people, name)
       and is_order_for(it.order, product.pricing, it.count.licenses)
       and line.total == it.order.total
@@ -246,6 +247,42 @@ spec fn is_listed(it: Installation, district: Inventory) -> Bool {
     :virtual_machine => any server in district.servers {
       any guest in server.virtual_machines { guest.id == it.id and guest.software.has(it.product) }
     }
+  }
+}
+
+// Taking one kind of installation at a time keeps this proof short.
+proof fn priced_lines_cover(
+  quoted: Quote,
+  district: Inventory,
+  people: Map<Text, Person>,
+  terms: Terms,
+) {
+  require is_coverable(district, terms), staff.is_merged(people, district.staff)
+  require every name, product in terms.products {
+    quoted.lines.get(name) is some(line) and is_priced(line, district, people, name, product)
+  }
+
+  claim covers_everything(quoted, district)
+
+  lines = quoted.lines
+  prove every job in district.staff {
+    every name in job.software { covers_person(lines.get(name), job.id) }
+  }
+
+  prove every device in district.devices {
+    every name in device.software { covers_device(lines.get(name), device.id) }
+  }
+
+  prove every server in district.servers {
+    every name in server.software { covers_host(lines.get(name), server, name) }
+  }
+
+  prove every server in district.servers {
+    every guest in server.virtual_machines {
+      every name in guest.software { covers_guest(lines.get(name), server, guest.id, name) }
+    }
+  } by {
+    guest_is_covered(lines.get(name), district, people, terms, server, guest, name)
   }
 }
 
