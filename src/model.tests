@@ -1,10 +1,14 @@
 // Compares whole quotes with a plain model that's written from the spec, and calls none of the
 // library's functions. The districts are small, so that people, minimums and tiers often overlap.
 import ./amounts { Usd }
-import ./inventory { Device, Inventory, Job, Server, VirtualMachine }
-import ./pricing { Percent, Pricing, VolumeTier }
-import ./quote
-import ./servers { GuestTerms, GuestUnit, HostTerms, HostUnit, ServerTerms }
+import ./devices { DeviceCount }
+import ./inventory { Device, Inventory, Job, Name, Server, VirtualMachine }
+import ./pricing { Order, Percent, Pricing, VolumeTier }
+import ./quote { Line }
+import ./servers {
+  Guest, GuestCount, GuestTerms, GuestUnit, HostCount, HostTerms, HostUnit, Method, Reason,
+  ServerChoice, ServerTerms,
+}
 import ./staff { Fraction, PartTime, StaffTerms }
 import ./terms { Measure, Product, Terms }
 
@@ -26,74 +30,121 @@ fn Prices.pricing(self) -> Pricing {
   }
 }
 
-// The cents that it costs to buy packs until there are `needed` licenses.
-fn Prices.cost(self, needed: Int) -> Int {
-  var bought = 0, cents = 0
+// Buys packs until there are `needed` licenses, and expects `order` to have done the same. Returns
+// the cost in cents.
+fn Prices.expect_order(self, order: Order, needed: Int) -> Int {
+  var packs = 0, bought = 0, listed = 0
   while bought < needed {
+    packs += 1
     bought += @pack_size
-    cents += @cents
+    listed += @cents
   }
 
-  volume = @tiers.filter(tier => tier.0 <= bought).map(tier => tier.1.units).max() else 0
-  for hundredths in [volume, @education.units] { cents -= (cents * hundredths + 5000) / 10_000 }
+  percent = @tiers.filter(tier => tier.0 <= bought).map(tier => tier.1.units).max() else 0
+  volume = (listed * percent + 5000) / 10_000
+  education = ((listed - volume) * @education.units + 5000) / 10_000
+  cents = listed - volume - education
+
+  expect order.pricing == @pricing()
+  expect (order.required, order.packs, order.supplied) == (needed, packs, bought)
+  expect (order.list_price.units, order.volume_percent.units) == (listed, percent)
+  expect (order.volume_discount.units, order.education_discount.units) == (volume, education)
+  expect order.total.units == cents
   cents
 }
 
-fn quoted_cents(district: Inventory, measure: Measure, prices: Prices) -> Int {
+// In twelfths of a cent, since every pack size divides 12.
+fn Prices.exact_price(self, licenses: Int) -> Int { licenses * @cents * 12 / @pack_size }
+
+fn Prices.shown_price(self, licenses: Int) -> Usd { Usd.units((@exact_price(licenses) + 6) / 12) }
+
+fn only_line(district: Inventory, measure: Measure, prices: Prices) -> Line {
   product = Product { vendor: "Acme", measure, pricing: prices.pricing() }
-  quote.make(district, Terms { products: Map.of_pairs([("app", product)]) }).total.units
+  quoted = quote.make(district, Terms { products: Map.of_pairs([("app", product)]) })
+  expect quoted.total == quoted.lines["app"].total
+  quoted.lines["app"]
 }
 
-fn software(has_app: Bool) -> List<inventory.Name> {
+fn software(has_app: Bool) -> List<Name> {
   if has_app { ["app"] } else { [] }
 }
 
-data Row { person: Few, is_shouted: Bool, hours: Some, has_app: Bool }
+data Row { person: Few, school: Few, is_shouted: Bool, hours: Some, has_app: Bool }
 type Weighting = whole | by_hours | two_thirds
+data StaffRule { full_time: Some, weighting: Weighting }
 
-test "staff quotes match the model" (
-  rows: List<Row>,
-  full_time: Some,
-  weighting: Weighting,
-  prices: Prices,
-) {
-  // A license is 3 * full_time shares, which makes every weight whole.
-  var shares = 0
-  for person in 1..=4 {
-    own = rows.filter(row => row.person == person)
-    if not own.any(row => row.has_app) { continue }
-    hours = own.sum(row => Int(row.hours))
-    shares += match weighting {
-      :by_hours if hours < full_time => 3 * hours
-      :two_thirds if hours < full_time => 2 * full_time
-      else => 3 * full_time
-    }
+fn Row.job(self) -> Job {
+  Job {
+    id: if @is_shouted { "P{@person} " } else { "p{@person}" },
+    school: if @is_shouted { " SCHOOL{@school}" } else { "School{@school}" },
+    weekly_hours: inventory.Hours(@hours),
+    software: software(@has_app),
   }
+}
 
-  var needed = 0
-  while needed * 3 * full_time < shares { needed += 1 }
-
-  staff = rows.map(row => Job {
-    id: if row.is_shouted { "P{row.person} " } else { "p{row.person}" },
-    school: "School {row.hours}",
-    weekly_hours: inventory.Hours(row.hours),
-    software: software(row.has_app),
-  })
-
-  part_time: PartTime = match weighting {
+fn StaffRule.terms(self) -> StaffTerms {
+  part_time: PartTime = match @weighting {
     :whole => :in_full
     :by_hours => :pro_rata
     :two_thirds => :fraction(Fraction { numerator: 2, denominator: 3 })
   }
 
-  measure = Measure.staff(StaffTerms { full_time_hours: inventory.Hours(full_time), part_time })
-  expect quoted_cents(Inventory { staff }, measure, prices) == prices.cost(needed)
+  StaffTerms { full_time_hours: inventory.Hours(@full_time), part_time }
+}
+
+fn expect_staff_line(line: Line, rows: [Row], rule: StaffRule, prices: Prices) {
+  :staff(it) = line.licensing else panic("the line should count staff")
+
+  // This many shares make every weight whole.
+  shares_per_license = 3 * rule.full_time
+  var people = 0, shares = 0
+  for person in 1..=4 {
+    own = rows.filter(row => row.person == person)
+    if not own.any(row => row.has_app) { continue }
+    hours = own.sum(row => Int(row.hours))
+    weight = match rule.weighting {
+      :by_hours if hours < rule.full_time => 3 * hours
+      :two_thirds if hours < rule.full_time => 2 * rule.full_time
+      else => shares_per_license
+    }
+
+    // An id or a school is shown as it was first typed.
+    var schools = List<Name>()
+    for at, row in own {
+      if own[..at].all(earlier => earlier.school != row.school) { schools.push(row.job().school) }
+    }
+
+    counted = it.count.people["p{person}"]
+    expect (counted.id, counted.schools) == (own[0].job().id, schools)
+    expect counted.weekly_hours == inventory.Hours(hours)
+    expect counted.parts * shares_per_license == weight * it.count.parts_per_license
+    people += 1
+    shares += weight
+  }
+
+  var needed = 0
+  while needed * shares_per_license < shares { needed += 1 }
+
+  expect (it.count.terms, it.count.people.size, it.count.licenses) == (rule.terms(), people, needed)
+  expect it.count.parts * shares_per_license == shares * it.count.parts_per_license
+  expect line.total.units == prices.expect_order(it.order, needed)
+}
+
+test "staff quotes match the model" (rows: List<Row>, rule: StaffRule, prices: Prices) {
+  district = Inventory { staff: rows.map(row => row.job()) }
+  expect_staff_line(only_line(district, :staff(rule.terms()), prices), rows, rule, prices)
 }
 
 data Host { processors: Few, cores: Some, has_app: Bool, guests: List<(Some, Bool)> }
 
-fn Host.guest_cores(self) -> List<Int> {
-  @guests.filter(guest => guest.1).map(guest => Int(guest.0))
+// The virtual machines with the product, on the server at position `at`.
+fn Host.guests_with_app(self, at: Int) -> List<Guest> {
+  var found = List<Guest>()
+  for number, (cores, has_app) in @guests {
+    if has_app { found.push(Guest { id: "v{at}.{number}", cores }) }
+  }
+
+  found
 }
 
 fn server_list(hosts: [Host]) -> List<Server> {
@@ -120,13 +171,33 @@ fn server_list(hosts: [Host]) -> List<Server> {
   servers
 }
 
+fn expect_device_line(line: Line, laptops: [Bool], hosts: [Host], prices: Prices) {
+  :device(it) = line.licensing else panic("the line should count devices")
+  var count = DeviceCount { devices: [], servers: [], virtual_machines: [] }
+  for at, has_app in laptops {
+    if has_app { count.devices.push("d{at}") }
+  }
+
+  for at, host in hosts {
+    if host.has_app { count.servers.push("s{at}") }
+    for guest in host.guests_with_app(at) { count.virtual_machines.push(guest.id) }
+  }
+
+  needed = count.devices.size + count.servers.size + count.virtual_machines.size
+  expect it.count == count
+  expect line.total.units == prices.expect_order(it.order, needed)
+}
+
 test "device quotes match the model" (laptops: List<Bool>, hosts: List<Host>, prices: Prices) {
-  needed = laptops.count(has_app => has_app)
-    + hosts.sum(host => Int(host.has_app) + host.guest_cores().size)
-  devices =
-    List.filled_by(laptops.size, at => Device { id: "d{at}", software: software(laptops[at]) })
-  district = Inventory { devices, servers: server_list(hosts) }
-  expect quoted_cents(district, :device, prices) == prices.cost(needed)
+  district = Inventory {
+    devices: List.filled_by(laptops.size, at => Device {
+      id: "d{at}",
+      software: software(laptops[at]),
+    }),
+    servers: server_list(hosts),
+  }
+
+  expect_device_line(only_line(district, :device, prices), laptops, hosts, prices)
 }
 
 data HostRule { unit: HostUnit, per_processor: Some, per_server: Some, covers: Few? }
@@ -147,65 +218,113 @@ fn GuestRule.terms(self, prices: Prices?) -> GuestTerms {
   }
 }
 
-fn HostRule.needed(self, host: Host) -> Int {
-  one_set = match @unit {
-    :core => max(host.processors * max(Int(host.cores), @per_processor), @per_server)
-    :processor => host.processors
-    :server => 1
-  }
-
-  var needed = 0, uncovered = host.guest_cores().size + Int(host.has_app)
-  while uncovered > 0 {
-    needed += one_set
-    uncovered -= Int(@covers else return needed)
-  }
-
-  needed
-}
-
-fn GuestRule.needed(self, host: Host) -> Int {
-  host.guest_cores().sum(cores => if @unit is :core { max(cores, @least) } else { 1 })
-}
-
-// Returns none if some installation can't be covered.
-fn model_server_cost(hosts: [Host], offer: Offer, prices: Prices) -> Int? {
-  match offer {
-    :hosts(rule) => prices.cost(hosts.sum(host => rule.needed(host)))
-    :guests(_) if hosts.any(host => host.has_app) => none
-    :guests(rule) => prices.cost(hosts.sum(host => rule.needed(host)))
-    :both(host_rule, guest_rule, own_prices) => {
-      guest_prices = own_prices else prices
-      var for_hosts = 0, for_guests = 0
-      for host in hosts {
-        // In twelfths of a cent, since every pack size divides 12.
-        whole = host_rule.needed(host) * prices.cents * 12 / prices.pack_size
-        apart = guest_rule.needed(host) * guest_prices.cents * 12 / guest_prices.pack_size
-        if host.has_app or whole <= apart {
-          for_hosts += host_rule.needed(host)
-        } else {
-          for_guests += guest_rule.needed(host)
-        }
-      }
-
-      if own_prices is none { return prices.cost(for_hosts + for_guests) }
-      prices.cost(for_hosts) + guest_prices.cost(for_guests)
-    }
-  }
-}
-
-test "server quotes match the model" (hosts: List<Host>, offer: Offer, prices: Prices) {
-  measure = Measure.server(match offer {
+fn Offer.terms(self) -> ServerTerms {
+  match self {
     :hosts(rule) => ServerTerms { per_host: rule.terms() }
     :guests(rule) => ServerTerms { per_virtual_machine: rule.terms(none) }
     :both(host, guest, own) => ServerTerms {
       per_host: host.terms(),
       per_virtual_machine: guest.terms(own),
     }
-  })
+  }
+}
 
+fn HostRule.working(self, host: Host, installations: Int, prices: Prices) -> HostCount {
+  licenses_per_set = match @unit {
+    :core => max(host.processors * max(Int(host.cores), @per_processor), @per_server)
+    :processor => host.processors
+    :server => 1
+  }
+
+  var sets = 1
+  while @covers is some(covers) and sets * covers < installations { sets += 1 }
+  licenses = sets * licenses_per_set
+  HostCount { licenses_per_set, sets, licenses, list_price: prices.shown_price(licenses) }
+}
+
+fn GuestRule.working(self, guests: [Guest], prices: Prices) -> GuestCount {
+  each_guest: List<amounts.Count> =
+    guests.map(guest => if @unit is :core { max(Int(guest.cores), @least) } else { 1 })
+  licenses = each_guest.sum()
+  GuestCount { each_guest, licenses, list_price: prices.shown_price(licenses) }
+}
+
+fn Offer.choice(self, host: Host, at: Int, prices: Prices) -> ServerChoice {
+  guests = host.guests_with_app(at)
+  installations = guests.size + Int(host.has_app)
+  var per_host: HostCount? = none, per_virtual_machine: GuestCount? = none
+  var method = Method.per_host, reason = Reason.only_method
+  match self {
+    :hosts(rule) => per_host = rule.working(host, installations, prices)
+    :guests(rule) => {
+      per_virtual_machine = rule.working(guests, prices)
+      method = :per_virtual_machine
+    }
+    :both(rule, _, _) if host.has_app => {
+      per_host = rule.working(host, installations, prices)
+      reason = :installed_on_host
+    }
+    :both(host_rule, guest_rule, own_prices) => {
+      guest_prices = own_prices else prices
+      whole = host_rule.working(host, installations, prices)
+      apart = guest_rule.working(guests, guest_prices)
+      saving = prices.exact_price(whole.licenses) - guest_prices.exact_price(apart.licenses)
+      per_host = whole
+      per_virtual_machine = apart
+      method = if saving > 0 { :per_virtual_machine } else { :per_host }
+      reason = if saving == 0 { :same_price } else { :cheaper }
+    }
+  }
+
+  licenses = if method is :per_host { per_host?.licenses } else { per_virtual_machine?.licenses }
+  ServerChoice {
+    id: "s{at}",
+    processors: host.processors,
+    cores_per_processor: host.cores,
+    is_installed_on_host: host.has_app,
+    guests,
+    per_host,
+    per_virtual_machine,
+    method,
+    reason,
+    licenses: licenses else panic("the method that's taken has been counted"),
+  }
+}
+
+fn expect_server_line(line: Line, hosts: [Host], offer: Offer, prices: Prices) {
+  :server(it) = line.licensing else panic("the line should count servers")
+  var choices = List<ServerChoice>(), for_hosts = 0, for_guests = 0
+  for at, host in hosts {
+    if not host.has_app and host.guests_with_app(at).is_empty() { continue }
+    choice = offer.choice(host, at, prices)
+    if choice.method is :per_host {
+      for_hosts += choice.licenses
+    } else {
+      for_guests += choice.licenses
+    }
+
+    choices.push(choice)
+  }
+
+  expect (it.count.terms, it.count.servers) == (offer.terms(), choices)
+  expect (it.count.host_licenses, it.count.guest_licenses) == (for_hosts, for_guests)
+  if offer is :both(_, _, some(guest_prices)) {
+    guest_order = it.guest_order else panic("the virtual machines should have their own order")
+    expect line.total.units
+      == prices.expect_order(it.order, for_hosts)
+        + guest_prices.expect_order(guest_order, for_guests)
+  } else {
+    expect it.guest_order is none
+    expect line.total.units == prices.expect_order(it.order, for_hosts + for_guests)
+  }
+}
+
+test "server quotes match the model" (hosts: List<Host>, offer: Offer, prices: Prices) {
   district = Inventory { servers: server_list(hosts) }
-  match model_server_cost(hosts, offer, prices) {
-    some(cents) => expect quoted_cents(district, measure, prices) == cents
-    none => expect quoted_cents(district, measure, prices) fails :wrong_measure(_)
+  measure = Measure.server(offer.terms())
+  if offer is :guests(_) and hosts.any(host => host.has_app) {
+    expect only_line(district, measure, prices) fails :wrong_measure(_)
+  } else {
+    expect_server_line(only_line(district, measure, prices), hosts, offer, prices)
   }
 }
