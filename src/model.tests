@@ -147,6 +147,10 @@ fn Host.guests_with_app(self, at: Int) -> List<Guest> {
   found
 }
 
+fn device_list(laptops: [Bool]) -> List<Device> {
+  List.filled_by(laptops.size, at => Device { id: "d{at}", software: software(laptops[at]) })
+}
+
 fn server_list(hosts: [Host]) -> List<Server> {
   var servers = List<Server>()
   for at, host in hosts {
@@ -189,14 +193,7 @@ fn expect_device_line(line: Line, laptops: [Bool], hosts: [Host], prices: Prices
 }
 
 test "device quotes match the model" (laptops: List<Bool>, hosts: List<Host>, prices: Prices) {
-  district = Inventory {
-    devices: List.filled_by(laptops.size, at => Device {
-      id: "d{at}",
-      software: software(laptops[at]),
-    }),
-    servers: server_list(hosts),
-  }
-
+  district = Inventory { devices: device_list(laptops), servers: server_list(hosts) }
   expect_device_line(only_line(district, :device, prices), laptops, hosts, prices)
 }
 
@@ -326,5 +323,105 @@ test "server quotes match the model" (hosts: List<Host>, offer: Offer, prices: P
     expect only_line(district, measure, prices) fails :wrong_measure(_)
   } else {
     expect_server_line(only_line(district, measure, prices), hosts, offer, prices)
+  }
+}
+
+data Site { rows: List<Row>, laptops: List<Bool>, hosts: List<Host> }
+type Selling = per_staff(StaffRule) | per_device | per_server(Offer)
+
+// One of several products. `pattern` is repeated along the records, to say which have it.
+data Deal { selling: Selling, prices: Prices, pattern: [Bool; 5] }
+
+// Some products, on the same people and machines.
+data District { site: Site, deals: List<Deal> } where deals.size <= 6
+
+// Returns `site` with this product as its only one, installed just where its terms can count it.
+fn Deal.alone(self, take site: Site) -> Site {
+  (on_staff, on_laptops, on_hosts, on_guests) = match @selling {
+    :per_staff(_) => (true, false, false, false)
+    :per_device => (false, true, true, true)
+    :per_server(offer) => (false, false, offer is not :guests(_), true)
+  }
+
+  for at, edit row in site.rows { row.has_app = on_staff and @pattern[at % 5] }
+  for at, edit has_app in site.laptops { has_app = on_laptops and @pattern[at % 5] }
+  for at, edit host in site.hosts {
+    host.has_app = on_hosts and @pattern[at % 5]
+    for number, edit guest in host.guests {
+      guest.1 = on_guests and @pattern[(at + 1 + number) % 5]
+    }
+  }
+
+  site
+}
+
+// The names don't sort into the order in which the terms list them.
+const product_names: List<Name> = ["Mail", "Backup", "mail", "Zip", "Mail Pro", "Atlas"]
+
+fn District.inventory(self) -> Inventory {
+  // Each starts with no software.
+  var staff = @site.rows.map(row => Job { ..row.job(), software: [] })
+  var devices = device_list(@site.laptops.map(_ => false))
+  var servers = server_list(@site.hosts.map(host => Host {
+    ..host,
+    has_app: false,
+    guests: host.guests.map(guest => (guest.0, false)),
+  }))
+
+  for index, deal in @deals {
+    name = product_names[index]
+    own = deal.alone(@site)
+    for at, row in own.rows {
+      if row.has_app { staff[at].software.push(name) }
+    }
+
+    for at, has_app in own.laptops {
+      if has_app { devices[at].software.push(name) }
+    }
+
+    for at, host in own.hosts {
+      if host.has_app { servers[at].software.push(name) }
+      for number, (_, has_app) in host.guests {
+        if has_app { servers[at].virtual_machines[number].software.push(name) }
+      }
+    }
+  }
+
+  Inventory { staff, devices, servers }
+}
+
+fn District.terms(self) -> Terms {
+  var products = Map<Name, Product>()
+  for index, deal in @deals {
+    measure: Measure = match deal.selling {
+      :per_staff(rule) => :staff(rule.terms())
+      :per_device => :device
+      :per_server(offer) => :server(offer.terms())
+    }
+
+    products[product_names[index]] = Product {
+      vendor: "Vendor{index % 2}",
+      measure,
+      pricing: deal.prices.pricing(),
+    }
+  }
+
+  Terms { products }
+}
+
+test "among several products, each matches the model as if it were alone" (district: District) {
+  quoted = quote.make(district.inventory(), district.terms())
+  expect quoted.lines.keys() == product_names[..district.deals.size]
+  expect quoted.total.units == quoted.lines.values().sum(line => line.total.units)
+
+  for index, deal in district.deals {
+    line = quoted.lines[product_names[index]]
+    own = deal.alone(district.site)
+    expect line.vendor == "Vendor{index % 2}"
+    match deal.selling {
+      :per_staff(rule) => expect_staff_line(line, own.rows, rule, deal.prices)
+      :per_device => expect_device_line(line, own.laptops, own.hosts, deal.prices)
+      :per_server(offer) => expect_server_line(line, own.hosts, offer, deal.prices)
+    }
   }
 }
