@@ -149,6 +149,13 @@ test "virtual machines with their own pricing get their own order" with scenario
   })
 }
 
+test "a device count names each kind of machine" with scenarios {
+  with_tool(() => {
+    output = run_quote(two_servers, app_terms(per_device)).stdout
+    expect output.contains("Per device: 0 devices + 1 server + 3 virtual machines = 4 licenses\n")
+  })
+}
+
 test "server terms that make no sense are refused" with scenarios {
   (terms_json, problem) = each(
     (`{}`, ": needs per_host, or else per_virtual_machine with no pricing of its own"),
@@ -226,6 +233,59 @@ test "a file that's missing or malformed exits with 2" with scenarios {
 
 const example_inventory: [u8] = embed "../example/inventory.json"
 const example_terms: [u8] = embed "../example/terms.json"
+
+test "the example's quote explains each of its products" with scenarios {
+  expected = """
+    Office Suite (Papermill)
+      Per staff: 3 people = 3 licenses
+        1 person at more than one school, counted once
+        2 full-time, at 35 hours a week or more = 2
+        1 part-time, 12.5 hours in all / 35 hours = about 0.36
+        Together about 2.36, rounded up to 3
+      Order: 3 needed, 3 packs of 1 = 3 licenses (0 spare)
+        List price, at $72.00 a pack  $216.00
+        Education discount, 40%       -$86.40
+        Cost                          $129.60
+
+    Antivirus (Moat)
+      Per device: 2 devices + 1 virtual machine = 3 licenses
+      Order: 3 needed, 1 pack of 5 = 5 licenses (2 spare)
+        List price, at $99.95 a pack  $99.95
+        Cost                          $99.95
+
+    Database (Rowhouse)
+      Per server: 2 servers = 16 licenses for hosts + 5 for virtual machines
+        district-1: licensed as a whole, which is cheaper at list price
+          As a whole: 16 licenses, listed at $7,200.00
+            2 processors of 6 cores, at least 8 a processor, at least 16 a server = 16
+            3 installations, with no limit
+          By virtual machine: 20 licenses, listed at $9,000.00
+            grades: 8 cores, at least 4 = 8
+            payroll: 8 cores, at least 4 = 8
+            meals: 2 cores, at least 4 = 4
+        oak-1: licensed by virtual machine, which is cheaper at list price
+          As a whole: 16 licenses, listed at $7,200.00
+            1 processor of 8 cores, at least 8 a processor, at least 16 a server = 16
+            1 installation, with no limit
+          By virtual machine: 5 licenses, listed at $2,250.00
+            library: 5 cores, at least 4 = 5
+      Order: 21 needed, 11 packs of 2 = 22 licenses (1 spare)
+        List price, at $900.00 a pack   $9,900.00
+        Volume discount, 10%             -$990.00
+        Education discount, 25%        -$2,227.50
+        Cost                            $6,682.50
+
+    Office Suite    $129.60
+    Antivirus        $99.95
+    Database      $6,682.50
+    Total         $6,912.05
+    """
+  with_tool(() => {
+    write_file("inventory.json", example_inventory)
+    write_file("terms.json", example_terms)
+    expect run_command("inventory.json terms.json") == printed(expected)
+  })
+}
 
 test "the example's quote as JSON names who and what was counted" with scenarios {
   with_tool(() => {

@@ -333,7 +333,7 @@ type Selling = per_staff(StaffRule) | per_device | per_server(Offer)
 data Deal { selling: Selling, prices: Prices, pattern: [Bool; 5] }
 
 // Some products, on the same people and machines.
-data District { site: Site, deals: List<Deal> } where deals.size <= 6
+pub data District { site: Site, deals: List<Deal> } where deals.size <= 6
 
 // Returns `site` with this product as its only one, installed just where its terms can count it.
 fn Deal.alone(self, take site: Site) -> Site {
@@ -358,7 +358,7 @@ fn Deal.alone(self, take site: Site) -> Site {
 // The names don't sort into the order in which the terms list them.
 const product_names: List<Name> = ["Mail", "Backup", "mail", "Zip", "Mail Pro", "Atlas"]
 
-fn District.inventory(self) -> Inventory {
+pub fn District.inventory(self) -> Inventory {
   // Each starts with no software.
   var staff = @site.rows.map(row => Job { ..row.job(), software: [] })
   var devices = device_list(@site.laptops.map(_ => false))
@@ -390,7 +390,7 @@ fn District.inventory(self) -> Inventory {
   Inventory { staff, devices, servers }
 }
 
-fn District.terms(self) -> Terms {
+pub fn District.terms(self) -> Terms {
   var products = Map<Name, Product>()
   for index, deal in @deals {
     measure: Measure = match deal.selling {

@@ -1,0 +1,128 @@
+// The quote's data is proved, so these check that the printed quote shows that data, each figure in
+// its place.
+import json
+import ./model { District }
+import ./quote as quoting
+
+const around_a_figure = ascii_set("$,%-()")
+
+// Returns every word of `text` that's a number, in hundredths.
+fn figures_in(text: Str) -> List<Int> {
+  text.replace("/", " ").words().filter_map(word => {
+    Hundredths.read(word.trim_chars(around_a_figure).replace(",", ""))?.units
+  })
+}
+
+fn whole(counts: [Int]) -> List<Int> { counts.map(count => count * 100) }
+
+// A minimum of 0 isn't shown.
+fn minimums(cores: [Int]) -> List<Int> { whole(cores.filter(it => it > 0)) }
+
+fn staff_figures(count: StaffCount) -> List<Int> {
+  everyone = count.people.values()
+  full_week = count.terms.full_time_hours.units
+  part_timers = everyone.filter(person => person.weekly_hours.units < full_week)
+  full_timers = everyone.size - part_timers.size
+  travelers = everyone.count(person => person.schools.size >= 2)
+  together = (count.parts * 100).ceil_div(count.parts_per_license)
+
+  var figures = whole([everyone.size, count.licenses])
+  if travelers > 0 { figures += whole([travelers]) }
+  figures.extend([full_timers * 100, full_week, full_timers * 100, part_timers.size * 100])
+  match count.terms.part_time {
+    :in_full => {}
+    :pro_rata => figures.extend([part_timers.sum(person => person.weekly_hours.units), full_week])
+    :fraction(share) => figures += whole([share.numerator, share.denominator])
+  }
+
+  // The two groups that are shown add up to the weight that's shown.
+  figures.extend([together - full_timers * 100, together, count.licenses * 100])
+  figures
+}
+
+fn device_figures(count: DeviceCount) -> List<Int> {
+  others = [count.servers.size, count.virtual_machines.size].filter(size => size > 0)
+  whole([count.devices.size]) + whole(others) + whole([count.devices.size + others.sum()])
+}
+
+fn host_figures(server: ServerChoice, count: HostCount, terms: HostTerms) -> List<Int> {
+  var figures: List<Int> = [count.licenses * 100, count.list_price.units]
+  figures += match terms.unit {
+    :core => whole([server.processors, server.cores_per_processor])
+      + minimums([terms.minimum_cores_per_processor, terms.minimum_cores])
+    :processor => whole([server.processors])
+    :server => whole([1])
+  }
+
+  figures += whole([count.licenses_per_set, server.guests.size + Int(server.is_installed_on_host)])
+  if terms.installations_covered is some(limit) {
+    figures += whole([limit, count.sets, count.licenses_per_set])
+  }
+
+  figures
+}
+
+fn guest_figures(server: ServerChoice, count: GuestCount, terms: GuestTerms) -> List<Int> {
+  var figures: List<Int> = [count.licenses * 100, count.list_price.units]
+  for at, guest in server.guests {
+    figures += whole([if terms.unit is :core { guest.cores } else { 1 }])
+    figures += minimums([terms.minimum_cores]) + whole([count.each_guest[at]])
+  }
+
+  figures
+}
+
+fn server_figures(licensing: ServerLicensing) -> List<Int> {
+  count = licensing.count
+  var figures = whole([count.servers.size, count.host_licenses, count.guest_licenses])
+  for server in count.servers {
+    if server.per_host is some(it) and count.terms.per_host is some(host) {
+      figures += host_figures(server, it, host)
+    }
+
+    if server.per_virtual_machine is some(it) and count.terms.per_virtual_machine is some(guest) {
+      figures += guest_figures(server, it, guest)
+    }
+  }
+
+  figures += order_figures(licensing.order)
+  if licensing.guest_order is some(order) { figures += order_figures(order) }
+  figures
+}
+
+fn order_figures(order: Order) -> List<Int> {
+  if order.required == 0 { return [] }
+  spare = order.supplied - order.required
+  var figures = whole([order.required, order.packs, order.pricing.pack_size, order.supplied, spare])
+  figures.extend([order.pricing.pack_price.units, order.list_price.units])
+  for (percent, amount) in [
+    (order.volume_percent, order.volume_discount),
+    (order.pricing.education_percent, order.education_discount),
+  ] {
+    if percent > 0 { figures.extend([percent.units, amount.units]) }
+  }
+
+  figures.push(order.total.units)
+  figures
+}
+
+test "every printed figure is the quote's own" (district: District) {
+  quoted = quoting.make(district.inventory(), district.terms())
+  var figures = List<Int>()
+  for _, line in quoted.lines {
+    figures += match line.licensing {
+      :staff(it) => staff_figures(it.count) + order_figures(it.order)
+      :device(it) => device_figures(it.count) + order_figures(it.order)
+      :server(it) => server_figures(it)
+    }
+  }
+
+  for _, line in quoted.lines { figures.push(line.total.units) }
+  figures.push(quoted.total.units)
+  expect figures_in(quote(quoted)) == figures
+}
+
+test "the quote's JSON reads back as the same quote" (district: District) {
+  quoted = quoting.make(district.inventory(), district.terms())
+  expect json.decode_strict<Quote>(json.encode(quoted)) == quoted
+}
