@@ -163,6 +163,18 @@ test "server terms that make no sense are refused" with scenarios {
       `{"per_host": {"unit": "server", "minimum_cores": 4}}`,
       ".per_host: can have minimum cores only if its unit is core",
     ),
+    (
+      `{"per_host": {"unit": "processor", "minimum_cores_per_processor": 4}}`,
+      ".per_host: can have minimum cores only if its unit is core",
+    ),
+    (
+      `{"per_virtual_machine": {"unit": "virtual_machine", "minimum_cores": 4}}`,
+      ".per_virtual_machine: can have minimum cores only if its unit is core",
+    ),
+    (
+      `{"per_virtual_machine": {"unit": "core", "pricing": {"pack_price": 1}}}`,
+      ": needs per_host, or else per_virtual_machine with no pricing of its own",
+    ),
   )
   with_tool(() => {
     expect run_quote("\{}", app_terms(`{"server": ` + terms_json + "}"))
@@ -228,6 +240,67 @@ test "a file that's missing or malformed exits with 2" with scenarios {
     )
     expect run_quote(`{}`, app_terms(per_device, `{"pack_price": 1, "education_percent": 101}`))
       == stopped(2, "terms.json: products.App.pricing.education_percent: must be 0 to 100")
+  })
+}
+
+test "each kind of refusal says what's wrong, on one line" with scenarios {
+  teacher = `{"staff": [{"id": "t", "school": "Elm", "weekly_hours": 1, "software": ["App"]}]}`
+  guest = `{"servers": [{"id": "s", "processors": 1, "cores_per_processor": 1, `
+    + `"virtual_machines": [{"id": "v", "cores": 1, "software": ["App"]}]}]}`
+  per_staff = `{"staff": {"full_time_hours": 35, "part_time": "in_full"}}`
+  with_tool(() => {
+    expect run_quote(teacher, app_terms(per_device))
+      == stopped(1, `person "t" has "App", whose terms can't cover a person`)
+    expect run_quote(guest, app_terms(per_staff))
+      == stopped(1, `virtual machine "v" has "App", whose terms can't cover a virtual machine`)
+    expect run_quote(two_servers, app_terms(per_device, `{"pack_price": 90000000000000000}`))
+      == stopped(1, `the counts or amounts are too large to add up, at "App"`)
+    expect run_quote(`{"devices": [{"id": "a\nb"}, {"id": "a\nb"}]}`, app_terms(per_device))
+      == stopped(1, `more than one machine has the id "a\x0ab"`)
+  })
+}
+
+test "a job has more than 0 hours a week, and at most 168" with scenarios {
+  (hours, exit_code) = each(("0", 2), ("0.01", 0), ("0.015", 2), ("168", 0), ("168.01", 2))
+  district = `{"staff": [{"id": "a", "school": "Elm", "weekly_hours": ` + hours + "}]}"
+  with_tool(() => {
+    expect run_quote(district, app_terms(per_device)).exit_code == exit_code
+  })
+}
+
+test "a machine without processors or cores is refused" with scenarios {
+  (field, place) = each(
+    (`"processors": 2`, "processors"),
+    (`"cores_per_processor": 6`, "cores_per_processor"),
+    (`"cores": 2`, "virtual_machines[0].cores"),
+  )
+  district = two_servers.replace(field, field[..field.size - 1] + "0")
+  with_tool(() => {
+    expect run_quote(district, app_terms(per_device))
+      == stopped(2, "inventory.json: servers[0].{place}: must be at least 1")
+  })
+}
+
+test "a part-time weight can't be more than one license" with scenarios {
+  (numerator, exit_code) = each(("0", 2), ("1", 0), ("3", 0), ("4", 2))
+  measure = `{"staff": {"full_time_hours": 35, "part_time": {"fraction": {"numerator": `
+    + numerator
+    + `, "denominator": 3}}}}`
+  with_tool(() => {
+    expect run_quote(`{}`, app_terms(measure)).exit_code == exit_code
+  })
+}
+
+// Keeping just one of the two would silently lose installations or terms.
+test "a field or a product that's given twice is refused" with scenarios {
+  product = `"App": {"vendor": "Acme", "measure": "device", "pricing": {"pack_price": 1}}`
+  with_tool(() => {
+    expect run_quote(
+      `{"devices": [{"id": "a", "software": ["App"], "software": []}]}`,
+      app_terms(per_device),
+    ) == stopped(2, "inventory.json: devices[0].software: appears twice")
+    expect run_quote(`{}`, `{"products": {` + product + ", " + product + "}}")
+      == stopped(2, "terms.json: products.App: appears twice")
   })
 }
 

@@ -32,5 +32,14 @@ expect_text err "isn't in the terms"
 expect_exit 2 "$PROGRAM" missing.json terms.json
 expect_text err 'no such file or folder'
 
+expect_exit 2 "$PROGRAM" inventory.json
+expect_text err 'too few arguments'
+
+# A quote that was cut short mustn't pass for a whole one.
+if [ -w /dev/full ]; then
+  expect_exit 3 sh -c '"$PROGRAM" inventory.json terms.json > /dev/full'
+  expect_text err 'the output is incomplete'
+fi
+
 expect_exit 0 "$PROGRAM" --help
 expect_text out usage
