@@ -1,8 +1,10 @@
 // The quote's data is proved, so these check that the printed quote shows that data, each figure in
 // its place.
 import json
+import ./inventory
 import ./model { District }
 import ./quote as quoting
+import ./staff
 
 const around_a_figure = ascii_set("$,%-()")
 
@@ -120,6 +122,20 @@ test "every printed figure is the quote's own" (district: District) {
   for _, line in quoted.lines { figures.push(line.total.units) }
   figures.push(quoted.total.units)
   expect figures_in(quote(quoted)) == figures
+}
+
+test "a weight is rounded up to two places, and says so only if that changed it" {
+  (hours_worked, shown): (inventory.WeeklyHours, Str) = each(
+    (0.01, "about 0.01"),
+    (0.4, "0.01"),
+    (10, "0.25"),
+    (10.01, "about 0.26"),
+    (39.99, "about 1"),
+  )
+  job = inventory.Job { id: "a", school: "Elm", weekly_hours: hours_worked, software: ["app"] }
+  terms = staff.StaffTerms { full_time_hours: 40, part_time: :pro_rata }
+  expect staff_rows(terms.count(staff.people([job]), "app")).last()
+    == "  Together {shown}, rounded up to 1"
 }
 
 test "the quote's JSON reads back as the same quote" (district: District) {
