@@ -292,8 +292,12 @@ proof fn rounding_keeps_order(
   claim if is_no_dearer(licenses, pricing, other, other_pricing) { price <= other_price }
 
   sizes = pricing.pack_size * other_pricing.pack_size
+
+  // One price was rounded up by at most half a cent.
   prove (2 * price.units - 1) * sizes
     <= 2 * licenses * pricing.pack_price.units * other_pricing.pack_size
+
+  // The other was rounded down by less than half a cent.
   prove (2 * other_price.units + 1) * sizes
     > 2 * other * other_pricing.pack_price.units * pricing.pack_size
 }
