@@ -66,16 +66,28 @@ fn main() {
 
 ## What's proved
 These hold for every quote that `quote.make` returns.
+- It has one line for each product in the terms, in their order, with that product's vendor.
 - Every listed installation is in its product's count, and the order supplies that count.
-- A per-device count is the number of machines that have the product.
-- Jobs with the same id make one person, with all of their hours. Each person is weighted as the terms say, and the sum is rounded up. It never comes to more licenses than people, or to none when someone has the product.
-- Each server takes a permitted method, with the count that its cores, the minimums and the limit on installations call for. No other method that could cover it is cheaper at list price. Under a per-core method, it never has fewer licenses than the cores that are being licensed.
+- A per-device count is the number of machines that have the product, and names each of them.
+- Jobs with the same id make one person, with all of their hours, and each of their schools once. Each person is weighted as the terms say, and the sum is rounded up. It never comes to more licenses than people, or to none when someone has the product.
+- Each server takes a permitted method, with the count that its cores, the minimums and the limit on installations call for. No other method that could cover it is cheaper at list price, and a tie goes to the whole server. Under a per-core method, it never has fewer licenses than the cores that are being licensed.
+- The working beside each server is right: its processors, cores and virtual machines, the count for each method that could cover it, the sets, each virtual machine's count, and the reason. Each method's list price is right to the nearest cent, and never makes the other method look cheaper.
 - Packs are whole, supply at least the licenses required, and none could be left out.
-- The volume discount is the best that the order reaches, and each discount is right to the nearest cent. An order costs between zero and its list price, and the orders add up to the total.
+- The volume discount is the best that the order reaches, and the education discount comes off what's left. Each is right to the nearest cent. An order costs between zero and its list price, and the orders add up to the total.
+
+These hold for every call of it.
+- It refuses exactly when a machine's id is repeated, an installation has no terms that can count it, or a count or an amount doesn't fit in 64 bits (NOTES.md says which). Every other district gets a quote.
+- A refusal names a fault that's really there. If the total is too large, it's only proved to name one of the products.
+- It doesn't crash or hang, as long as there's enough memory.
+
+The proofs start at an `Inventory` and `Terms`, and stop at the `Quote` or the refusal. They take two ids, or two schools, to be the same when `unicode.name_key` says so, and rely on what Stet's own libraries claim.
 
 ## What's only tested
-- Reading the files, and all that's printed, including the reason given for a server's method and the prices shown for its two methods.
-- That ids which differ only in case or surrounding spaces are the same, and that a repeated machine is refused.
-- That a sound district gets a quote and not a refusal or a crash. Generated districts are compared with a plain model, and a script quotes 100,000 people, 500,000 devices and 2,000 servers, which takes the command about a second and 600 MB.
+- Reading the files, the exit codes, and all that's printed, including that printing doesn't crash. For generated districts, each printed figure is compared with the quote's data, and the JSON is read back. The wording has fixed examples.
+- That ids or schools which differ only in case or surrounding spaces are the same, and that each is shown as it was first typed.
+- Time and memory. A script quotes 100,000 people, 500,000 devices and 2,000 servers, and checks the counts. Measured by hand, that takes the command about a second and 600 MB.
 
-The ranges of the numbers in the input are checked as they're read.
+As a second check on the claims, generated districts with up to six products are compared with a plain model, down to each person, machine and amount.
+
+## What's checked at run time
+The ranges of the numbers in the input, that names aren't blank, and that a product's terms make sense are checked as the files are read. A program that builds such a value itself, out of range, panics there.
