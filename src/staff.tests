@@ -25,6 +25,10 @@ test "someone at two schools is one person, however their id is typed" {
     == [("Zoë", ["Elm", "Oak"], 60)]
 }
 
+test "an id that kept its roster file's byte-order mark is the same person" {
+  expect counted(:in_full, [job("E101", 20), job("\u{feff}E101", 20, "Oak")]).licenses == 1
+}
+
 test "hours at a school without the product still make someone full-time" {
   elsewhere = Job { id: "a", school: "Oak", weekly_hours: 20 }
   expect counted(a_third, [job("a", 20), elsewhere]).parts == 3
