@@ -15,7 +15,7 @@
 7. A district is refused only for a repeated machine, an installation that can't be covered, or a number that's too large, and the refusal names a fault that's really there.
 
 ## Other rules
-- Ids are compared without regard to case or surrounding spaces. Product names have to match the terms exactly.
+- Ids and schools are compared without regard to case, surrounding spaces or invisible characters, and a name with nothing visible is blank. Product names have to match the terms exactly.
 - Two people who share an id, even a placeholder such as "TBD", count as one.
 - Devices, servers and virtual machines share one set of ids, and a repeated id is refused. So a virtual machine belongs to one server, and moving among a cluster's hosts isn't priced.
 - A job has more than 0 hours a week, and at most 168. Hours, prices and percentages have at most two decimal places.

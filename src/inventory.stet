@@ -3,7 +3,26 @@ import json { Json }
 import unicode
 import ./amounts { Positive }
 
-pub type Name = Text where not it.is_blank(), "can't be blank"
+pub type Name = Text where is_visible(it), "can't be blank"
+
+fn is_visible(text: Str) -> Bool {
+  for char in text.chars {
+    if not char.is_space() and not unicode.is_default_ignorable(char) { return true }
+  }
+
+  false
+}
+
+// Two ids, or two schools, are the same if they have the same key. It ignores case, surrounding
+// spaces, and the invisible characters that come with exported or pasted text.
+pub fn match_key(name: Str) -> Text {
+  var shown = ""
+  for char in name.chars {
+    if not unicode.is_default_ignorable(char) { shown.push_char(char) }
+  }
+
+  unicode.name_key(shown)
+}
 
 pub type Hours = Decimal(2)
 pub type WeeklyHours = Hours where 0 < it <= 168
@@ -32,7 +51,7 @@ pub fn Server.guests_with(self, product: Name) -> List<VirtualMachine> {
   @virtual_machines.filter(guest => guest.software.has(product))
 }
 
-// Returns the first id that a second machine also has, ignoring case and surrounding spaces.
+// Returns the first id that a second machine also has, however it's typed.
 pub fn Inventory.repeated_machine_id(self) -> Name? {
   claim if result is some(id) { is_repeated(self, id) } else { has_distinct_machines(self) }
 
@@ -40,26 +59,24 @@ pub fn Inventory.repeated_machine_id(self) -> Name? {
   ids = @devices.map(it => it.id) + @servers.map(it => it.id) + guests.map(it => it.id)
   var seen = Set<Text>()
   for at, id in ids {
-    invariant ids[..at].all_distinct(it => unicode.name_key(it))
-    invariant every key: Text {
-      seen.has(key) == ids[..at].any(it => unicode.name_key(it) == key)
-    }
+    invariant ids[..at].all_distinct(it => match_key(it))
+    invariant every key: Text { seen.has(key) == ids[..at].any(it => match_key(it) == key) }
 
-    if not seen.add(unicode.name_key(id)) { return id }
+    if not seen.add(match_key(id)) { return id }
   }
 
   none
 }
 
 pub spec fn has_distinct_machines(district: Inventory) -> Bool {
-  machine_ids(district).all_distinct(id => unicode.name_key(id))
+  machine_ids(district).all_distinct(id => match_key(id))
 }
 
 // Whether a machine has `id`, and an earlier one has an id that counts as the same.
 pub spec fn is_repeated(district: Inventory, id: Name) -> Bool {
   ids = machine_ids(district)
   any at in 0..ids.size {
-    ids[at] == id and ids[..at].any(earlier => unicode.name_key(earlier) == unicode.name_key(id))
+    ids[at] == id and ids[..at].any(earlier => match_key(earlier) == match_key(id))
   }
 }
 

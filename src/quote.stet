@@ -2,10 +2,9 @@
 part quote_rules
 
 import json { Json }
-import unicode
 import ./amounts { Price }
 import ./devices { DeviceCount }
-import ./inventory { Inventory, Name, Server, VirtualMachine }
+import ./inventory { Inventory, Name, Server, VirtualMachine, match_key }
 import ./pricing { Order, Pricing }
 import ./servers { ServerCount }
 import ./staff { Person, StaffCount }

@@ -24,7 +24,7 @@ spec fn covers_everything(quoted: Quote, district: Inventory) -> Bool {
 
 spec fn covers_person(line: Line?, id: Name) -> Bool {
   line?.licensing is some(:staff(it))
-    and it.count.people.has(unicode.name_key(id))
+    and it.count.people.has(match_key(id))
     and it.order.supplied * it.count.parts_per_license >= it.count.parts
 }
 

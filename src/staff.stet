@@ -1,7 +1,6 @@
 // Counts the licenses for a product that's sold per member of staff.
-import unicode
 import ./amounts { Count, Positive }
-import ./inventory { Hours, Job, Name, WeeklyHours }
+import ./inventory { Hours, Job, Name, WeeklyHours, match_key }
 
 pub data Fraction { numerator: Positive, denominator: Positive }
   where numerator <= denominator, "can't be more than one license"
@@ -29,8 +28,7 @@ pub data StaffCount {
   licenses: Count,
 }
 
-// Merges the rosters into one person for each id. Schools type the same id in different ways, so
-// the key ignores case and surrounding spaces.
+// Merges the rosters into one person for each id, however each school typed it.
 pub fn people(roster: [Job]) -> Map<Text, Person> {
   claim is_merged(result, roster)
   claim are_schools_merged(result, roster)
@@ -40,7 +38,7 @@ pub fn people(roster: [Job]) -> Map<Text, Person> {
     invariant is_merged(merged, roster[..at])
     invariant are_schools_merged(merged, roster[..at])
 
-    key = unicode.name_key(job.id)
+    key = match_key(job.id)
     if edit merged.get(key) is some(person) {
       person.add_job(job)
     } else {
@@ -57,10 +55,8 @@ pub fn people(roster: [Job]) -> Map<Text, Person> {
 }
 
 fn Person.add_job(edit self, job: Job) {
-  school_key = unicode.name_key(job.school)
-  if not @schools.any(school => unicode.name_key(school) == school_key) {
-    @schools.push(job.school)
-  }
+  school_key = match_key(job.school)
+  if not @schools.any(school => match_key(school) == school_key) { @schools.push(job.school) }
 
   @weekly_hours += job.weekly_hours
   @software.extend(job.software)
@@ -133,18 +129,15 @@ fn StaffTerms.parts(self, weekly_hours: TotalHours) -> Positive {
 // all their jobs.
 pub spec fn is_merged(everyone: Map<Text, Person>, roster: [Job]) -> Bool {
   (every job in roster {
-    everyone.get(unicode.name_key(job.id)) is some(person)
+    everyone.get(match_key(job.id)) is some(person)
       and every name in job.software { person.software.has(name) }
   })
     and every key, person in everyone {
-      key == unicode.name_key(person.id)
-        and person.weekly_hours.units == roster.sum(job => if unicode.name_key(job.id) == key {
-          job.weekly_hours.units
-        } else {
-          0
-        })
+      key == match_key(person.id)
+        and person.weekly_hours.units
+          == roster.sum(job => if match_key(job.id) == key { job.weekly_hours.units } else { 0 })
         and every name in person.software {
-          any job in roster { unicode.name_key(job.id) == key and job.software.has(name) }
+          any job in roster { match_key(job.id) == key and job.software.has(name) }
         }
     }
 }
@@ -152,19 +145,17 @@ pub spec fn is_merged(everyone: Map<Text, Person>, roster: [Job]) -> Bool {
 // Whether each person has the schools of all their jobs, once each, and no others.
 pub spec fn are_schools_merged(everyone: Map<Text, Person>, roster: [Job]) -> Bool {
   (every job in roster {
-    everyone.get(unicode.name_key(job.id)) is some(person)
-      and has_school(person.schools, job.school)
+    everyone.get(match_key(job.id)) is some(person) and has_school(person.schools, job.school)
   })
     and every key, person in everyone {
-      person.schools.all_distinct(school => unicode.name_key(school))
-        and every school in person.schools {
-          any job in roster { unicode.name_key(job.id) == key and job.school == school }
-        }
+      person.schools.all_distinct(school => match_key(school)) and every school in person.schools {
+        any job in roster { match_key(job.id) == key and job.school == school }
+      }
     }
 }
 
 spec fn has_school(schools: [Name], school: Name) -> Bool {
-  any listed in schools { unicode.name_key(listed) == unicode.name_key(school) }
+  any listed in schools { match_key(listed) == match_key(school) }
 }
 
 // Whether `count` has just the people with the product, each weighted as the terms say, and the
