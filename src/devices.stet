@@ -1,22 +1,34 @@
 // Counts the licenses for a product that's sold per device. A server or a virtual machine that has
 // it counts as a device too.
 import ./amounts { Count }
+import ./holders { Holders }
 import ./inventory { Inventory, Name }
+import ./servers { has_product }
 
 // The ids of the machines that have the product. Each needs one license.
 pub data DeviceCount { devices: List<Name>, servers: List<Name>, virtual_machines: List<Name> }
 
-pub fn count(district: Inventory, product: Name) -> DeviceCount {
+pub fn count(
+  district: Inventory,
+  on_devices: Holders,
+  on_servers: Holders,
+  product: Name,
+) -> DeviceCount {
+  proved require on_devices.are_found(product, district.devices, it => it.software.has(product))
+  proved require on_servers.are_found(product, district.servers, it => has_product(it, product))
+
   claim is_counted(result, district, product)
 
-  var virtual_machines = List<Name>()
-  for server in district.servers {
+  var hosts = List<Name>(), virtual_machines = List<Name>()
+  for at in on_servers.of(product) {
+    server = district.servers[at]
+    if server.software.has(product) { hosts.push(server.id) }
     virtual_machines += server.guests_with(product).map(it => it.id)
   }
 
   DeviceCount {
-    devices: district.devices.filter(it => it.software.has(product)).map(it => it.id),
-    servers: district.servers.filter(it => it.software.has(product)).map(it => it.id),
+    devices: on_devices.of(product).map(at => district.devices[at].id),
+    servers: hosts,
     virtual_machines,
   }
 }

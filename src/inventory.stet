@@ -51,6 +51,11 @@ pub fn Server.guests_with(self, product: Name) -> List<VirtualMachine> {
   @virtual_machines.filter(guest => guest.software.has(product))
 }
 
+// The products on the server itself and on its virtual machines, with any repeats.
+pub fn Server.all_software(self) -> List<Name> {
+  @software + @virtual_machines.flat_map(guest => guest.software)
+}
+
 // Returns the first id that a second machine also has, however it's typed.
 pub fn Inventory.repeated_machine_id(self) -> Name? {
   claim if result is some(id) { is_repeated(self, id) } else { has_distinct_machines(self) }

@@ -4,6 +4,7 @@ part quote_rules
 import json { Json }
 import ./amounts { Price }
 import ./devices { DeviceCount }
+import ./holders { Holders }
 import ./inventory { Inventory, Name, Server, VirtualMachine, match_key }
 import ./pricing { Order, Pricing }
 import ./servers { ServerCount }
@@ -35,6 +36,9 @@ pub type Refusal =
   | wrong_measure(Installation)
   | too_large(product: Name)
 
+// Who and what has each product. A server has the products of its virtual machines too.
+data Installed { people: Holders, devices: Holders, servers: Holders }
+
 pub fn make(district: Inventory, terms: Terms) -> Quote {
   claim never panics
   claim terminates
@@ -65,6 +69,7 @@ pub fn make(district: Inventory, terms: Terms) -> Quote {
   check_installations(district, terms)
 
   people = staff.people(district.staff)
+  installed = find_installed(district, people)
   var lines = Map<Name, Line>(), total: Price = 0
   for name, product in terms.products {
     invariant every done, line in lines {
@@ -83,7 +88,9 @@ pub fn make(district: Inventory, terms: Terms) -> Quote {
     invariant total.units + cents_for(district, people, _rest.entry_list())
       == cents_for(district, people, terms.products.entry_list())
 
-    line = make_line(district, people, name, product) catch _ { fail Refusal.too_large(name) }
+    line = make_line(district, people, installed, name, product) catch _ {
+      fail Refusal.too_large(name)
+    }
 
     // The lines that are left can only add to the total.
     prove total.units + line.total.units <= cents_for(district, people, terms.products.entry_list())
@@ -122,7 +129,25 @@ fn check_software(terms: Terms, software: [Name], place: Place, id: Name) {
   }
 }
 
-fn make_line(district: Inventory, people: Map<Text, Person>, name: Name, product: Product) -> Line {
+fn find_installed(district: Inventory, people: Map<Text, Person>) -> Installed {
+  claim every name: Name { is_found(result, district, people, name) }
+
+  Installed {
+    people: Holders(people.entry_list(), entry => entry.value.software),
+    devices: Holders(district.devices, device => device.software),
+    servers: Holders(district.servers.map(server => server.all_software()), software => software),
+  }
+}
+
+fn make_line(
+  district: Inventory,
+  people: Map<Text, Person>,
+  installed: Installed,
+  name: Name,
+  product: Product,
+) -> Line {
+  proved require is_found(installed, district, people, name)
+
   claim if succeeds { is_priced(result, district, people, name, product) }
   claim if succeeds {
     result.total.units == line_cents(district, people, name, product)
@@ -133,17 +158,18 @@ fn make_line(district: Inventory, people: Map<Text, Person>, name: Name, product
   Product { vendor, measure, pricing } = product
   match measure {
     :staff(staff_terms) => {
-      count = staff_terms.count(people, name)
+      count = staff_terms.count(people, installed.people, name)
       order = pricing.order(count.licenses)
       Line { vendor, total: order.total, licensing: :staff(StaffLicensing { count, order }) }
     }
     :device => {
-      count = devices.count(district, name)
+      count = devices.count(district, installed.devices, installed.servers, name)
       order = pricing.order(count.licenses())
       Line { vendor, total: order.total, licensing: :device(DeviceLicensing { count, order }) }
     }
     :server(server_terms) => {
-      licensing = order_for_servers(server_terms.count(pricing, district.servers, name), pricing)
+      count = server_terms.count(pricing, district.servers, installed.servers, name)
+      licensing = order_for_servers(count, pricing)
       total = amounts.add_prices(licensing.order.total, licensing.guest_order?.total else 0)
       Line { vendor, total, licensing: :server(licensing) }
     }

@@ -62,6 +62,18 @@ spec fn machines(count: DeviceCount) -> Int {
   count.devices.size + count.servers.size + count.virtual_machines.size
 }
 
+// Whether `installed` leads to just the people and the machines that have the product.
+spec fn is_found(
+  installed: Installed,
+  district: Inventory,
+  people: Map<Text, Person>,
+  name: Name,
+) -> Bool {
+  installed.people.are_found(name, people.entry_list(), it => it.value.software.has(name))
+    and installed.devices.are_found(name, district.devices, it => it.software.has(name))
+    and installed.servers.are_found(name, district.servers, it => servers.has_product(it, name))
+}
+
 // Whether `line` counts the product as its terms say, and orders that count from their vendor at
 // their prices.
 spec fn is_priced(

@@ -3,6 +3,7 @@
 part server_rules
 
 import ./amounts { Count, Positive, Price }
+import ./holders { Holders }
 import ./inventory { Name, Server, VirtualMachine }
 import ./pricing { Pricing }
 
@@ -63,7 +64,14 @@ pub data ServerCount {
 }
 
 // Chooses a method for each server that has the product. `pricing` is the product's.
-pub fn ServerTerms.count(self, pricing: Pricing, servers: [Server], product: Name) -> ServerCount {
+pub fn ServerTerms.count(
+  self,
+  pricing: Pricing,
+  servers: [Server],
+  holders: Holders,
+  product: Name,
+) -> ServerCount {
+  proved require holders.are_found(product, servers, server => has_product(server, product))
   require @per_host is not none or every server in servers { not server.software.has(product) }
 
   claim if succeeds { is_counted(result, self, pricing, servers, product) }
@@ -82,9 +90,8 @@ pub fn ServerTerms.count(self, pricing: Pricing, servers: [Server], product: Nam
   claim succeeds == count_fits(self, pricing, servers, product)
 
   var choices = List<ServerChoice>(), host_licenses: Count = 0, guest_licenses: Count = 0
-  for server in servers {
-    if not server.software.has(product) and server.guests_with(product).is_empty() { continue }
-    choice = @choose(pricing, server, product)
+  for at in holders.of(product) {
+    choice = @choose(pricing, servers[at], product)
     match choice.method {
       :per_host => host_licenses = amounts.add(host_licenses, choice.licenses)
       :per_virtual_machine => guest_licenses = amounts.add(guest_licenses, choice.licenses)

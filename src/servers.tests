@@ -10,8 +10,13 @@ fn server(processors: Positive, cores_per_processor: Positive, guests: [Positive
   Server { id: "s", processors, cores_per_processor, virtual_machines }
 }
 
+fn counted(terms: ServerTerms, pricing: Pricing, hosts: [Server]) -> ServerCount {
+  holders = Holders(hosts.map(host => host.all_software()), software => software)
+  terms.count(pricing, hosts, holders, "app")
+}
+
 fn chosen(terms: ServerTerms, host: Server) -> (Method, Reason, Int) {
-  choice = terms.count(two_packs, [host], "app").servers[0]
+  choice = counted(terms, two_packs, [host]).servers[0]
   (choice.method, choice.reason, choice.licenses)
 }
 
@@ -67,12 +72,12 @@ test "a method's list price is shown to the nearest cent, with half a cent round
   (pack_size, pack_price, shown): (Positive, Price, Price) =
     each((2, 0.05, 0.03), (3, 1, 0.33), (3, 2, 0.67), (201, 1, 0))
   pricing = Pricing { pack_size, pack_price }
-  choice = flat_terms(:server, pricing).count(pricing, [server(2, 8, [1])], "app").servers[0]
+  choice = counted(flat_terms(:server, pricing), pricing, [server(2, 8, [1])]).servers[0]
   expect (choice.per_host?.list_price, choice.per_virtual_machine?.list_price) == (shown, shown)
 }
 
 test "each server is chosen by itself, and one without the product is left out" {
-  count = either.count(two_packs, [server(2, 8, [5]), server(2, 8, []), server(2, 8, [20])], "app")
+  count = counted(either, two_packs, [server(2, 8, [5]), server(2, 8, []), server(2, 8, [20])])
   expect (count.servers.size, count.host_licenses, count.guest_licenses) == (2, 16, 5)
 }
 

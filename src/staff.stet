@@ -1,5 +1,6 @@
 // Counts the licenses for a product that's sold per member of staff.
 import ./amounts { Count, Positive }
+import ./holders { Holders }
 import ./inventory { Hours, Job, Name, WeeklyHours, match_key }
 
 pub data Fraction { numerator: Positive, denominator: Positive }
@@ -63,7 +64,18 @@ fn Person.add_job(edit self, job: Job) {
 }
 
 // Weights everyone who has the product, and rounds up once, for the whole district.
-pub fn StaffTerms.count(self, everyone: Map<Text, Person>, product: Name) -> StaffCount {
+pub fn StaffTerms.count(
+  self,
+  everyone: Map<Text, Person>,
+  holders: Holders,
+  product: Name,
+) -> StaffCount {
+  proved require holders.are_found(
+    product,
+    everyone.entry_list(),
+    it => it.value.software.has(product),
+  )
+
   claim if succeeds { is_counted(result, self, everyone, product) }
 
   claim if succeeds { result.licenses == licenses_needed(self, everyone, product) }
@@ -74,24 +86,10 @@ pub fn StaffTerms.count(self, everyone: Map<Text, Person>, product: Name) -> Sta
   claim if succeeds and not result.people.is_empty() { result.licenses >= 1 }
 
   var counted = Map<Text, WeightedPerson>(), parts: Count = 0
-  for key, person in everyone {
-    invariant every other, who in everyone {
-      counted.has(other) == (not _rest.has(other) and who.software.has(product))
-    }
-
-    invariant every other, weighted in counted {
-      is_weighted(weighted, @parts_per_license(), self, everyone.get(other))
-    }
-
-    invariant parts == counted.values().sum(weighted => weighted.parts)
-    invariant parts + parts_needed(self, _rest.entry_list(), product)
-      == parts_needed(self, everyone.entry_list(), product)
-    invariant counted.size <= parts <= counted.size * @parts_per_license()
-
-    if not person.software.has(product) { continue }
-    Person { id, schools, weekly_hours, .. } = person
+  for at in holders.of(product) {
+    Person { id, schools, weekly_hours, .. } = everyone.value_at(at)
     weight = @parts(weekly_hours)
-    counted[key] = WeightedPerson { id, schools, weekly_hours, parts: weight }
+    counted[everyone.key_at(at)] = WeightedPerson { id, schools, weekly_hours, parts: weight }
     parts = amounts.add(parts, weight)
   }
 

@@ -5,7 +5,9 @@ fn job(id: Name, weekly_hours: WeeklyHours, school: Name = "Elm") -> Job {
 }
 
 fn counted(part_time: PartTime, roster: [Job]) -> StaffCount {
-  StaffTerms { full_time_hours: 40, part_time }.count(people(roster), "app")
+  everyone = people(roster)
+  holders = Holders(everyone.values(), person => person.software)
+  StaffTerms { full_time_hours: 40, part_time }.count(everyone, holders, "app")
 }
 
 test "part-time people are weighted, and the sum is rounded up once" {
