@@ -20,12 +20,35 @@ pub fn count(
   claim is_counted(result, district, product)
 
   var hosts = List<Name>(), virtual_machines = List<Name>()
-  for at in on_servers.of(product) {
+  spec running = district.servers.filter(it => has_product(it, product))
+  for done, at in on_servers.of(product) {
+    invariant hosts == running[..done].filter(it => it.software.has(product)).map(it => it.id)
+    invariant virtual_machines.size == running[..done].sum(
+      server => server.virtual_machines.count(it => it.software.has(product))
+    )
+    invariant every server in running[..done] {
+      every it in server.virtual_machines {
+        if it.software.has(product) { virtual_machines.has(it.id) }
+      }
+    }
+
     server = district.servers[at]
+    prove server == running[done]
     if server.software.has(product) { hosts.push(server.id) }
     virtual_machines += server.guests_with(product).map(it => it.id)
   }
 
+  proof filter_is(district.servers, it => has_product(it, product))
+  proof filter_sum(
+    district.servers,
+    it => has_product(it, product),
+    server => server.virtual_machines.count(it => it.software.has(product)),
+  )
+  prove hosts.size == district.servers.count(it => it.software.has(product))
+  prove virtual_machines.size
+    == district.servers.sum(server => server.virtual_machines.count(it => it.software.has(product)))
+  prove on_devices.of(product).map(at => district.devices[at].id)
+    == district.devices.filter(it => it.software.has(product)).map(it => it.id)
   DeviceCount {
     devices: on_devices.of(product).map(at => district.devices[at].id),
     servers: hosts,

@@ -1,7 +1,6 @@
 // The quote's data is proved, so these check that the printed quote shows that data, each figure in
 // its place.
 import json
-import ./holders { Holders }
 import ./inventory
 import ./model { District }
 import ./quote as quoting
@@ -135,8 +134,8 @@ test "a weight is rounded up to two places, and says so only if that changed it"
   )
   job = inventory.Job { id: "a", school: "Elm", weekly_hours: hours_worked, software: ["app"] }
   terms = staff.StaffTerms { full_time_hours: 40, part_time: :pro_rata }
-  holders = Holders([job], it => it.software)
-  expect staff_rows(terms.count(staff.people([job]), holders, "app")).last()
+  everyone = staff.people([job])
+  expect staff_rows(terms.count(everyone, staff.find_holders(everyone), "app")).last()
     == "  Together {shown}, rounded up to 1"
 }
 

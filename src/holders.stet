@@ -38,14 +38,36 @@ fn Holders.add(edit self, at: Size, software: [Name]) {
 
 pub fn Holders.of(self, product: Name) -> [Size] { @positions.get(product) else [] }
 
-// Whether the product's positions pick out just the records that pass `has_product`, in order.
+// Whether the product has the positions of just the records that pass `has_product`, in order.
 pub spec fn Holders.are_found<T: Exact>(
   self,
   product: Name,
   records: [T],
   has_product: fn(T) -> Bool,
 ) -> Bool {
-  positions = @of(product)
-  positions.all(at => at < records.size)
-    and identical(positions.map(at => records[at]), records.filter(has_product))
+  @of(product) == positions_where(records, has_product)
+}
+
+pub spec fn positions_where<T: Exact>(records: [T], is_wanted: fn(T) -> Bool) -> [Int] {
+  claim every at in result { 0 <= at < records.size }
+  claim result.size == records.filter(is_wanted).size
+  claim every n in 0..result.size { identical(records[result[n]], records.filter(is_wanted)[n]) }
+
+  if records.size == 0 { return [] }
+  last = records.size - 1
+  earlier = positions_where(records[..last], is_wanted)
+  if is_wanted(records[last]) { earlier + [last] } else { earlier }
+}
+
+pub proof fn same_positions<T: Exact, U: Exact>(
+  a: [T],
+  f: fn(T) -> Bool,
+  b: [U],
+  g: fn(U) -> Bool,
+) {
+  require a.size == b.size, every at in 0..a.size { f(a[at]) == g(b[at]) }
+
+  claim positions_where(a, f) == positions_where(b, g)
+
+  if a.size > 0 { same_positions(a[..a.size - 1], f, b[..b.size - 1], g) }
 }

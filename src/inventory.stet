@@ -53,6 +53,11 @@ pub fn Server.guests_with(self, product: Name) -> List<VirtualMachine> {
 
 // The products on the server itself and on its virtual machines, with any repeats.
 pub fn Server.all_software(self) -> List<Name> {
+  claim every product: Name {
+    result.has(product)
+      == (@software.has(product) or @virtual_machines.any(guest => guest.software.has(product)))
+  }
+
   @software + @virtual_machines.flat_map(guest => guest.software)
 }
 

@@ -36,7 +36,7 @@ pub type Refusal =
   | wrong_measure(Installation)
   | too_large(product: Name)
 
-// Who and what has each product. A server has the products of its virtual machines too.
+// Who and what has each product.
 data Installed { people: Holders, devices: Holders, servers: Holders }
 
 pub fn make(district: Inventory, terms: Terms) -> Quote {
@@ -133,9 +133,9 @@ fn find_installed(district: Inventory, people: Map<Text, Person>) -> Installed {
   claim every name: Name { is_found(result, district, people, name) }
 
   Installed {
-    people: Holders(people.entry_list(), entry => entry.value.software),
+    people: staff.find_holders(people),
     devices: Holders(district.devices, device => device.software),
-    servers: Holders(district.servers.map(server => server.all_software()), software => software),
+    servers: servers.find_holders(district.servers),
   }
 }
 

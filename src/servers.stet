@@ -3,7 +3,7 @@
 part server_rules
 
 import ./amounts { Count, Positive, Price }
-import ./holders { Holders }
+import ./holders { Holders, same_positions }
 import ./inventory { Name, Server, VirtualMachine }
 import ./pricing { Pricing }
 
@@ -63,6 +63,24 @@ pub data ServerCount {
   guest_licenses: Count,
 }
 
+// A server has the products of its virtual machines too.
+pub fn find_holders(servers: [Server]) -> Holders {
+  claim every product: Name {
+    result.are_found(product, servers, server => has_product(server, product))
+  }
+
+  software = servers.map(server => server.all_software())
+  found = Holders(software, names => names)
+  prove every product: Name {
+    found.are_found(product, servers, server => has_product(server, product))
+  } by {
+    prove found.are_found(product, software, names => names.has(product))
+    same_positions(software, names => names.has(product), servers, it => has_product(it, product))
+  }
+
+  found
+}
+
 // Chooses a method for each server that has the product. `pricing` is the product's.
 pub fn ServerTerms.count(
   self,
@@ -90,7 +108,29 @@ pub fn ServerTerms.count(
   claim succeeds == count_fits(self, pricing, servers, product)
 
   var choices = List<ServerChoice>(), host_licenses: Count = 0, guest_licenses: Count = 0
-  for at in holders.of(product) {
+  spec running = servers.filter(server => has_product(server, product))
+  proof filter_is(servers, server => has_product(server, product))
+  prove every method: Method {
+    licenses_needed(method, self, pricing, servers, product)
+      == licenses_needed(method, self, pricing, running, product)
+  }
+
+  for done, at in holders.of(product) {
+    invariant choices.size == done
+    invariant every n in 0..done {
+      is_chosen(choices[n], self, pricing, running[n], product)
+        and is_explained(choices[n], self, pricing, running[n], product)
+    }
+
+    invariant every server in running[..done] { server_fits(self, pricing, server, product) }
+    invariant every n in 0..done { choices[n].licenses >= 1 }
+    invariant host_licenses == licenses_by(:per_host, choices)
+    invariant guest_licenses == licenses_by(:per_virtual_machine, choices)
+    invariant host_licenses == licenses_needed(:per_host, self, pricing, running[..done], product)
+    invariant guest_licenses
+      == licenses_needed(:per_virtual_machine, self, pricing, running[..done], product)
+
+    prove servers[at] == running[done] and has_product(servers[at], product)
     choice = @choose(pricing, servers[at], product)
     match choice.method {
       :per_host => host_licenses = amounts.add(host_licenses, choice.licenses)
@@ -111,6 +151,7 @@ fn ServerTerms.choose(self, pricing: Pricing, server: Server, product: Name) -> 
 
   claim if has_product(server, product) { succeeds == server_fits(self, pricing, server, product) }
   claim if succeeds { result.method == best_method(self, pricing, server, product) }
+  claim if succeeds and has_product(server, product) { result.licenses >= 1 }
 
   // The prices that are shown never make the other method look cheaper than the one that's taken.
   claim if succeeds and (result.per_host, result.per_virtual_machine) is (some(host), some(guest)) {

@@ -11,8 +11,7 @@ fn server(processors: Positive, cores_per_processor: Positive, guests: [Positive
 }
 
 fn counted(terms: ServerTerms, pricing: Pricing, hosts: [Server]) -> ServerCount {
-  holders = Holders(hosts.map(host => host.all_software()), software => software)
-  terms.count(pricing, hosts, holders, "app")
+  terms.count(pricing, hosts, find_holders(hosts), "app")
 }
 
 fn chosen(terms: ServerTerms, host: Server) -> (Method, Reason, Int) {

@@ -38,6 +38,7 @@ pub fn people(roster: [Job]) -> Map<Text, Person> {
   for at, job in roster {
     invariant is_merged(merged, roster[..at])
     invariant are_schools_merged(merged, roster[..at])
+    invariant every _, person in merged { person.weekly_hours.units <= at * 168_00 }
 
     key = match_key(job.id)
     if edit merged.get(key) is some(person) {
@@ -63,6 +64,14 @@ fn Person.add_job(edit self, job: Job) {
   @software.extend(job.software)
 }
 
+pub fn find_holders(everyone: Map<Text, Person>) -> Holders {
+  claim every product: Name {
+    result.are_found(product, everyone.entry_list(), it => it.value.software.has(product))
+  }
+
+  Holders(everyone.entry_list(), it => it.value.software)
+}
+
 // Weights everyone who has the product, and rounds up once, for the whole district.
 pub fn StaffTerms.count(
   self,
@@ -86,7 +95,26 @@ pub fn StaffTerms.count(
   claim if succeeds and not result.people.is_empty() { result.licenses >= 1 }
 
   var counted = Map<Text, WeightedPerson>(), parts: Count = 0
-  for at in holders.of(product) {
+  spec licensed = everyone.entry_list().filter(it => it.value.software.has(product))
+  proof filter_is(everyone.entry_list(), it => it.value.software.has(product))
+  prove licensed.all_distinct(it => it.key)
+  prove parts_needed(self, everyone.entry_list(), product) == parts_needed(self, licensed, product)
+  for done, at in holders.of(product) {
+    invariant every key: Text {
+      counted.has(key) == licensed[..done].any(it => it.key == key)
+    }
+
+    invariant every key, weighted in counted {
+      is_weighted(weighted, @parts_per_license(), self, everyone.get(key))
+    }
+
+    invariant parts == counted.values().sum(weighted => weighted.parts)
+    invariant parts == parts_needed(self, licensed[..done], product)
+    invariant counted.size <= parts <= counted.size * @parts_per_license()
+
+    prove everyone.key_at(at) == licensed[done].key
+      and everyone.value_at(at) == licensed[done].value
+    prove not counted.has(everyone.key_at(at))
     Person { id, schools, weekly_hours, .. } = everyone.value_at(at)
     weight = @parts(weekly_hours)
     counted[everyone.key_at(at)] = WeightedPerson { id, schools, weekly_hours, parts: weight }

@@ -6,8 +6,7 @@ fn job(id: Name, weekly_hours: WeeklyHours, school: Name = "Elm") -> Job {
 
 fn counted(part_time: PartTime, roster: [Job]) -> StaffCount {
   everyone = people(roster)
-  holders = Holders(everyone.values(), person => person.software)
-  StaffTerms { full_time_hours: 40, part_time }.count(everyone, holders, "app")
+  StaffTerms { full_time_hours: 40, part_time }.count(everyone, find_holders(everyone), "app")
 }
 
 test "part-time people are weighted, and the sum is rounded up once" {
