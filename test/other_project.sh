@@ -1,0 +1,17 @@
+#!/bin/sh
+# Adds the library to a new project, as its users would, and uses it from there.
+set -eu
+
+library=$(cd "$(dirname "$0")/.." && pwd)
+scratch=$(mktemp -d)
+trap 'rm -rf "$scratch"' EXIT
+cd "$scratch"
+
+stet new . tool empty
+stet add "$library" district/license_quote
+
+# README.md's example.
+sed -n '/^```stet$/,/^```$/p' "$library/README.md" | grep -v '^```' > src/main.stet
+stet run src/main.stet > out
+grep -F 'Per device: 1 device = 1 license' out
+grep -E '^Total +\$99\.95$' out
