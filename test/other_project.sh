@@ -15,3 +15,14 @@ sed -n '/^```stet$/,/^```$/p' "$library/README.md" | grep -v '^```' > src/main.s
 stet run src/main.stet > out
 grep -F 'Per device: 1 device = 1 license' out
 grep -E '^Total +\$99\.95$' out
+
+# The command's own source, to show that a user of the library can do all that the command does.
+sed 's|^import license_quote|import district/license_quote|' \
+  "$library/src/main.stet" > src/main.stet
+stet needs --fix
+cp "$library"/example/*.json .
+for format in '' --json; do
+  stet run src/main.stet -- $format inventory.json terms.json > theirs
+  "$PROGRAM" $format inventory.json terms.json > ours
+  cmp theirs ours
+done
