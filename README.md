@@ -2,9 +2,9 @@
 
 A Stet library that turns a district's staff, devices and servers into license counts and a quote that explains them, with a small command that drives it.
 
-    stet build
-    tmp/main example/inventory.json example/terms.json
-    tmp/main --json example/inventory.json example/terms.json
+    stet build src/license-quote/main.stet -o tmp/license-quote
+    tmp/license-quote example/inventory.json example/terms.json
+    tmp/license-quote --json example/inventory.json example/terms.json
 
 The quote has the working for each product, and then the totals. Here's part of it:
 
@@ -45,27 +45,23 @@ example/ has one of each file. A field marked ? may be left out, and an unknown 
 - `pricing` has `pack_price` in dollars, `pack_size`? (1 if it's left out), `education_percent`? and `volume_discounts`?, a list such as `[{"from_licenses": 20, "percent": 10}]`.
 
 ## The library
-Only src/main.stet reads or prints anything. From another module in src/:
+Add it to your project with `stet add DIR district/license_quote`, where DIR is this folder. license_quote.stet has all that you can use, and it reads and prints nothing itself.
 
 ```stet
-import ./explain
-import ./inventory { Device, Inventory }
-import ./pricing { Pricing }
-import ./quote
-import ./terms { Product, Terms }
+import district/license_quote { Device, Inventory, Pricing, Product, Terms }
 
 fn main() {
   district = Inventory { devices: [Device { id: "lab-1", software: ["Antivirus"] }] }
   pricing = Pricing { pack_size: 5, pack_price: 99.95 }
   antivirus = Product { vendor: "Moat", measure: :device, pricing }
   offered = Terms { products: Map.of_pairs([("Antivirus", antivirus)]) }
-  quoted = quote.make(district, offered)  // It may fail with a quote.Refusal.
-  Console.print(explain.quote(quoted))
+  quoted = license_quote.make_quote(district, offered)  // It may fail with a Refusal.
+  Console.print(license_quote.explain_quote(quoted))
 }
 ```
 
 ## What's proved
-These hold for every quote that `quote.make` returns.
+These hold for every quote that `make_quote` returns.
 - It has one line for each product in the terms, in their order, with that product's vendor.
 - Every listed installation is in its product's count, and the order supplies that count.
 - A per-device count is the number of machines that have the product, and names each of them.

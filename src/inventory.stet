@@ -47,12 +47,12 @@ pub data Server {
 pub data Inventory { staff: List<Job> = [], devices: List<Device> = [], servers: List<Server> = [] }
 pub Inventory is Json
 
-pub fn Server.guests_with(self, product: Name) -> List<VirtualMachine> {
+internal fn Server.guests_with(self, product: Name) -> List<VirtualMachine> {
   @virtual_machines.filter(guest => guest.software.has(product))
 }
 
 // The products on the server itself and on its virtual machines, with any repeats.
-pub fn Server.all_software(self) -> List<Name> {
+internal fn Server.all_software(self) -> List<Name> {
   claim every product: Name {
     result.has(product)
       == (@software.has(product) or @virtual_machines.any(guest => guest.software.has(product)))
@@ -62,7 +62,7 @@ pub fn Server.all_software(self) -> List<Name> {
 }
 
 // Returns the first id that a second machine also has, however it's typed.
-pub fn Inventory.repeated_machine_id(self) -> Name? {
+internal fn Inventory.repeated_machine_id(self) -> Name? {
   claim if result is some(id) { is_repeated(self, id) } else { has_distinct_machines(self) }
 
   guests = @servers.flat_map(server => server.virtual_machines)

@@ -49,7 +49,7 @@ pub Order is Json
 
 // Orders the fewest packs that supply `required` licenses. The volume discount comes off the list
 // price, and the education discount comes off what's left.
-pub fn Pricing.order(self, required: Count) -> Order {
+internal fn Pricing.order(self, required: Count) -> Order {
   claim if succeeds { result.required == required and result.pricing == self }
   claim if succeeds { result.total.units == order_cents(self, required) }
   claim succeeds == order_fits(self, required)

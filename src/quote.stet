@@ -1,4 +1,4 @@
-// The library's entry point: `quote.make` prices a district's inventory under the vendors' terms.
+// `quote.make` prices a district's inventory under the vendors' terms.
 part quote_rules
 
 import json { Json }

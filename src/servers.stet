@@ -82,7 +82,7 @@ pub fn find_holders(servers: [Server]) -> Holders {
 }
 
 // Chooses a method for each server that has the product. `pricing` is the product's.
-pub fn ServerTerms.count(
+internal fn ServerTerms.count(
   self,
   pricing: Pricing,
   servers: [Server],

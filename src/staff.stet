@@ -73,7 +73,7 @@ pub fn find_holders(everyone: Map<Text, Person>) -> Holders {
 }
 
 // Weights everyone who has the product, and rounds up once, for the whole district.
-pub fn StaffTerms.count(
+internal fn StaffTerms.count(
   self,
   everyone: Map<Text, Person>,
   holders: Holders,

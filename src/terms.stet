@@ -15,7 +15,7 @@ pub table Place   | noun: Str {
   virtual_machine | "virtual machine"
 }
 
-pub fn Measure.can_cover(self, place: Place) -> Bool {
+internal fn Measure.can_cover(self, place: Place) -> Bool {
   match self {
     :staff(_) => place is :person
     :device => place is :device | :server | :virtual_machine

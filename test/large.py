@@ -4,6 +4,10 @@
 import json
 import os
 import subprocess
+import tempfile
+
+scratch = tempfile.TemporaryDirectory()
+os.chdir(scratch.name)
 
 PEOPLE, DEVICES, SERVERS, PRODUCTS_OF_EACH_KIND = 100_000, 500_000, 2_000, 20
 

@@ -5,6 +5,10 @@
 import json
 import os
 import subprocess
+import tempfile
+
+scratch = tempfile.TemporaryDirectory()
+os.chdir(scratch.name)
 
 RECORDS, PRODUCTS_ON_EACH, FEW, MANY = 40_000, 5, 5, 8_000
 MOST_TIMES_SLOWER = 6

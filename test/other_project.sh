@@ -18,7 +18,7 @@ grep -E '^Total +\$99\.95$' out
 
 # The command's own source, to show that a user of the library can do all that the command does.
 sed 's|^import license_quote|import district/license_quote|' \
-  "$library/src/main.stet" > src/main.stet
+  "$library/src/license-quote/main.stet" > src/main.stet
 stet needs --fix
 cp "$library"/example/*.json .
 for format in '' --json; do

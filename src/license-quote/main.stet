@@ -2,11 +2,8 @@
 import cli
 import io
 import json { Json }
+import license_quote { Inventory, Terms, explain_quote, explain_refusal, make_quote }
 import system
-import ./explain
-import ./inventory { Inventory }
-import ./quote
-import ./terms { Terms }
 
 // Works out the software licenses that a school district needs, and what they cost.
 data Options {
@@ -35,14 +32,14 @@ fn read_json<T: Json + Owned>(file: cli.File) -> T {
 fn run(options: Options) {
   district = read_json<Inventory>(options.inventory)
   offered = read_json<Terms>(options.terms)
-  quoted = quote.make(district, offered) catch reason {
-    fail Failure.refused(explain.refusal(reason))
+  quoted = make_quote(district, offered) catch reason {
+    fail Failure.refused(explain_refusal(reason))
   }
 
   output = if options.as_json {
     "{json.pretty(json.encode(quoted))}\n"
   } else {
-    explain.quote(quoted)
+    explain_quote(quoted)
   }
 
   io.with_stdout(printer => printer(output)) catch e {

@@ -304,8 +304,8 @@ test "a field or a product that's given twice is refused" with scenarios {
   })
 }
 
-const example_inventory: [u8] = embed "../example/inventory.json"
-const example_terms: [u8] = embed "../example/terms.json"
+const example_inventory: [u8] = embed "../../example/inventory.json"
+const example_terms: [u8] = embed "../../example/terms.json"
 
 test "the example's quote explains each of its products" with scenarios {
   expected = """
@@ -364,7 +364,9 @@ test "the example's quote as JSON names who and what was counted" with scenarios
   with_tool(() => {
     write_file("inventory.json", example_inventory)
     write_file("terms.json", example_terms)
-    quoted = json.decode_strict<quote.Quote>(run_command("--json inventory.json terms.json").stdout)
+    quoted = json.decode_strict<license_quote.Quote>(
+      run_command("--json inventory.json terms.json").stdout
+    )
     expect quoted.lines.map((name, line) => (name, line.total))
       == [("Office Suite", 129.60), ("Antivirus", 99.95), ("Database", 6682.50)]
     expect quoted.total == 6912.05

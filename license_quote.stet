@@ -1,0 +1,82 @@
+// Works out the software licenses that a school district needs, and what they cost. This module is
+// all that other projects can use: build an Inventory and Terms, and pass them to `make_quote`.
+pub module
+
+import ./src/amounts
+import ./src/devices
+import ./src/explain
+import ./src/inventory
+import ./src/pricing
+import ./src/quote
+import ./src/servers
+import ./src/staff
+import ./src/terms
+
+// Prices the district's inventory under the vendors' terms.
+pub fn make_quote(district: Inventory, offered: Terms) -> Quote fails Refusal {
+  quote.make(district, offered)
+}
+
+// Writes a quote for people to read, with the working behind each count and each amount.
+pub fn explain_quote(quoted: Quote) -> Text { explain.quote(quoted) }
+
+// Says why there's no quote.
+pub fn explain_refusal(reason: Refusal) -> Text { explain.refusal(reason) }
+
+// Names, counts and amounts.
+pub type Name = inventory.Name
+pub type Hours = inventory.Hours
+pub type WeeklyHours = inventory.WeeklyHours
+pub type TotalHours = staff.TotalHours
+pub type Count = amounts.Count
+pub type Positive = amounts.Positive
+pub type Usd = amounts.Usd
+pub type Price = amounts.Price
+pub type Hundredths = pricing.Hundredths
+pub type Percent = pricing.Percent
+
+// What the district has.
+pub type Inventory = inventory.Inventory
+pub type Job = inventory.Job
+pub type Device = inventory.Device
+pub type Server = inventory.Server
+pub type VirtualMachine = inventory.VirtualMachine
+
+// The vendors' terms.
+pub type Terms = terms.Terms
+pub type Product = terms.Product
+pub type Measure = terms.Measure
+pub type StaffTerms = staff.StaffTerms
+pub type PartTime = staff.PartTime
+pub type Fraction = staff.Fraction
+pub type ServerTerms = servers.ServerTerms
+pub type HostTerms = servers.HostTerms
+pub type HostUnit = servers.HostUnit
+pub type GuestTerms = servers.GuestTerms
+pub type GuestUnit = servers.GuestUnit
+pub type Pricing = pricing.Pricing
+pub type VolumeTier = pricing.VolumeTier
+
+// The quote, and its working.
+pub type Quote = quote.Quote
+pub type Line = quote.Line
+pub type Licensing = quote.Licensing
+pub type StaffLicensing = quote.StaffLicensing
+pub type DeviceLicensing = quote.DeviceLicensing
+pub type ServerLicensing = quote.ServerLicensing
+pub type Order = pricing.Order
+pub type StaffCount = staff.StaffCount
+pub type WeightedPerson = staff.WeightedPerson
+pub type DeviceCount = devices.DeviceCount
+pub type ServerCount = servers.ServerCount
+pub type ServerChoice = servers.ServerChoice
+pub type HostCount = servers.HostCount
+pub type GuestCount = servers.GuestCount
+pub type Guest = servers.Guest
+pub type Method = servers.Method
+pub type Reason = servers.Reason
+
+// Why there's no quote.
+pub type Refusal = quote.Refusal
+pub type Installation = quote.Installation
+pub type Place = terms.Place
