@@ -74,7 +74,6 @@ pub fn find_holders(servers: [Server]) -> Holders {
   prove every product: Name {
     found.are_found(product, servers, server => has_product(server, product))
   } by {
-    prove found.are_found(product, software, names => names.has(product))
     same_positions(software, names => names.has(product), servers, it => has_product(it, product))
   }
 
@@ -124,8 +123,10 @@ internal fn ServerTerms.count(
 
     invariant every server in running[..done] { server_fits(self, pricing, server, product) }
     invariant every n in 0..done { choices[n].licenses >= 1 }
-    invariant host_licenses == licenses_by(:per_host, choices)
-    invariant guest_licenses == licenses_by(:per_virtual_machine, choices)
+
+    // Each total is that of the choices so far.
+    invariant (host_licenses, guest_licenses)
+      == (licenses_by(:per_host, choices), licenses_by(:per_virtual_machine, choices))
     invariant host_licenses == licenses_needed(:per_host, self, pricing, running[..done], product)
     invariant guest_licenses
       == licenses_needed(:per_virtual_machine, self, pricing, running[..done], product)

@@ -104,6 +104,7 @@ internal fn StaffTerms.count(
       counted.has(key) == licensed[..done].any(it => it.key == key)
     }
 
+    // Those who are counted so far are weighted as the terms say.
     invariant every key, weighted in counted {
       is_weighted(weighted, @parts_per_license(), self, everyone.get(key))
     }
@@ -114,7 +115,6 @@ internal fn StaffTerms.count(
 
     prove everyone.key_at(at) == licensed[done].key
       and everyone.value_at(at) == licensed[done].value
-    prove not counted.has(everyone.key_at(at))
     Person { id, schools, weekly_hours, .. } = everyone.value_at(at)
     weight = @parts(weekly_hours)
     counted[everyone.key_at(at)] = WeightedPerson { id, schools, weekly_hours, parts: weight }
