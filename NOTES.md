@@ -1,7 +1,10 @@
 # Notes
 
 ## Open questions about the spec
-- **Is "cheaper at list price" judged before or after rounding to packs?** Before. A license costs its share of a pack, and packs are then rounded once for the whole district. So after packs and discounts, another mix of methods can come out cheaper than the quote's.
+- **Should a person whose jobs add up to more than 168 hours a week be refused?** They aren't. So 50 full-time vacancies with the id "TBD" are one person and get one license, with no warning. Refusing would catch that, but would also refuse a traveling nurse whom five schools each list at 40 hours.
+- **Is a row that's repeated exactly a second job?** Yes. So a school's roster that's included twice doubles its hours, and ten half-time people get ten licenses and not five. The alternative is to refuse such a row.
+- **May hosts and virtual machines share licenses when their units differ?** Yes. So if terms count hosts by the core and virtual machines by the machine, and leave out the virtual machines' `pricing`, a 16-core virtual machine costs one core's license. The alternative is to require that `pricing`.
+- **Is "cheaper at list price" judged before or after rounding to packs?** Before. A license costs its share of a pack, and packs are then rounded once for the whole district. So after packs and discounts, another mix of methods can come out cheaper than the quote's. It can be by a lot: two licenses at $9 beat four at $10, even if the first come only in a $900 pack of 100.
 - **If someone works at two schools and has a product at only one, which hours count?** All of their hours in the district, which never buys too few licenses.
 - **What covers an installation that its product's terms can't count,** such as a per-staff product on a laptop? Nothing, so the whole quote is refused, and the message names the installation.
 
@@ -16,7 +19,7 @@
 
 ## Other rules
 - Ids and schools are compared without regard to case, surrounding spaces or invisible characters, and a name with nothing visible is blank. Product names have to match the terms exactly.
-- Two people who share an id, even a placeholder such as "TBD", count as one.
+- Two people who share an id count as one. Leading zeros matter, so "00123" and "123" are two people.
 - Devices, servers and virtual machines share one set of ids, and a repeated id is refused. So a virtual machine belongs to one server, and moving among a cluster's hosts isn't priced.
 - A job has more than 0 hours a week, and at most 168. Hours, prices and percentages have at most two decimal places.
 - Staff weights are added up exactly, and rounded up once for each product. The quote shows them rounded up to two places, with "about" if that isn't exact.

@@ -76,12 +76,13 @@ These hold for every call of it.
 - A refusal names a fault that's really there. If the total is too large, it's only proved to name one of the products.
 - It doesn't crash or hang, as long as there's enough memory.
 
-The proofs start at an `Inventory` and `Terms`, and stop at the `Quote` or the refusal. They take two ids, or two schools, to be the same when `inventory.match_key` says so, and rely on what Stet's own libraries claim.
+The proofs start at an `Inventory` and `Terms`, and stop at the `Quote` or the refusal. They take two ids, or two schools, to be the same when `inventory.match_key` says so, so two people who were given one id are covered as one. They rely on what Stet's own libraries claim.
 
 ## What's only tested
 - Reading the files, the exit codes, and all that's printed, including that printing doesn't crash. For generated districts, each printed figure is compared with the quote's data, and the JSON is read back. The wording has fixed examples.
 - That ids or schools which differ only in case, surrounding spaces or invisible characters are the same, and that each is shown as it was first typed.
-- Time and memory. A script quotes 100,000 people, 500,000 devices and 2,000 servers, and checks the counts. Measured by hand, that takes the command about a second and 600 MB.
+- Time and memory. A script quotes 100,000 people, 500,000 devices and 2,000 servers, and checks the counts. Measured by hand, that takes the command about a second and 600 MB. Another checks that thousands of products take about as long as a few. One server's virtual machines are still searched once for each product on that server.
+- That another project can add the library, run the example above, and do all that the command does.
 
 As a second check on the claims, generated districts with up to six products are compared with a plain model, down to each person, machine and amount.
 
