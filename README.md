@@ -61,7 +61,7 @@ fn main() {
 ```
 
 ## What's proved
-These hold for every quote that `make_quote` returns.
+These are proved of `quote.make`, which `make_quote` just calls. They hold for every quote that it returns.
 - It has one line for each product in the terms, in their order, with that product's vendor.
 - Every listed installation is in its product's count, and the order supplies that count.
 - A per-device count is the number of machines that have the product, and names each of them.
