@@ -268,6 +268,42 @@ test "a job has more than 0 hours a week, and at most 168" with scenarios {
   })
 }
 
+const office_terms = `{"products": {"Office": {"vendor": "Acme", "pricing": {"pack_price": 72}, `
+  + `"measure": {"staff": {"full_time_hours": 40, "part_time": "pro_rata"}}}}}`
+
+// One row of a roster, as JSON.
+fn job(id: Str, school: Str, hours: Str, has_office: Bool = true) -> Text {
+  software = if has_office { `["Office"]` } else { "[]" }
+  "\{\"id\": \"{id}\", \"school\": \"{school}\", \"weekly_hours\": {hours}, \"software\": {software}}"
+}
+
+fn run_roster(jobs: [Text]) -> CommandResult {
+  run_quote(`{"staff": [` + jobs.join(", ") + "]}", office_terms)
+}
+
+fn expect_order(outcome: CommandResult, licenses: Int, total: Str) {
+  expect (outcome.exit_code, outcome.stderr) == (0, "")
+  expect outcome.stdout.contains(": {licenses} needed, ")
+  expect outcome.stdout.lines().last()?.words().list() == ["Total", total]
+}
+
+test "fifty vacancies under one id are refused, with or without software" with scenarios {
+  has_office = each(true, false)
+  vacancies = List.filled_by(50, at => job("TBD", "School {at}", "40", has_office))
+  with_tool(() => {
+    expect run_roster(vacancies)
+      == stopped(1, `person "TBD" has jobs adding up to 2,000 hours a week, which is more than 168`)
+  })
+}
+
+test "someone's jobs may add up to 168 hours a week, and no more" with scenarios {
+  with_tool(() => {
+    expect_order(run_roster([job("E1", "Elm", "84"), job("e1", "Oak", "84")]), 1, "$72.00")
+    expect run_roster([job("E1", "Elm", "84"), job("e1", "Oak", "84.01")])
+      == stopped(1, `person "E1" has jobs adding up to 168.01 hours a week, which is more than 168`)
+  })
+}
+
 test "a machine without processors or cores is refused" with scenarios {
   (field, place) = each(
     (`"processors": 2`, "processors"),
