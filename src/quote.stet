@@ -56,6 +56,9 @@ pub fn make(district: Inventory, terms: Terms) -> Quote {
     result.total.units == result.lines.values().sum(line => line.total.units)
   }
 
+  // No quote rests on a roster that can't be true, whoever has the software.
+  claim if succeeds { staff.has_possible_hours(district.staff) }
+
   // Every sound district gets a quote, and a refusal names a fault that's really there.
   claim succeeds
     == (inventory.has_distinct_machines(district)

@@ -184,6 +184,16 @@ spec fn has_school(schools: [Name], school: Name) -> Bool {
   any listed in schools { match_key(listed) == match_key(school) }
 }
 
+// Whether everyone's jobs fit in the 168 hours that a week has.
+pub spec fn has_possible_hours(roster: [Job]) -> Bool {
+  every job in roster { hours_worked(roster, job.id) <= 168_00 }
+}
+
+// The hours of all the jobs with this id, in hundredths.
+spec fn hours_worked(roster: [Job], id: Name) -> Int {
+  roster.sum(job => if match_key(job.id) == match_key(id) { job.weekly_hours.units } else { 0 })
+}
+
 // Whether `count` has just the people with the product, each weighted as the terms say, and the
 // fewest licenses that reach their total weight.
 pub spec fn is_counted(
