@@ -3,7 +3,7 @@ import printf
 import unicode
 import ./amounts { Price }
 import ./devices { DeviceCount }
-import ./inventory { Hours }
+import ./inventory { Hours, max_weekly_hours }
 import ./pricing { Hundredths, Order, Percent }
 import ./quote { Installation, Licensing, Quote, Refusal, ServerLicensing }
 import ./servers { GuestCount, GuestTerms, HostCount, HostTerms, ServerChoice, ServerTerms }
@@ -27,6 +27,8 @@ pub fn quote(quoted: Quote) -> Text {
 pub fn refusal(reason: Refusal) -> Text {
   match reason {
     :repeated_machine(id) => "more than one machine has the id \"{id}\""
+    :too_many_hours(id, total) => "person \"{id}\" has jobs adding up to {hours(total)} a week, "
+      + "which is more than {number(max_weekly_hours)}"
     :no_terms(it) => "{installed(it)}, which isn't in the terms"
     :wrong_measure(it) => "{installed(it)}, whose terms can't cover a {it.place.noun}"
     :too_large(product) => "the counts or amounts are too large to add up, at \"{product}\""

@@ -25,7 +25,11 @@ pub fn match_key(name: Str) -> Text {
 }
 
 pub type Hours = Decimal(2)
-pub type WeeklyHours = Hours where 0 < it <= 168
+
+// A week has no more, so this limits each job, and all of someone's jobs together.
+pub const max_weekly_hours: Hours = 168
+
+pub type WeeklyHours = Hours where 0 < it <= max_weekly_hours
 
 // One row of a school's roster. Someone with several jobs has several rows, with the same id.
 pub data Job { id: Name, school: Name, weekly_hours: WeeklyHours, software: List<Name> = [] }

@@ -82,6 +82,18 @@ fn Row.job(self) -> Job {
   }
 }
 
+// Leaves out each row that would have the roster refused, so that every draw reaches a quote.
+// roster.tests draws the ones that are refused.
+fn sound_rows(drawn: [Row]) -> List<Row> {
+  var rows = List<Row>()
+  for row in drawn {
+    own = rows.filter(it => it.person == row.person)
+    if own.sum(it => Int(it.hours)) + row.hours <= 168 { rows.push(row) }
+  }
+
+  rows
+}
+
 fn StaffRule.terms(self) -> StaffTerms {
   part_time: PartTime = match @weighting {
     :whole => :in_full
@@ -130,7 +142,8 @@ fn expect_staff_line(line: Line, rows: [Row], rule: StaffRule, prices: Prices) {
   expect line.total.units == prices.expect_order(it.order, needed)
 }
 
-test "staff quotes match the model" (rows: List<Row>, rule: StaffRule, prices: Prices) {
+test "staff quotes match the model" (drawn: List<Row>, rule: StaffRule, prices: Prices) {
+  rows = sound_rows(drawn)
   district = Inventory { staff: rows.map(row => row.job()) }
   expect_staff_line(only_line(district, :staff(rule.terms()), prices), rows, rule, prices)
 }
@@ -343,6 +356,7 @@ fn Deal.alone(self, take site: Site) -> Site {
     :per_server(offer) => (false, false, offer is not :guests(_), true)
   }
 
+  site.rows = sound_rows(site.rows)
   for at, edit row in site.rows { row.has_app = on_staff and @pattern[at % 5] }
   for at, edit has_app in site.laptops { has_app = on_laptops and @pattern[at % 5] }
   for at, edit host in site.hosts {
@@ -360,7 +374,7 @@ const product_names: List<Name> = ["Mail", "Backup", "mail", "Zip", "Mail Pro", 
 
 pub fn District.inventory(self) -> Inventory {
   // Each starts with no software.
-  var staff = @site.rows.map(row => Job { ..row.job(), software: [] })
+  var staff = sound_rows(@site.rows).map(row => Job { ..row.job(), software: [] })
   var devices = device_list(@site.laptops.map(_ => false))
   var servers = server_list(@site.hosts.map(host => Host {
     ..host,

@@ -8,7 +8,7 @@ import ./holders { Holders }
 import ./inventory { Inventory, Name, Server, VirtualMachine, match_key }
 import ./pricing { Order, Pricing }
 import ./servers { ServerCount }
-import ./staff { Person, StaffCount }
+import ./staff { Person, StaffCount, TotalHours }
 import ./terms { Place, Product, Terms }
 
 // How a product's licenses were counted, and the order that supplies them.
@@ -32,6 +32,7 @@ pub data Installation { product: Name, place: Place, id: Name }
 // Why there's no quote.
 pub type Refusal =
   | repeated_machine(id: Name)
+  | too_many_hours(id: Name, weekly_hours: TotalHours)
   | no_terms(Installation)
   | wrong_measure(Installation)
   | too_large(product: Name)
@@ -62,6 +63,7 @@ pub fn make(district: Inventory, terms: Terms) -> Quote {
   // Every sound district gets a quote, and a refusal names a fault that's really there.
   claim succeeds
     == (inventory.has_distinct_machines(district)
+      and staff.has_possible_hours(district.staff)
       and is_coverable(district, terms)
       and quote_fits(district, staff.people(district.staff), terms))
   claim if fails refusal {
@@ -72,6 +74,10 @@ pub fn make(district: Inventory, terms: Terms) -> Quote {
   check_installations(district, terms)
 
   people = staff.people(district.staff)
+  if staff.first_overworked(people) is some(person) {
+    fail Refusal.too_many_hours(person.id, person.weekly_hours)
+  }
+
   installed = find_installed(district, people)
   var lines = Map<Name, Line>(), total: Price = 0
   for name, product in terms.products {

@@ -230,6 +230,7 @@ spec fn is_true_refusal(
 ) -> Bool {
   match refusal {
     :repeated_machine(id) => inventory.is_repeated(district, id)
+    :too_many_hours(id, total) => staff.is_overworked(district.staff, id, total)
     :no_terms(_) | :wrong_measure(_) => names_uncoverable(refusal, district, terms)
     :too_large(name) => terms.products.get(name) is some(product)
       and not (line_fits(district, people, name, product) and total_fits(district, people, terms))
@@ -243,7 +244,7 @@ spec fn names_uncoverable(refusal: Refusal, district: Inventory, terms: Terms) -
     :wrong_measure(it) => is_listed(it, district)
       and terms.products.get(it.product) is some(product)
       and not counts_place(product, it.place)
-    :repeated_machine(_) | :too_large(_) => false
+    :repeated_machine(_) | :too_many_hours(_, _) | :too_large(_) => false
   }
 }
 

@@ -45,12 +45,14 @@ fn counted(roster: List<Job>) -> staff.StaffCount {
 }
 
 test "ids are one person just when they read the same" (ids: List<Spelling>) {
-  roster = ids.map(id => Job { id: id.name(), school: "Elm", weekly_hours: 1, software: ["app"] })
+  roster =
+    ids.map(id => Job { id: id.name(), school: "Elm", weekly_hours: 0.01, software: ["app"] })
   expect counted(roster).licenses == distinct_words(ids)
 }
 
 test "schools are one school just when they read the same" (schools: List<Spelling>) {
-  roster = schools.map(it => Job { id: "a", school: it.name(), weekly_hours: 1, software: ["app"] })
+  roster =
+    schools.map(it => Job { id: "a", school: it.name(), weekly_hours: 0.01, software: ["app"] })
   expect counted(roster).people.values().sum(it => it.schools.size) == distinct_words(schools)
 }
 

@@ -64,6 +64,15 @@ fn Person.add_job(edit self, job: Job) {
   @software.extend(job.software)
 }
 
+// Returns the first person with more hours than a week has, who's likely to be several people.
+pub fn first_overworked(everyone: Map<Text, Person>) -> Person? {
+  for _, person in everyone {
+    if person.weekly_hours > inventory.max_weekly_hours { return person }
+  }
+
+  none
+}
+
 pub fn find_holders(everyone: Map<Text, Person>) -> Holders {
   claim every product: Name {
     result.are_found(product, everyone.entry_list(), it => it.value.software.has(product))
@@ -187,6 +196,11 @@ spec fn has_school(schools: [Name], school: Name) -> Bool {
 // Whether everyone's jobs fit in the 168 hours that a week has.
 pub spec fn has_possible_hours(roster: [Job]) -> Bool {
   every job in roster { hours_worked(roster, job.id) <= 168_00 }
+}
+
+// Whether the jobs with this id add up to `total`, and that's more than a week has.
+pub spec fn is_overworked(roster: [Job], id: Name, total: Hours) -> Bool {
+  total.units == hours_worked(roster, id) and total.units > 168_00
 }
 
 // The hours of all the jobs with this id, in hundredths.

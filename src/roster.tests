@@ -1,0 +1,61 @@
+// Draws rosters that are often doubtful. Each has to be refused for a fault that it has, named as
+// it was first typed, or else get a quote.
+import license_quote { Inventory, Job, Pricing, Product, StaffTerms, Terms, WeeklyHours }
+
+// Some of these add up to just 168, and some to just over.
+table Shift | hours: WeeklyHours {
+  moment    | 0.01
+  short     | 1
+  quarter   | 42
+  half      | 84
+  over_half | 84.01
+  all_week  | 168
+}
+
+type Few = Int where 1 <= it <= 3
+
+data Row { person: Few, school: Few, is_shouted: Bool, shift: Shift, has_app: Bool }
+
+fn Row.job(self) -> Job {
+  Job {
+    id: if @is_shouted { "P{@person} " } else { "p{@person}" },
+    school: if @is_shouted { " SCHOOL{@school}" } else { "School{@school}" },
+    weekly_hours: @shift.hours,
+    software: if @has_app { ["app"] } else { [] },
+  }
+}
+
+fn faults(rows: [Row]) -> List<license_quote.Refusal> {
+  var found = List<license_quote.Refusal>()
+  for person in 1..=3 {
+    own = rows.filter(row => row.person == person)
+    first = own.first() else continue
+    id = first.job().id
+    total = license_quote.Hours.units(own.sum(row => row.shift.hours.units))
+    if total > 168 { found.push(:too_many_hours(id, total)) }
+  }
+
+  found
+}
+
+test "a roster is refused just when it has a fault, which is named" (rows: List<Row>) {
+  product = Product {
+    vendor: "Acme",
+    measure: :staff(StaffTerms { full_time_hours: 40, part_time: :pro_rata }),
+    pricing: Pricing { pack_price: 1 },
+  }
+
+  offered = Terms { products: Map.of_pairs([("app", product)]) }
+
+  // Taking a row at a time tries the roster on both sides of its first fault.
+  for size in 0..=rows.size {
+    district = Inventory { staff: rows[..size].map(row => row.job()) }
+    expected = faults(rows[..size])
+    _ = license_quote.make_quote(district, offered) catch refusal {
+      expect expected.has(refusal)
+      continue
+    }
+
+    expect expected == []
+  }
+}
