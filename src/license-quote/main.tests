@@ -304,6 +304,45 @@ test "someone's jobs may add up to 168 hours a week, and no more" with scenarios
   })
 }
 
+test "a roster that's included twice is refused" with scenarios {
+  half_timers = List.filled_by(10, at => job("E{at + 1}", "Elm", "20"))
+  with_tool(() => {
+    expect_order(run_roster(half_timers), 5, "$360.00")
+    expect run_roster(half_timers + half_timers)
+      == stopped(1, `person "E1" is listed more than once at "Elm" with 20 hours a week`)
+  })
+}
+
+test "a repeated job is refused wherever it is, and shown as first typed" with scenarios {
+  apart = [job("E1", "Elm", "20"), job("E2", "Elm", "20"), job("e1", "ELM", "20.00", false)]
+
+  // The person's first row isn't one of the pair, and someone else typed the school before that.
+  later = [
+    job("E2", "elm", "1"),
+    job("E1", "Oak", "1"),
+    job("e1", "Elm", "2"),
+    job("e1 ", "ELM", "1", false),
+    job(" e1", "ELM ", "1", false),
+  ]
+  with_tool(() => {
+    expect run_roster(apart)
+      == stopped(1, `person "E1" is listed more than once at "Elm" with 20 hours a week`)
+    expect run_roster(later)
+      == stopped(1, `person "E1" is listed more than once at "Elm" with 1 hour a week`)
+  })
+}
+
+test "jobs that differ in their id, their school or their hours all count" with scenarios {
+  jobs = [
+    job("E1", "Elm", "20"),
+    job("E1", "Elm", "10"),
+    job("E2", "Elm", "20"),
+    job("E2", "Oak", "20"),
+    job("E3", "Elm", "10"),
+  ]
+  with_tool(() => { expect_order(run_roster(jobs), 2, "$144.00") })
+}
+
 test "a machine without processors or cores is refused" with scenarios {
   (field, place) = each(
     (`"processors": 2`, "processors"),
