@@ -57,8 +57,9 @@ pub fn make(district: Inventory, terms: Terms) -> Quote {
     result.total.units == result.lines.values().sum(line => line.total.units)
   }
 
-  // No quote rests on a roster that can't be true, whoever has the software.
+  // No quote rests on a doubtful roster, whoever has the software.
   claim if succeeds { staff.has_possible_hours(district.staff) }
+  claim if succeeds { staff.has_distinct_jobs(district.staff) }
 
   // Every sound district gets a quote, and a refusal names a fault that's really there.
   claim succeeds

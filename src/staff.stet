@@ -208,6 +208,21 @@ spec fn hours_worked(roster: [Job], id: Name) -> Int {
   roster.sum(job => if match_key(job.id) == match_key(id) { job.weekly_hours.units } else { 0 })
 }
 
+// Whether every two rows differ in their id, their school or their hours.
+pub spec fn has_distinct_jobs(roster: [Job]) -> Bool {
+  every at in 0..roster.size {
+    every earlier in 0..at {
+      not is_job(roster[earlier], roster[at].id, roster[at].school, roster[at].weekly_hours)
+    }
+  }
+}
+
+spec fn is_job(job: Job, id: Name, school: Name, weekly_hours: Hours) -> Bool {
+  match_key(job.id) == match_key(id)
+    and match_key(job.school) == match_key(school)
+    and job.weekly_hours == weekly_hours
+}
+
 // Whether `count` has just the people with the product, each weighted as the terms say, and the
 // fewest licenses that reach their total weight.
 pub spec fn is_counted(
