@@ -27,6 +27,8 @@ pub fn quote(quoted: Quote) -> Text {
 pub fn refusal(reason: Refusal) -> Text {
   match reason {
     :repeated_machine(id) => "more than one machine has the id \"{id}\""
+    :repeated_job(id, school, weekly_hours) =>
+      "person \"{id}\" is listed more than once at \"{school}\" with {hours(weekly_hours)} a week"
     :too_many_hours(id, total) => "person \"{id}\" has jobs adding up to {hours(total)} a week, "
       + "which is more than {number(max_weekly_hours)}"
     :no_terms(it) => "{installed(it)}, which isn't in the terms"

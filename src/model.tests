@@ -88,7 +88,8 @@ fn sound_rows(drawn: [Row]) -> List<Row> {
   var rows = List<Row>()
   for row in drawn {
     own = rows.filter(it => it.person == row.person)
-    if own.sum(it => Int(it.hours)) + row.hours <= 168 { rows.push(row) }
+    is_repeat = own.any(it => it.school == row.school and it.hours == row.hours)
+    if not is_repeat and own.sum(it => Int(it.hours)) + row.hours <= 168 { rows.push(row) }
   }
 
   rows

@@ -5,7 +5,7 @@ import json { Json }
 import ./amounts { Price }
 import ./devices { DeviceCount }
 import ./holders { Holders }
-import ./inventory { Inventory, Name, Server, VirtualMachine, match_key }
+import ./inventory { Inventory, Name, Server, VirtualMachine, WeeklyHours, match_key }
 import ./pricing { Order, Pricing }
 import ./servers { ServerCount }
 import ./staff { Person, StaffCount, TotalHours }
@@ -32,6 +32,7 @@ pub data Installation { product: Name, place: Place, id: Name }
 // Why there's no quote.
 pub type Refusal =
   | repeated_machine(id: Name)
+  | repeated_job(id: Name, school: Name, weekly_hours: WeeklyHours)
   | too_many_hours(id: Name, weekly_hours: TotalHours)
   | no_terms(Installation)
   | wrong_measure(Installation)
@@ -64,6 +65,7 @@ pub fn make(district: Inventory, terms: Terms) -> Quote {
   // Every sound district gets a quote, and a refusal names a fault that's really there.
   claim succeeds
     == (inventory.has_distinct_machines(district)
+      and staff.has_distinct_jobs(district.staff)
       and staff.has_possible_hours(district.staff)
       and is_coverable(district, terms)
       and quote_fits(district, staff.people(district.staff), terms))
@@ -75,6 +77,12 @@ pub fn make(district: Inventory, terms: Terms) -> Quote {
   check_installations(district, terms)
 
   people = staff.people(district.staff)
+
+  // This comes before the hours, since a repeated job may be why they're too many.
+  if staff.first_repeated(district.staff, people) is some(job) {
+    fail Refusal.repeated_job(job.id, job.school, job.weekly_hours)
+  }
+
   if staff.first_overworked(people) is some(person) {
     fail Refusal.too_many_hours(person.id, person.weekly_hours)
   }

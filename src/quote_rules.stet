@@ -230,6 +230,7 @@ spec fn is_true_refusal(
 ) -> Bool {
   match refusal {
     :repeated_machine(id) => inventory.is_repeated(district, id)
+    :repeated_job(id, school, hours) => staff.is_repeated(district.staff, id, school, hours)
     :too_many_hours(id, total) => staff.is_overworked(district.staff, id, total)
     :no_terms(_) | :wrong_measure(_) => names_uncoverable(refusal, district, terms)
     :too_large(name) => terms.products.get(name) is some(product)
@@ -244,7 +245,7 @@ spec fn names_uncoverable(refusal: Refusal, district: Inventory, terms: Terms) -
     :wrong_measure(it) => is_listed(it, district)
       and terms.products.get(it.product) is some(product)
       and not counts_place(product, it.place)
-    :repeated_machine(_) | :too_many_hours(_, _) | :too_large(_) => false
+    :repeated_machine(_) | :repeated_job(_, _, _) | :too_many_hours(_, _) | :too_large(_) => false
   }
 }
 

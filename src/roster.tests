@@ -33,9 +33,28 @@ fn faults(rows: [Row]) -> List<license_quote.Refusal> {
     id = first.job().id
     total = license_quote.Hours.units(own.sum(row => row.shift.hours.units))
     if total > 168 { found.push(:too_many_hours(id, total)) }
+
+    for row in own {
+      there = own.filter(it => it.school == row.school)
+      if there.count(it => it.shift == row.shift) > 1 {
+        found.push_unique(:repeated_job(id, there[0].job().school, row.shift.hours))
+      }
+    }
   }
 
   found
+}
+
+// Expects either a quote of a sound roster, or a refusal that names one of its faults.
+fn is_quoted(rows: [Row], offered: Terms) -> Bool {
+  district = Inventory { staff: rows.map(row => row.job()) }
+  _ = license_quote.make_quote(district, offered) catch refusal {
+    expect faults(rows).has(refusal)
+    return false
+  }
+
+  expect faults(rows) == []
+  true
 }
 
 test "a roster is refused just when it has a fault, which is named" (rows: List<Row>) {
@@ -47,15 +66,11 @@ test "a roster is refused just when it has a fault, which is named" (rows: List<
 
   offered = Terms { products: Map.of_pairs([("app", product)]) }
 
-  // Taking a row at a time tries the roster on both sides of its first fault.
-  for size in 0..=rows.size {
-    district = Inventory { staff: rows[..size].map(row => row.job()) }
-    expected = faults(rows[..size])
-    _ = license_quote.make_quote(district, offered) catch refusal {
-      expect expected.has(refusal)
-      continue
-    }
-
-    expect expected == []
+  // Each row is tried after the sound ones before it, and then they're all tried together.
+  var sound = List<Row>()
+  for row in rows {
+    if is_quoted(sound + [row], offered) { sound.push(row) }
   }
+
+  _ = is_quoted(rows, offered)
 }

@@ -44,16 +44,34 @@ fn counted(roster: List<Job>) -> staff.StaffCount {
   it.count
 }
 
+fn job(id: Name, school: Name, hundredths: Int) -> Job {
+  Job { id, school, weekly_hours: inventory.Hours.units(hundredths), software: ["app"] }
+}
+
+// In these two, each row has its own hours or its own place, so that none is a repeated job, and
+// the hours stay small enough for a long list to get a quote.
 test "ids are one person just when they read the same" (ids: List<Spelling>) {
-  roster =
-    ids.map(id => Job { id: id.name(), school: "Elm", weekly_hours: 0.01, software: ["app"] })
+  roster = List.filled_by(ids.size, at => job(ids[at].name(), "School {at / 10}", at % 10 + 1))
   expect counted(roster).licenses == distinct_words(ids)
 }
 
 test "schools are one school just when they read the same" (schools: List<Spelling>) {
-  roster =
-    schools.map(it => Job { id: "a", school: it.name(), weekly_hours: 0.01, software: ["app"] })
-  expect counted(roster).people.values().sum(it => it.schools.size) == distinct_words(schools)
+  roster = List.filled_by(schools.size, at => job("p{at / 100}", schools[at].name(), at % 100 + 1))
+  expect counted(roster).people.values().map(it => Int(it.schools.size))
+    == schools.chunks(100).map(own => distinct_words(own))
+}
+
+test "a job is repeated just when its id and its school read the same" (
+  ids: [Spelling; 2],
+  schools: [Spelling; 2],
+) {
+  roster = List.filled_by(2, at => job(ids[at].name(), schools[at].name(), 20_00))
+  if distinct_words(ids) == 1 and distinct_words(schools) == 1 {
+    expect counted(roster) fails :repeated_job(id, school, _)
+      and (id, school) == (roster[0].id, roster[0].school)
+  } else {
+    expect counted(roster).licenses == distinct_words(ids)
+  }
 }
 
 test "machines are repeated just when their ids read the same" (ids: [Spelling; 3]) {

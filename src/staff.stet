@@ -64,6 +64,36 @@ fn Person.add_job(edit self, job: Job) {
   @software.extend(job.software)
 }
 
+// Returns the first job that has the same id, school and hours as an earlier one. Its id and school
+// are spelled as they were first typed for that person.
+pub fn first_repeated(roster: [Job], everyone: Map<Text, Person>) -> Job? {
+  proved require is_merged(everyone, roster), are_schools_merged(everyone, roster)
+
+  claim if result is some(job) {
+    is_repeated(roster, job.id, job.school, job.weekly_hours)
+  } else {
+    has_distinct_jobs(roster)
+  }
+
+  var seen = Set<(Text, Text, Hours)>()
+  for job in roster {
+    key = match_key(job.id)
+    person = everyone[key]
+
+    // Most jobs are someone's only one, and it saves time to leave those out of `seen`.
+    if job.weekly_hours == person.weekly_hours { continue }
+
+    school_key = match_key(job.school)
+    if not seen.add((key, school_key, job.weekly_hours)) {
+      school = person.schools.first_where(it => match_key(it) == school_key)
+        else panic("a person has the school of each of their jobs")
+      return Job { ..job, id: person.id, school }
+    }
+  }
+
+  none
+}
+
 // Returns the first person with more hours than a week has, who's likely to be several people.
 pub fn first_overworked(everyone: Map<Text, Person>) -> Person? {
   for _, person in everyone {
@@ -214,6 +244,14 @@ pub spec fn has_distinct_jobs(roster: [Job]) -> Bool {
     every earlier in 0..at {
       not is_job(roster[earlier], roster[at].id, roster[at].school, roster[at].weekly_hours)
     }
+  }
+}
+
+// Whether two rows have this id, this school and these hours.
+pub spec fn is_repeated(roster: [Job], id: Name, school: Name, weekly_hours: Hours) -> Bool {
+  any at in 0..roster.size {
+    is_job(roster[at], id, school, weekly_hours)
+      and any earlier in 0..at { is_job(roster[earlier], id, school, weekly_hours) }
   }
 }
 
