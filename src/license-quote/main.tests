@@ -182,6 +182,57 @@ test "server terms that make no sense are refused" with scenarios {
   })
 }
 
+const one_large_guest = `{"servers": [{"id": "s", "processors": 2, "cores_per_processor": 8, `
+  + `"virtual_machines": [{"id": "v", "cores": 16, "software": ["Database"]}]}]}`
+
+// Terms that permit both methods. `guest_price` is for the virtual machines' own pricing.
+fn database_terms(host_unit: Str, guest_unit: Str, guest_price: Int? = none) -> Text {
+  pricing = if guest_price is some(price) {
+    ", \"pricing\": \{\"pack_price\": {price}}"
+  } else {
+    ""
+  }
+
+  measure = `{"server": {"per_host": {"unit": "`
+    + host_unit
+    + `"}, `
+    + `"per_virtual_machine": {"unit": "`
+    + guest_unit
+    + `"`
+    + pricing
+    + "}}}"
+  app_terms(measure, `{"pack_price": 450}`).replace("App", "Database")
+}
+
+test "cores can't share licenses with another unit, even if nobody has them" with scenarios {
+  (host_unit, guest_unit) =
+    each(("core", "virtual_machine"), ("server", "core"), ("processor", "core"))
+  district = each(one_large_guest, `{}`)
+  with_tool(() => {
+    expect run_quote(district, database_terms(host_unit, guest_unit)) == stopped(
+      2,
+      "terms.json: products.Database.measure.server: "
+        + "needs pricing in per_virtual_machine, since just one of its methods counts cores",
+    )
+  })
+}
+
+test "every other pair of units gets a quote" with scenarios {
+  (host_unit, guest_unit, guest_price, method, total): (Str, Str, Int?, Str, Str) = each(
+    ("core", "virtual_machine", 5000, "by virtual machine", "$5,000.00"),
+    ("server", "core", 10, "by virtual machine", "$160.00"),
+    ("processor", "core", 100, "as a whole", "$900.00"),
+    ("processor", "virtual_machine", none, "by virtual machine", "$450.00"),
+    ("server", "virtual_machine", none, "as a whole", "$450.00"),
+    ("core", "core", none, "as a whole", "$7,200.00"),
+  )
+  with_tool(() => {
+    output = run_quote(one_large_guest, database_terms(host_unit, guest_unit, guest_price)).stdout
+    expect output.contains("    s: licensed {method}, ")
+    expect output.ends_with(" {total}\n")
+  })
+}
+
 test "a tie and a lone method are explained" with scenarios {
   host = `"per_host": {"unit": "server"}`
   guest = `"per_virtual_machine": {"unit": "virtual_machine"}`
