@@ -74,6 +74,14 @@ pub spec fn is_chosen(
   }
 }
 
+// Whether the licenses that `method` takes are sold for one core each. Methods that share a pricing
+// take the same licenses, so it's enough that either of them counts cores.
+spec fn buys_cores(terms: ServerTerms, method: Method) -> Bool {
+  is_shared = terms.per_virtual_machine?.pricing is none
+  (terms.per_host?.unit == :core and (is_shared or method is :per_host))
+    or (terms.per_virtual_machine?.unit == :core and (is_shared or method is :per_virtual_machine))
+}
+
 // Whether the working beside `choice` is true: the server's own figures, a count for just the
 // methods that could cover it, and the reason.
 pub spec fn is_explained(

@@ -162,17 +162,18 @@ fn ServerTerms.choose(self, pricing: Pricing, server: Server, product: Name) -> 
     }
   }
 
-  // A product that's licensed by the core never runs on a core that has no license.
+  // If the licenses that are bought are for one core each, the product never runs on a core that
+  // has none.
   claim if succeeds
       and result.method is :per_host
-      and @per_host?.unit == :core
+      and buys_cores(self, :per_host)
       and has_product(server, product) {
     result.licenses >= server.processors * server.cores_per_processor
   }
 
   claim if succeeds
       and result.method is :per_virtual_machine
-      and @per_virtual_machine?.unit == :core {
+      and buys_cores(self, :per_virtual_machine) {
     result.licenses >= server.virtual_machines.sum(guest => if guest.software.has(product) {
       guest.cores
     } else {
