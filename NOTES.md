@@ -1,7 +1,6 @@
 # Notes
 
 ## Open questions about the spec
-- **May hosts and virtual machines share licenses when their units differ?** Yes. So if terms count hosts by the core and virtual machines by the machine, and leave out the virtual machines' `pricing`, a 16-core virtual machine costs one core's license. The alternative is to require that `pricing`.
 - **Is "cheaper at list price" judged before or after rounding to packs?** Before. A license costs its share of a pack, and packs are then rounded once for the whole district. So after packs and discounts, another mix of methods can come out cheaper than the quote's. It can be by a lot: two licenses at $9 beat four at $10, even if the first come only in a $900 pack of 100.
 - **If someone works at two schools and has a product at only one, which hours count?** All of their hours in the district, which never buys too few licenses.
 - **What covers an installation that its product's terms can't count,** such as a per-staff product on a laptop? Nothing, so the whole quote is refused, and the message names the installation.
@@ -16,6 +15,7 @@
 7. Nobody in a quoted district has jobs that add up to more than 168 hours a week, whether or not they have any software.
 8. No quoted district has two rows with the same id, school and hours, whatever software they list and wherever they are in the roster.
 9. A district is refused only for a repeated machine, a repeated job, someone over 168 hours, an installation that can't be covered, or a number that's too large, and the refusal names a fault that's really there. Every other district gets a quote.
+10. A license for one core never stands for a processor, a server or a whole virtual machine.
 
 ## Other rules
 - Ids and schools are compared without regard to case, surrounding spaces or invisible characters, and a name with nothing visible is blank. Product names have to match the terms exactly.

@@ -41,7 +41,7 @@ example/ has one of each file. A field marked ? may be left out, and an unknown 
 | `{"server": {…}}` | Each server, by the cheaper of the methods that are given: `per_host`? and `per_virtual_machine`?. |
 
 - `per_host` has a `unit` (`"core"`, `"processor"` or `"server"`), `minimum_cores_per_processor`?, `minimum_cores`? and `installations_covered`?. Licensing the whole server once covers that many installations, or any number if it's left out. More take another whole set of licenses.
-- `per_virtual_machine` has a `unit` (`"core"` or `"virtual_machine"`), `minimum_cores`? and `pricing`?. Without its own pricing, it takes the same licenses as hosts do, and shares their packs and volume discount.
+- `per_virtual_machine` has a `unit` (`"core"` or `"virtual_machine"`), `minimum_cores`? and `pricing`?. Without its own pricing, it takes the same licenses as hosts do, and shares their packs and volume discount. If both methods are permitted and just one of them counts cores, it must have its own `pricing`.
 - `pricing` has `pack_price` in dollars, `pack_size`? (1 if it's left out), `education_percent`? and `volume_discounts`?, a list such as `[{"from_licenses": 20, "percent": 10}]`.
 
 ## The library

@@ -229,13 +229,20 @@ fn GuestRule.terms(self, prices: Prices?) -> GuestTerms {
   }
 }
 
+// Virtual machines that share the hosts' licenses count cores just when the hosts do. Other terms
+// are refused as they're read, so this mends a draw that has them.
+fn GuestRule.beside(self, host: HostRule, own: Prices?) -> GuestRule {
+  if own is not none { return self }
+  GuestRule { ..self, unit: if host.unit is :core { :core } else { :virtual_machine } }
+}
+
 fn Offer.terms(self) -> ServerTerms {
   match self {
     :hosts(rule) => ServerTerms { per_host: rule.terms() }
     :guests(rule) => ServerTerms { per_virtual_machine: rule.terms(none) }
     :both(host, guest, own) => ServerTerms {
       per_host: host.terms(),
-      per_virtual_machine: guest.terms(own),
+      per_virtual_machine: guest.beside(host, own).terms(own),
     }
   }
 }
@@ -278,7 +285,7 @@ fn Offer.choice(self, host: Host, at: Int, prices: Prices) -> ServerChoice {
     :both(host_rule, guest_rule, own_prices) => {
       guest_prices = own_prices else prices
       whole = host_rule.working(host, installations, prices)
-      apart = guest_rule.working(guests, guest_prices)
+      apart = guest_rule.beside(host_rule, own_prices).working(guests, guest_prices)
       saving = prices.exact_price(whole.licenses) - guest_prices.exact_price(apart.licenses)
       per_host = whole
       per_virtual_machine = apart

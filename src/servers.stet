@@ -29,7 +29,16 @@ pub data GuestTerms { unit: GuestUnit, minimum_cores: Count = 0, pricing: Pricin
 // The vendor permits a method if it has terms for it.
 pub data ServerTerms { per_host: HostTerms? = none, per_virtual_machine: GuestTerms? = none }
   where per_host is not none or (per_virtual_machine is some(terms) and terms.pricing is none),
-    "needs per_host, or else per_virtual_machine with no pricing of its own"
+    "needs per_host, or else per_virtual_machine with no pricing of its own",
+    can_be_priced(per_host, per_virtual_machine),
+    "needs pricing in per_virtual_machine, since just one of its methods counts cores"
+
+// The methods can't share a pricing if just one counts cores, or a core's license would stand for a
+// whole processor, server or virtual machine.
+fn can_be_priced(per_host: HostTerms?, per_virtual_machine: GuestTerms?) -> Bool {
+  (some(host), some(guest)) = (per_host, per_virtual_machine) else return true
+  guest.pricing is not none or (host.unit is :core) == (guest.unit is :core)
+}
 
 pub type Method = per_host | per_virtual_machine
 
