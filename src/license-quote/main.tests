@@ -394,6 +394,11 @@ test "jobs that differ in their id, their school or their hours all count" with 
   with_tool(() => { expect_order(run_roster(jobs), 2, "$144.00") })
 }
 
+test "hours at a job with no software count in the command's quote" with scenarios {
+  jobs = [job("E1", "Elm", "20"), job("E1", "Oak", "20", false), job("E2", "Elm", "20")]
+  with_tool(() => { expect_order(run_roster(jobs), 2, "$144.00") })
+}
+
 test "a machine without processors or cores is refused" with scenarios {
   (field, place) = each(
     (`"processors": 2`, "processors"),
