@@ -14,6 +14,9 @@ import ./src/terms
 
 // Prices the district's inventory under the vendors' terms.
 pub fn make_quote(district: Inventory, offered: Terms) -> Quote fails Refusal {
+  // All that's proved of `quote.make` holds for the library's users too.
+  claim same as quote.make
+
   quote.make(district, offered)
 }
 

@@ -41,19 +41,19 @@ pub type Refusal =
 // Who and what has each product.
 data Installed { people: Holders, devices: Holders, servers: Holders }
 
-pub fn make(district: Inventory, terms: Terms) -> Quote {
+pub fn make(district: Inventory, offered: Terms) -> Quote {
   claim never panics
   claim terminates
 
   claim if succeeds { covers_everything(result, district) }
   claim if succeeds {
-    every name, product in terms.products {
+    every name, product in offered.products {
       result.lines.get(name) is some(line)
         and is_priced(line, district, staff.people(district.staff), name, product)
     }
   }
 
-  claim if succeeds { result.lines.keys() == terms.products.keys() }
+  claim if succeeds { result.lines.keys() == offered.products.keys() }
   claim if succeeds {
     result.total.units == result.lines.values().sum(line => line.total.units)
   }
@@ -67,14 +67,14 @@ pub fn make(district: Inventory, terms: Terms) -> Quote {
     == (inventory.has_distinct_machines(district)
       and staff.has_distinct_jobs(district.staff)
       and staff.has_possible_hours(district.staff)
-      and is_coverable(district, terms)
-      and quote_fits(district, staff.people(district.staff), terms))
+      and is_coverable(district, offered)
+      and quote_fits(district, staff.people(district.staff), offered))
   claim if fails refusal {
-    is_true_refusal(refusal, district, staff.people(district.staff), terms)
+    is_true_refusal(refusal, district, staff.people(district.staff), offered)
   }
 
   if district.repeated_machine_id() is some(id) { fail Refusal.repeated_machine(id) }
-  check_installations(district, terms)
+  check_installations(district, offered)
 
   people = staff.people(district.staff)
 
@@ -89,34 +89,35 @@ pub fn make(district: Inventory, terms: Terms) -> Quote {
 
   installed = find_installed(district, people)
   var lines = Map<Name, Line>(), total: Price = 0
-  for name, product in terms.products {
+  for name, product in offered.products {
     invariant every done, line in lines {
       not _rest.has(done)
-        and terms.products.get(done) is some(it)
+        and offered.products.get(done) is some(it)
         and is_priced(line, district, people, done, it)
     }
 
-    invariant every other, _ in terms.products { _rest.has(other) or lines.has(other) }
-    invariant lines.keys() + _rest.keys() == terms.products.keys()
+    invariant every other, _ in offered.products { _rest.has(other) or lines.has(other) }
+    invariant lines.keys() + _rest.keys() == offered.products.keys()
     invariant total.units == lines.values().sum(line => line.total.units)
-    invariant every done, it in terms.products {
+    invariant every done, it in offered.products {
       _rest.has(done) or line_fits(district, people, done, it)
     }
 
     invariant total.units + cents_for(district, people, _rest.entry_list())
-      == cents_for(district, people, terms.products.entry_list())
+      == cents_for(district, people, offered.products.entry_list())
 
     line = make_line(district, people, installed, name, product) catch _ {
       fail Refusal.too_large(name)
     }
 
     // The lines that are left can only add to the total.
-    prove total.units + line.total.units <= cents_for(district, people, terms.products.entry_list())
+    prove total.units + line.total.units
+      <= cents_for(district, people, offered.products.entry_list())
     total = total.checked_add(line.total) else fail Refusal.too_large(name)
     lines[name] = line
   }
 
-  proof priced_lines_cover(Quote { lines, total }, district, people, terms)
+  proof priced_lines_cover(Quote { lines, total }, district, people, offered)
   Quote { lines, total }
 }
 
