@@ -76,9 +76,30 @@ pub fn first_repeated(roster: [Job], everyone: Map<Text, Person>) -> Job? {
   }
 
   var seen = Set<(Text, Text, Hours)>()
-  for job in roster {
+  for at, job in roster {
+    invariant has_distinct_jobs(roster[..at])
+    invariant every entry in seen {
+      any it in roster[..at] {
+        (match_key(it.id), match_key(it.school), it.weekly_hours) == entry
+      }
+    }
+
+    invariant every it in roster[..at] { match_key(it.id) returns _ }
+    invariant every it in roster[..at] {
+      is_only_job(roster, it)
+        or (match_key(it.school) returns _
+          and seen.has((match_key(it.id), match_key(it.school), it.weekly_hours)))
+    }
+
     key = match_key(job.id)
     person = everyone[key]
+    prove every earlier in 0..at {
+      if match_key(roster[earlier].id) == key {
+        not is_only_job(roster, roster[earlier]) and not is_only_job(roster, job)
+      }
+    } by {
+      both_jobs_count(roster, earlier, at)
+    }
 
     // Most jobs are someone's only one, and it saves time to leave those out of `seen`.
     if job.weekly_hours == person.weekly_hours { continue }
@@ -87,7 +108,13 @@ pub fn first_repeated(roster: [Job], everyone: Map<Text, Person>) -> Job? {
     if not seen.add((key, school_key, job.weekly_hours)) {
       school = person.schools.first_where(it => match_key(it) == school_key)
         else panic("a person has the school of each of their jobs")
+      prove is_job(roster[at], person.id, school, job.weekly_hours)
+      prove any earlier in 0..at { is_job(roster[earlier], person.id, school, job.weekly_hours) }
       return Job { ..job, id: person.id, school }
+    }
+
+    prove every earlier in 0..at {
+      not is_job(roster[earlier], job.id, job.school, job.weekly_hours)
     }
   }
 
@@ -96,6 +123,12 @@ pub fn first_repeated(roster: [Job], everyone: Map<Text, Person>) -> Job? {
 
 // Returns the first person with more hours than a week has, who's likely to be several people.
 pub fn first_overworked(everyone: Map<Text, Person>) -> Person? {
+  claim if result is some(person) {
+    person.weekly_hours > 168 and any _, it in everyone { it == person }
+  } else {
+    every _, person in everyone { person.weekly_hours <= 168 }
+  }
+
   for _, person in everyone {
     if person.weekly_hours > inventory.max_weekly_hours { return person }
   }
@@ -199,8 +232,7 @@ pub spec fn is_merged(everyone: Map<Text, Person>, roster: [Job]) -> Bool {
   })
     and every key, person in everyone {
       key == match_key(person.id)
-        and person.weekly_hours.units
-          == roster.sum(job => if match_key(job.id) == key { job.weekly_hours.units } else { 0 })
+        and person.weekly_hours.units == hours_worked(roster, key)
         and every name in person.software {
           any job in roster { match_key(job.id) == key and job.software.has(name) }
         }
@@ -225,17 +257,17 @@ spec fn has_school(schools: [Name], school: Name) -> Bool {
 
 // Whether everyone's jobs fit in the 168 hours that a week has.
 pub spec fn has_possible_hours(roster: [Job]) -> Bool {
-  every job in roster { hours_worked(roster, job.id) <= 168_00 }
+  every job in roster { hours_worked(roster, match_key(job.id)) <= 168_00 }
 }
 
 // Whether the jobs with this id add up to `total`, and that's more than a week has.
 pub spec fn is_overworked(roster: [Job], id: Name, total: Hours) -> Bool {
-  total.units == hours_worked(roster, id) and total.units > 168_00
+  total.units == hours_worked(roster, match_key(id)) and total.units > 168_00
 }
 
-// The hours of all the jobs with this id, in hundredths.
-spec fn hours_worked(roster: [Job], id: Name) -> Int {
-  roster.sum(job => if match_key(job.id) == match_key(id) { job.weekly_hours.units } else { 0 })
+// The hours of all the jobs whose id has this key, in hundredths.
+spec fn hours_worked(roster: [Job], key: Text) -> Int {
+  roster.sum(job => if match_key(job.id) == key { job.weekly_hours.units } else { 0 })
 }
 
 // Whether every two rows differ in their id, their school or their hours.
@@ -259,6 +291,20 @@ spec fn is_job(job: Job, id: Name, school: Name, weekly_hours: Hours) -> Bool {
   match_key(job.id) == match_key(id)
     and match_key(job.school) == match_key(school)
     and job.weekly_hours == weekly_hours
+}
+
+spec fn is_only_job(roster: [Job], job: Job) -> Bool {
+  job.weekly_hours.units == hours_worked(roster, match_key(job.id))
+}
+
+// Every job has some hours, so someone with two has more hours than either.
+proof fn both_jobs_count(roster: [Job], earlier: Int, at: Int) {
+  require 0 <= earlier < at < roster.size
+
+  spec key = match_key(roster[at].id)
+  claim if match_key(roster[earlier].id) == key {
+    hours_worked(roster, key) >= roster[earlier].weekly_hours.units + roster[at].weekly_hours.units
+  }
 }
 
 // Whether `count` has just the people with the product, each weighted as the terms say, and the
