@@ -125,6 +125,8 @@ internal fn ServerTerms.count(
 
   for done, at in holders.of(product) {
     invariant choices.size == done
+
+    // Each choice so far is right for its own server.
     invariant every n in 0..done {
       is_chosen(choices[n], self, pricing, running[n], product)
         and is_explained(choices[n], self, pricing, running[n], product)

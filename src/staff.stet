@@ -84,7 +84,7 @@ pub fn first_repeated(roster: [Job], everyone: Map<Text, Person>) -> Job? {
       }
     }
 
-    invariant every it in roster[..at] { match_key(it.id) returns _ }
+    // Each earlier job was skipped or is in `seen`. A skipped one's school was never given a key.
     invariant every it in roster[..at] {
       is_only_job(roster, it)
         or (match_key(it.school) returns _
@@ -93,13 +93,6 @@ pub fn first_repeated(roster: [Job], everyone: Map<Text, Person>) -> Job? {
 
     key = match_key(job.id)
     person = everyone[key]
-    prove every earlier in 0..at {
-      if match_key(roster[earlier].id) == key {
-        not is_only_job(roster, roster[earlier]) and not is_only_job(roster, job)
-      }
-    } by {
-      both_jobs_count(roster, earlier, at)
-    }
 
     // Most jobs are someone's only one, and it saves time to leave those out of `seen`.
     if job.weekly_hours == person.weekly_hours { continue }
@@ -108,13 +101,7 @@ pub fn first_repeated(roster: [Job], everyone: Map<Text, Person>) -> Job? {
     if not seen.add((key, school_key, job.weekly_hours)) {
       school = person.schools.first_where(it => match_key(it) == school_key)
         else panic("a person has the school of each of their jobs")
-      prove is_job(roster[at], person.id, school, job.weekly_hours)
-      prove any earlier in 0..at { is_job(roster[earlier], person.id, school, job.weekly_hours) }
       return Job { ..job, id: person.id, school }
-    }
-
-    prove every earlier in 0..at {
-      not is_job(roster[earlier], job.id, job.school, job.weekly_hours)
     }
   }
 
@@ -295,16 +282,6 @@ spec fn is_job(job: Job, id: Name, school: Name, weekly_hours: Hours) -> Bool {
 
 spec fn is_only_job(roster: [Job], job: Job) -> Bool {
   job.weekly_hours.units == hours_worked(roster, match_key(job.id))
-}
-
-// Every job has some hours, so someone with two has more hours than either.
-proof fn both_jobs_count(roster: [Job], earlier: Int, at: Int) {
-  require 0 <= earlier < at < roster.size
-
-  spec key = match_key(roster[at].id)
-  claim if match_key(roster[earlier].id) == key {
-    hours_worked(roster, key) >= roster[earlier].weekly_hours.units + roster[at].weekly_hours.units
-  }
 }
 
 // Whether `count` has just the people with the product, each weighted as the terms say, and the
