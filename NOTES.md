@@ -1,15 +1,13 @@
 # Notes
 
 ## Open questions about the spec
-- **Is "cheaper at list price" judged before or after rounding to packs?** Before. A license costs its share of a pack, and packs are then rounded once for the whole district. So after packs and discounts, another mix of methods can come out cheaper than the quote's. It can be by a lot: two licenses at $9 beat four at $10, even if the first come only in a $900 pack of 100.
-- **If someone works at two schools and has a product at only one, which hours count?** All of their hours in the district, which never buys too few licenses.
-- **What covers an installation that its product's terms can't count,** such as a per-staff product on a laptop? Nothing, so the whole quote is refused, and the message names the installation.
+None.
 
 ## Rules that must always hold
-1. Every installation that we list is covered by the quote, or there's no quote.
-2. Someone who works at two schools is one person, and never needs more than one license.
+1. Every installation that we list is covered by the quote, or there's no quote. One that its product's terms can't count, such as a per-staff product on a laptop, refuses the whole quote, and the message names it.
+2. Someone who works at two schools is one person, and never needs more than one license. All of their hours in the district count, even at a job that doesn't list the product.
 3. A server or a virtual machine is never counted below its real cores or the vendor's minimums.
-4. Each server takes a method that the vendor permits, and no permitted method is cheaper at list price.
+4. Each server takes a method that the vendor permits, and no permitted method is cheaper at list price. Methods are compared before packs and discounts, with a license costing its share of a pack.
 5. We buy whole packs, never fewer licenses than we need, and never a pack that we could do without.
 6. A discount never raises a price or takes it below zero, and the quote's amounts add up to the cent.
 7. Nobody in a quoted district has jobs that add up to more than 168 hours a week, whether or not they have any software.
@@ -19,12 +17,14 @@
 
 ## Other rules
 - Ids and schools are compared without regard to case, surrounding spaces or invisible characters, and a name with nothing visible is blank. Product names have to match the terms exactly.
-- Two people who share an id count as one. Leading zeros matter, so "00123" and "123" are two people.
+- A refused person's id and school are shown as they were first typed for that person. If a district has several faults, any one may be named.
+- Leading zeros in an id matter, so "00123" and "123" are two people.
 - Devices, servers and virtual machines share one set of ids, and a repeated id is refused. So a virtual machine belongs to one server, and moving among a cluster's hosts isn't priced.
 - A job has more than 0 hours a week, and at most 168. Hours, prices and percentages have at most two decimal places.
 - Staff weights are added up exactly, and rounded up once for each product. The quote shows them rounded up to two places, with "about" if that isn't exact.
 - A product that's listed twice on one machine or person is one installation.
 - A product that's installed on the host itself needs the whole server licensed, and uses up one of a set's `installations_covered`.
+- Packs are rounded once for the whole district, so after packs and discounts another mix of methods can be cheaper than the quote's. Two licenses at $9 beat four at $10, even if the first come only in a $900 pack of 100.
 - If both methods have the same list price, the server is licensed as a whole. A difference of less than a cent isn't a tie.
 - A volume tier is reached by the licenses in one order, spare ones included, and its discount applies to all of them. Products aren't pooled, and no extra pack is bought to reach a tier.
 - The education discount comes off what's left after the volume discount. Half a cent of discount is rounded up.

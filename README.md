@@ -32,6 +32,8 @@ example/ has one of each file. A field marked ? may be left out, and an unknown 
 | `devices` | `id` |
 | `servers` | `id`, `processors`, `cores_per_processor` and `virtual_machines`?, each with `id` and `cores` |
 
+A district is refused if someone's jobs add up to more than 168 hours a week, or if two rows have the same id, school and hours, whatever software they list. Give someone who really has two equal jobs at one school a single row, with both jobs' hours. These rules can't catch every shared id or repeated row: a few people who share an id, and break neither rule, still count as one.
+
 **The terms** have `products`, by name. Each has a `vendor`, a `measure` and `pricing`.
 
 | `measure` | Counts |
@@ -61,30 +63,31 @@ fn main() {
 ```
 
 ## What's proved
-These are proved of `quote.make`, which `make_quote` just calls. They hold for every quote that it returns.
+`make_quote` is proved to give the same quote or refusal as `quote.make`, which the other claims are about. These hold for every quote that it returns.
 - It has one line for each product in the terms, in their order, with that product's vendor.
 - Every listed installation is in its product's count, and the order supplies that count.
 - A per-device count is the number of machines that have the product, and names each of them.
+- Nobody's jobs add up to more than 168 hours a week, and no two rows have the same id, school and hours.
 - Jobs with the same id make one person, with all of their hours, and each of their schools once. Each person is weighted as the terms say, and the sum is rounded up. It never comes to more licenses than people, or to none when someone has the product.
-- Each server takes a permitted method, with the count that its cores, the minimums and the limit on installations call for. No other method that could cover it is cheaper at list price, and a tie goes to the whole server. Under a per-core method, it never has fewer licenses than the cores that are being licensed.
+- Each server takes a permitted method, with the count that its cores, the minimums and the limit on installations call for. No other method that could cover it is cheaper at list price, and a tie goes to the whole server. If the licenses that it takes are sold by the core, under either method, it never has fewer than the cores that are being licensed. So one never stands for a processor, a server or a whole virtual machine.
 - The working beside each server is right: its processors, cores and virtual machines, the count for each method that could cover it, the sets, each virtual machine's count, and the reason. Each method's list price is right to the nearest cent, and never makes the other method look cheaper.
 - Packs are whole, supply at least the licenses required, and none could be left out.
 - The volume discount is the best that the order reaches, and the education discount comes off what's left. Each is right to the nearest cent. An order costs between zero and its list price, and the orders add up to the total.
 
 These hold for every call of it.
-- It refuses exactly when a machine's id is repeated, an installation has no terms that can count it, or a count or an amount doesn't fit in 64 bits (NOTES.md says which). Every other district gets a quote.
+- It refuses exactly when a machine's id or a job is repeated, someone has more than 168 hours a week, an installation has no terms that can count it, or a count or an amount doesn't fit in 64 bits (NOTES.md says which). Every other district gets a quote.
 - A refusal names a fault that's really there. If the total is too large, it's only proved to name one of the products.
 - It doesn't crash or hang, as long as there's enough memory.
 
-The proofs start at an `Inventory` and `Terms`, and stop at the `Quote` or the refusal. They take two ids, or two schools, to be the same when `inventory.match_key` says so, so two people who were given one id are covered as one. They rely on what Stet's own libraries claim.
+The proofs start at an `Inventory` and `Terms`, and stop at the `Quote` or the refusal. They take two ids, or two schools, to be the same when `inventory.match_key` says so, so two people who were given one id are covered as one, unless the roster is refused. They rely on what Stet's own libraries claim, and on the run-time checks below.
 
 ## What's only tested
 - Reading the files, the exit codes, and all that's printed, including that printing doesn't crash. For generated districts, each printed figure is compared with the quote's data, and the JSON is read back. The wording has fixed examples.
-- That ids or schools which differ only in case, surrounding spaces or invisible characters are the same, and that each is shown as it was first typed.
+- That ids or schools which differ only in case, surrounding spaces or invisible characters are the same, and that each is shown as it was first typed, in a quote or in a roster's refusal.
 - Time and memory. A script quotes 100,000 people, 500,000 devices and 2,000 servers, and checks the counts. Measured by hand, that takes the command about a second and 600 MB. Another checks that thousands of products take about as long as a few. One server's virtual machines are still searched once for each product on that server.
 - That another project can add the library, run the example above, and do all that the command does.
 
-As a second check on the claims, generated districts with up to six products are compared with a plain model, down to each person, machine and amount.
+As a second check on the claims, generated districts with up to six products are compared with a plain model, down to each person, machine and amount. Generated rosters, sound and doubtful, go through `make_quote`, and each refusal is compared with the faults that the roster has.
 
 ## What's checked at run time
-The ranges of the numbers in the input, that names aren't blank, and that a product's terms make sense are checked as the files are read. A program that builds such a value itself, out of range, panics there.
+The ranges of the numbers in the input, that names aren't blank, and that a product's terms make sense, including that cores don't share a pricing with another unit, are checked as the files are read. A program that builds such a value itself, out of range, panics there.
