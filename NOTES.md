@@ -8,15 +8,19 @@ None.
 2. Someone who works at two schools is one person, and never needs more than one license. All of their hours in the district count, even at a job that doesn't list the product.
 3. A server or a virtual machine is never counted below its real cores or the vendor's minimums.
 4. Each server takes a method that the vendor permits, and no permitted method is cheaper at list price. Methods are compared before packs and discounts, with a license costing its share of a pack.
-5. We buy whole packs, never fewer licenses than we need, and never a pack that we could do without.
+5. We buy whole packs, every license that we need is either bought or owned, and we never buy a pack that we could do without, even by using what we own.
 6. A discount never raises a price or takes it below zero, and the quote's amounts add up to the cent.
 7. Nobody in a quoted district has jobs that add up to more than 168 hours a week, whether or not they have any software.
 8. No quoted district has two rows with the same id, school and hours, whatever software they list and wherever they are in the roster.
-9. A district is refused only for a repeated machine, a repeated job, someone over 168 hours, an installation that can't be covered, or a number that's too large, and the refusal names a fault that's really there. Every other district gets a quote.
+9. A district is refused only for a repeated machine, a repeated job, someone over 168 hours, an installation that can't be covered, a number that's too large, or a faulty owned entry (rule 13), and the refusal names a fault that's really there. Every other district gets a quote.
 10. A license for one core never stands for a processor, a server or a whole virtual machine.
+11. No owned license is used twice, past its date, or for the wrong order or machine.
+12. What we own changes no count, and no server's method.
+13. There's no quote if two owned entries have the same id, or if one has a product with no terms, is tied to a virtual machine, is tied while its product is per staff, or is for virtual machines that have no pricing of their own. That holds even if it has expired.
+14. Without `--owned`, what we own plays no part, and a program that uses only `make_quote` needs no change.
 
 ## Other rules
-- Ids and schools are compared without regard to case, surrounding spaces or invisible characters, and a name with nothing visible is blank. Product names have to match the terms exactly.
+- Ids, including an owned entry's id and machine, and schools are compared without regard to case, surrounding spaces or invisible characters, and a name with nothing visible is blank. Product names have to match the terms exactly.
 - A refused person's id and school are shown as they were first typed for that person. If a district has several faults, any one may be named.
 - Leading zeros in an id matter, so "00123" and "123" are two people.
 - Devices, servers and virtual machines share one set of ids, and a repeated id is refused. So a virtual machine belongs to one server, and moving among a cluster's hosts isn't priced.
@@ -26,6 +30,11 @@ None.
 - A product that's installed on the host itself needs the whole server licensed, and uses up one of a set's `installations_covered`.
 - Packs are rounded once for the whole district, so after packs and discounts another mix of methods can be cheaper than the quote's. Two licenses at $9 beat four at $10, even if the first come only in a $900 pack of 100.
 - If both methods have the same list price, the server is licensed as a whole. A difference of less than a cent isn't a tie.
-- A volume tier is reached by the licenses in one order, spare ones included, and its discount applies to all of them. Products aren't pooled, and no extra pack is bought to reach a tier.
+- A volume tier is reached by the licenses that one order buys, spare ones included and owned ones left out, and its discount applies to all of them. Products aren't pooled, and no extra pack is bought to reach a tier.
 - The education discount comes off what's left after the volume discount. Half a cent of discount is rounded up.
 - A count, or an amount in cents, that doesn't fit in 64 bits is refused. That includes a method's licenses times its pack price, whether or not the server takes that method, and a product's staff weights, counted in parts of a license.
+- A district that's refused without `--owned` is refused with it, for the same fault, even if we own all of an order that's too large.
+- Owned entries have their own set of ids, so one may have the same id as a machine or a person.
+- The owned file must have its `owned` list, which may be empty.
+- An entry that's tied to a machine with no part in its order isn't needed. So it is with a per-server entry that's tied to a device, or a per-device entry that's tied to a server which has the product only on its virtual machines.
+- All of a product's entries are shown before its first order, with those for virtual machines last. An order counts as having entries even if none of them is used.
