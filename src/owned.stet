@@ -30,9 +30,9 @@ pub data EntryUse { entry: Entry, used: Count, why_unused: Unused? }
 // One order's entries, as they were listed. `owned` counts just the licenses that are used.
 pub data Coverage { entries: List<EntryUse>, needed: Count, owned: Count, to_buy: Count }
 
-// The licenses that one order needs. `parts` has those that are for a device or a server, by the
-// key of its id.
-pub data Need { licenses: Count, parts: Map<Text, Count> }
+// The licenses that one order needs. `parts` has those that are for a device or a server.
+pub data Need { licenses: Count, parts: List<Part> }
+pub data Part { id: Name, licenses: Count }
 
 // Uses an order's entries toward its need. `machines` has the key of each device and server in the
 // inventory.
@@ -58,8 +58,11 @@ pub fn cover(need: Need, entries: [Entry], needed_through: Date, machines: Set<T
 }
 
 // Returns how many of each entry's licenses go to the machine that it's tied to, if any.
-fn use_tied(parts: Map<Text, Count>, entries: [Entry], needed_through: Date) -> List<Count> {
-  var uncovered = copy parts, counts = List<Count>()
+fn use_tied(parts: [Part], entries: [Entry], needed_through: Date) -> List<Count> {
+  // Most orders have no tied entry, and it saves time to make no keys for their machines.
+  if entries.all(entry => entry.machine is none) { return List.filled(entries.size, 0) }
+
+  var uncovered = by_machine(parts), counts = List<Count>()
   for entry in entries {
     var used: Count = 0
     if entry.machine is some(id)
@@ -73,6 +76,12 @@ fn use_tied(parts: Map<Text, Count>, entries: [Entry], needed_through: Date) -> 
   }
 
   counts
+}
+
+fn by_machine(parts: [Part]) -> Map<Text, Count> {
+  var totals = Map<Text, Count>()
+  for part in parts { totals.get_or_insert(match_key(part.id), 0) += part.licenses }
+  totals
 }
 
 fn Entry.lapse(self, needed_through: Date) -> Lapse? {

@@ -6,8 +6,8 @@ fn entry(licenses: Positive, machine: Name? = none, expires: Str? = none) -> Ent
 
 // Covers an order for 10 licenses, of which "big" needs 6 and "small" needs 1. "idle" needs none.
 fn covered(entries: [Entry]) -> Coverage {
-  need = Need { licenses: 10, parts: Map.of_pairs([("big", 6), ("small", 1)]) }
-  cover(need, entries, date("2028-06-30"), Set.of(["big", "small", "idle"]))
+  parts: List<Part> = [Part { id: "Big", licenses: 6 }, Part { id: "small", licenses: 1 }]
+  cover(Need { licenses: 10, parts }, entries, date("2028-06-30"), Set.of(["big", "small", "idle"]))
 }
 
 fn Coverage.used(self) -> List<Count> { @entries.map(it => it.used) }

@@ -1,0 +1,88 @@
+import ./amounts { Positive, Usd }
+import ./inventory { Device, Server, VirtualMachine }
+import ./pricing { Pricing, VolumeTier }
+import ./servers { GuestTerms, HostTerms, ServerTerms }
+import ./terms { Measure, Product }
+
+fn terms_for(measure: Measure, pricing: Pricing = Pricing { pack_price: 10 }) -> Terms {
+  Terms { products: Map.of_pairs([("app", Product { vendor: "Acme", measure, pricing })]) }
+}
+
+fn per_core(guest_pricing: Pricing?) -> Measure {
+  :server(ServerTerms {
+    per_host: HostTerms { unit: :core },
+    per_virtual_machine: GuestTerms { unit: :core, pricing: guest_pricing },
+  })
+}
+
+// An 8-core server, with the product on a 2-core virtual machine.
+fn host(id: Name, software: List<Name>) -> Server {
+  guest = VirtualMachine { id: "{id}-guest", cores: 2, software: ["app"] }
+  Server { id, processors: 1, cores_per_processor: 8, software, virtual_machines: [guest] }
+}
+
+// "whole" has the product itself, and "split" has it only on its virtual machine.
+fn site() -> Inventory {
+  Inventory {
+    devices: [Device { id: "laptop" }],
+    servers: [host("whole", ["app"]), host("split", [])],
+  }
+}
+
+fn entry(id: Name, licenses: Positive, machine: Name? = none, for_guests: Bool = false) -> Entry {
+  Entry { id, product: "app", licenses, machine, for_virtual_machines: for_guests }
+}
+
+fn holding(owned: List<Entry>) -> Holdings {
+  Holdings { needed_through: Date.of(2028, 6, 30) else panic("that's a date"), owned }
+}
+
+fn used(coverage: Coverage?) -> List<Count>? { coverage?.entries.map(it => it.used) }
+
+test "a per-device entry covers its server, and not the server's virtual machines" {
+  holdings = holding([entry("a", 9, "WHOLE"), entry("b", 9, "split")])
+  quoted = make(site(), terms_for(:device), holdings)
+  expect used(quoted.lines["app"].owned) == [1, 0]
+  expect quoted.lines["app"].owned.entries[1].why_unused == :not_needed
+  expect quoted.total == 20
+}
+
+test "a per-server entry covers its server's count, by either method" {
+  holdings = holding([entry("a", 9, "whole"), entry("b", 9, "split"), entry("c", 9, "laptop")])
+  line = make(site(), terms_for(per_core(none)), holdings).lines["app"]
+  expect used(line.owned) == [8, 2, 0] and line.guest_owned is none
+  expect line.owned.entries[2].why_unused == :not_needed
+  expect line.total == 0
+}
+
+test "with two orders, an entry counts only toward its own" {
+  holdings = holding([
+    entry("a", 9, "whole", for_guests: true),
+    entry("b", 9, "split"),
+    entry("c", 1, "split", for_guests: true),
+    entry("d", 3),
+  ])
+  line = make(site(), terms_for(per_core(Pricing { pack_price: 3 })), holdings).lines["app"]
+  expect (used(line.owned), used(line.guest_owned)) == ([0, 3], [0, 1])
+  expect line.total == 53
+}
+
+test "a district that's refused is still refused" {
+  district = Inventory { devices: [Device { id: "a" }, Device { id: "A" }] }
+  expect make(district, terms_for(:device), holding([])) fails :district(:repeated_machine("A"))
+}
+
+test "a total that's too large only once a tier is missed is refused" {
+  free_pair = Pricing {
+    pack_price: Usd.units(Int.max_value() / 2),
+    volume_discounts: [VolumeTier { from_licenses: 2, percent: 100 }],
+  }
+
+  names: List<Name> = ["a", "b", "c"]
+  product = Product { vendor: "Acme", measure: :device, pricing: free_pair }
+  offered = Terms { products: Map.of(names, name => (name, product)) }
+  district = Inventory { devices: ["x", "y"].map(id => Device { id, software: names }) }
+  entries = names.map(name => Entry { id: name, product: name, licenses: 1 })
+  expect make(district, offered, holding(copy entries[..2])).total.units == Int.max_value() - 1
+  expect make(district, offered, holding(entries)) fails :district(:too_large("c"))
+}
