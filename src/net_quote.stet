@@ -26,10 +26,22 @@ pub data NetQuote { needed_through: Date, lines: Map<Name, NetLine>, total: Pric
 pub NetQuote is Json
 
 // Why there's no quote.
-pub type NetRefusal = | district(Refusal)
+pub type NetRefusal =
+  | district(Refusal)
+  | repeated_entry(first_id: Name, id: Name)
+  | faulty_entry(Entry, EntryFault)
+
+pub type EntryFault =
+  | no_terms
+  | tied_to_virtual_machine(id: Name)
+  | tied_but_per_staff
+  | no_pricing_for_virtual_machines
 
 pub fn make(district: Inventory, offered: Terms, holdings: Holdings) -> NetQuote {
   full = quote.make(district, offered) catch refusal { fail NetRefusal.district(refusal) }
+  check_ids(holdings.owned)
+  check_entries(holdings.owned, district, offered)
+
   machines = keys_of(district.devices.map(it => it.id) + district.servers.map(it => it.id))
   by_product = holdings.owned.group_by(entry => entry.product)
 
@@ -46,6 +58,43 @@ pub fn make(district: Inventory, offered: Terms, holdings: Holdings) -> NetQuote
   }
 
   NetQuote { needed_through: holdings.needed_through, lines, total }
+}
+
+// Fails at the first entry that has an earlier one's id, and so may be the same licenses.
+fn check_ids(entries: [Entry]) {
+  var seen = Map<Text, Name>()
+  for entry in entries {
+    key = match_key(entry.id)
+    if seen.get(key) is some(first_id) { fail NetRefusal.repeated_entry(first_id, entry.id) }
+    seen[key] = entry.id
+  }
+}
+
+// Fails at the first entry that makes no sense for this district, even if it has expired.
+fn check_entries(entries: [Entry], district: Inventory, offered: Terms) {
+  guests = keys_of(district.servers.flat_map(server => server.virtual_machines).map(it => it.id))
+  for entry in entries {
+    if find_fault(entry, offered, guests) is some(fault) {
+      fail NetRefusal.faulty_entry(entry, fault)
+    }
+  }
+}
+
+// `guests` has the key of each virtual machine.
+fn find_fault(entry: Entry, offered: Terms, guests: Set<Text>) -> EntryFault? {
+  product = offered.products.get(entry.product) else return :no_terms
+  if entry.machine is some(id) {
+    if guests.has(match_key(id)) { return :tied_to_virtual_machine(id) }
+    if product.measure is :staff(_) { return :tied_but_per_staff }
+  }
+
+  has_guest_pricing =
+    product.measure is :server(terms) and terms.per_virtual_machine?.pricing is not none
+  if entry.for_virtual_machines and not has_guest_pricing {
+    return :no_pricing_for_virtual_machines
+  }
+
+  none
 }
 
 fn keys_of(ids: [Name]) -> Set<Text> { Set.of(ids.map(id => match_key(id))) }

@@ -2,6 +2,7 @@ import ./amounts { Positive, Usd }
 import ./inventory { Device, Server, VirtualMachine }
 import ./pricing { Pricing, VolumeTier }
 import ./servers { GuestTerms, HostTerms, ServerTerms }
+import ./staff { StaffTerms }
 import ./terms { Measure, Product }
 
 fn terms_for(measure: Measure, pricing: Pricing = Pricing { pack_price: 10 }) -> Terms {
@@ -85,4 +86,35 @@ test "a total that's too large only once a tier is missed is refused" {
   entries = names.map(name => Entry { id: name, product: name, licenses: 1 })
   expect make(district, offered, holding(copy entries[..2])).total.units == Int.max_value() - 1
   expect make(district, offered, holding(entries)) fails :district(:too_large("c"))
+}
+
+test "entries whose ids read the same are refused, wherever they are" {
+  holdings = holding([entry("PO-1", 1), entry("PO-2", 1), entry(" po-\u{200b}1", 2)])
+  expect make(site(), terms_for(:device), holdings) fails :repeated_entry("PO-1", " po-\u{200b}1")
+}
+
+test "an entry may have a machine's id" {
+  expect make(site(), terms_for(:device), holding([entry("whole", 1)])).total == 20
+}
+
+test "a faulty entry is refused, even if it has expired" {
+  per_staff = Measure.staff(StaffTerms { full_time_hours: 40, part_time: :in_full })
+  for_guests = entry("a", 1, for_guests: true)
+  (measure, faulty, fault): (Measure, Entry, EntryFault) = each(
+    (:device, Entry { ..entry("a", 1), product: "App" }, :no_terms),
+    (:device, entry("a", 1, "S-GUEST"), :tied_to_virtual_machine("S-GUEST")),
+    (per_core(none), entry("a", 1, "s-guest"), :tied_to_virtual_machine("s-guest")),
+    (per_staff, entry("a", 1, "s"), :tied_but_per_staff),
+    (per_staff, entry("a", 1, "gone"), :tied_but_per_staff),
+    (per_staff, for_guests, :no_pricing_for_virtual_machines),
+    (:device, for_guests, :no_pricing_for_virtual_machines),
+    (per_core(none), for_guests, :no_pricing_for_virtual_machines),
+  )
+
+  var server = host("s", [])
+  server.virtual_machines[0].software.clear()
+  dated = Entry { ..faulty, expires: each(none, Date.of(2020, 1, 1)) }
+  holdings = holding([entry("sound", 1), dated])
+  expect make(Inventory { servers: [server] }, terms_for(measure), holdings) fails refusal
+    and refusal == :faulty_entry(dated, fault)
 }
