@@ -1,11 +1,14 @@
 // Works out the software licenses that a school district needs, and what they cost. This module is
 // all that other projects can use: build an Inventory and Terms, and pass them to `make_quote`.
+// To buy only what the district doesn't already own, pass its Holdings too, to `make_net_quote`.
 pub module
 
 import ./src/amounts
 import ./src/devices
 import ./src/explain
 import ./src/inventory
+import ./src/net_quote
+import ./src/owned
 import ./src/pricing
 import ./src/quote
 import ./src/servers
@@ -25,6 +28,18 @@ pub fn explain_quote(quoted: Quote) -> Text { explain.quote(quoted) }
 
 // Says why there's no quote.
 pub fn explain_refusal(reason: Refusal) -> Text { explain.refusal(reason) }
+
+// Prices just the licenses that are still needed once those in `holdings` have been used.
+pub fn make_net_quote(district: Inventory, offered: Terms, holdings: Holdings) -> NetQuote
+    fails NetRefusal {
+  net_quote.make(district, offered, holdings)
+}
+
+// Writes a net quote as `explain_quote` would, and says how each owned entry is used.
+pub fn explain_net_quote(quoted: NetQuote) -> Text { explain.net_quote(quoted) }
+
+// Says why there's no net quote.
+pub fn explain_net_refusal(reason: NetRefusal) -> Text { explain.net_refusal(reason) }
 
 // Names, counts and amounts.
 pub type Name = inventory.Name
@@ -83,3 +98,17 @@ pub type Reason = servers.Reason
 pub type Refusal = quote.Refusal
 pub type Installation = quote.Installation
 pub type Place = terms.Place
+
+// What the district already owns.
+pub type Holdings = owned.Holdings
+pub type Entry = owned.Entry
+
+// The quote for what's left to buy, or why there's none.
+pub type NetQuote = net_quote.NetQuote
+pub type NetLine = net_quote.NetLine
+pub type Coverage = owned.Coverage
+pub type EntryUse = owned.EntryUse
+pub type Unused = owned.Unused
+pub type Lapse = owned.Lapse
+pub type NetRefusal = net_quote.NetRefusal
+pub type EntryFault = net_quote.EntryFault

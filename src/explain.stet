@@ -3,25 +3,46 @@ import printf
 import unicode
 import ./amounts { Price }
 import ./devices { DeviceCount }
-import ./inventory { Hours, max_weekly_hours }
+import ./inventory { Hours, Name, max_weekly_hours }
+import ./net_quote { EntryFault, NetQuote, NetRefusal }
+import ./owned { Coverage, Entry, EntryUse }
 import ./pricing { Hundredths, Order, Percent }
 import ./quote { Installation, Licensing, Quote, Refusal, ServerLicensing }
-import ./servers { GuestCount, GuestTerms, HostCount, HostTerms, ServerChoice, ServerTerms }
+import ./servers {
+  GuestCount, GuestTerms, HostCount, HostTerms, ServerChoice, ServerCount, ServerTerms,
+}
 import ./staff { StaffCount, WeightedPerson }
 
 pub fn quote(quoted: Quote) -> Text {
-  var text = "", summary = List<List<Text>>()
-  for name, line in quoted.lines {
-    rows = ["{name} ({line.vendor})"] + indented(licensing_rows(line.licensing))
+  working =
+    quoted.lines.map((name, line) => section(name, line.vendor, licensing_rows(line.licensing)))
+  working.join("") + summary(quoted.lines.map((name, line) => (name, line.total)), quoted.total)
+}
 
-    // Names come from the input, so they mustn't be able to start a row of their own.
-    for row in rows { text.add("{printf.replace_control_chars(row)}\n") }
-    text.add("\n")
-    summary.push([name, dollars(line.total)])
+pub fn net_quote(quoted: NetQuote) -> Text {
+  working = quoted.lines.map((name, line) => {
+    section(name, line.vendor, licensing_rows(line.licensing, line.owned, line.guest_owned))
+  })
+
+  working.join("") + summary(quoted.lines.map((name, line) => (name, line.total)), quoted.total)
+}
+
+fn section(product: Name, vendor: Name, working: [Text]) -> Text {
+  var text = ""
+
+  // Names come from the input, so they mustn't be able to start a row of their own.
+  for row in ["{product} ({vendor})"] + indented(working) {
+    text.add("{printf.replace_control_chars(row)}\n")
   }
 
-  summary.push(["Total", dollars(quoted.total)])
-  text + unicode.format_table(summary, [:left, :right])
+  text + "\n"
+}
+
+fn summary(costs: [(Name, Price)], total: Price) -> Text {
+  var table = List<List<Text>>()
+  for (product, cost) in costs { table.push([product, dollars(cost)]) }
+  table.push(["Total", dollars(total)])
+  unicode.format_table(table, [:left, :right])
 }
 
 pub fn refusal(reason: Refusal) -> Text {
@@ -39,11 +60,61 @@ pub fn refusal(reason: Refusal) -> Text {
 
 fn installed(it: Installation) -> Text { "{it.place.noun} \"{it.id}\" has \"{it.product}\"" }
 
-fn licensing_rows(licensing: Licensing) -> List<Text> {
-  match licensing {
-    :staff(it) => staff_rows(it.count) + order_rows("Order", it.order)
-    :device(it) => device_rows(it.count) + order_rows("Order", it.order)
-    :server(it) => server_rows(it)
+pub fn net_refusal(reason: NetRefusal) -> Text {
+  match reason {
+    :district(it) => refusal(it)
+    :repeated_entry(first_id, id) => "owned entries \"{first_id}\" and \"{id}\" have the same id"
+    :faulty_entry(entry, fault) => "owned entry \"{entry.id}\" {entry_fault(entry, fault)}"
+  }
+}
+
+fn entry_fault(entry: Entry, fault: EntryFault) -> Text {
+  match fault {
+    :no_terms => "is for \"{entry.product}\", which isn't in the terms"
+    :tied_to_virtual_machine(id) => "is tied to \"{id}\", which is a virtual machine"
+    :tied_but_per_staff => "is tied to a machine, but \"{entry.product}\" is licensed per staff"
+    :no_pricing_for_virtual_machines =>
+      "is for virtual machines, which have no pricing of their own for \"{entry.product}\""
+  }
+}
+
+// `main` and `guests` are what's owned toward the product's orders.
+fn licensing_rows(
+  licensing: Licensing,
+  main: Coverage? = none,
+  guests: Coverage? = none,
+) -> List<Text> {
+  (count, orders) = match licensing {
+    :staff(it) => (staff_rows(it.count), order_rows("Order", it.order, main))
+    :device(it) => (device_rows(it.count), order_rows("Order", it.order, main))
+    :server(it) => (server_rows(it.count), server_order_rows(it, main, guests))
+  }
+
+  entries = entry_rows(main) + entry_rows(guests)
+  if entries.is_empty() {
+    count + orders
+  } else {
+    count + ["Already owned:"] + indented(entries) + orders
+  }
+}
+
+fn entry_rows(coverage: Coverage?) -> List<Text> {
+  coverage?.entries.map(it => entry_row(it)) else []
+}
+
+fn entry_row(it: EntryUse) -> Text {
+  var row = "{it.entry.id}: {licenses(it.entry.licenses)}"
+  if it.entry.for_virtual_machines { row.add(" for virtual machines") }
+  if it.entry.machine is some(id) { row.add(" tied to {id}") }
+  row.add(", {it.used.with_commas()} used")
+
+  unused = it.entry.licenses - it.used
+  row + match it.why_unused {
+    none => ""
+    some(:expires_too_soon(dates)) =>
+      ", since it expires too soon (on {dates.expires}, but needed through {dates.needed_through})"
+    some(:machine_not_in_inventory) => ", since its machine isn't in the inventory"
+    some(:not_needed) => ", since {unused.with_noun("isn't", "aren't")} needed"
   }
 }
 
@@ -92,18 +163,17 @@ fn device_rows(count: DeviceCount) -> List<Text> {
   ["Per device: {kinds.join(" + ")} = {licenses(count.licenses())}"]
 }
 
-fn server_rows(licensing: ServerLicensing) -> List<Text> {
-  ServerLicensing { count, order, guest_order } = licensing
+fn server_rows(count: ServerCount) -> List<Text> {
   heading = "Per server: {count.servers.size.with_noun("server")} "
     + "= {licenses(count.host_licenses)} for hosts + {count.guest_licenses.with_commas()} for virtual machines"
   choices = count.servers.flat_map(server => choice_rows(server, count.terms))
-  orders = match guest_order {
-    some(separate) =>
-      order_rows("Order for hosts", order) + order_rows("Order for virtual machines", separate)
-    none => order_rows("Order", order)
-  }
+  [heading] + indented(choices)
+}
 
-  [heading] + indented(choices) + orders
+fn server_order_rows(licensing: ServerLicensing, main: Coverage?, guests: Coverage?) -> List<Text> {
+  separate = licensing.guest_order else return order_rows("Order", licensing.order, main)
+  order_rows("Order for hosts", licensing.order, main)
+    + order_rows("Order for virtual machines", separate, guests)
 }
 
 fn choice_rows(server: ServerChoice, terms: ServerTerms) -> List<Text> {
@@ -170,11 +240,17 @@ fn minimum(cores: Int, scope: Str = "") -> Text {
   if cores == 0 { "" } else { ", at least {cores.with_commas()}{scope}" }
 }
 
-fn order_rows(title: Str, order: Order) -> List<Text> {
-  if order.required == 0 { return ["{title}: nothing to buy"] }
+fn order_rows(title: Str, order: Order, coverage: Coverage?) -> List<Text> {
+  (opening, shortfall) = if coverage is some(it) and not it.entries.is_empty() {
+    ("{title}: {it.needed.with_commas()} needed, {it.owned.with_commas()} owned,", "to buy")
+  } else {
+    ("{title}:", "needed")
+  }
+
+  if order.required == 0 { return ["{opening} nothing to buy"] }
 
   pricing = order.pricing
-  heading = "{title}: {order.required.with_commas()} needed, "
+  heading = "{opening} {order.required.with_commas()} {shortfall}, "
     + "{order.packs.with_noun("pack")} of {pricing.pack_size.with_commas()} "
     + "= {licenses(order.supplied)} ({(order.supplied - order.required).with_commas()} spare)"
 
