@@ -21,8 +21,8 @@ sed 's|^import license_quote|import district/license_quote|' \
   "$library/src/license-quote/main.stet" > src/main.stet
 stet needs --fix
 cp "$library"/example/*.json .
-for format in '' --json; do
-  stet run src/main.stet -- $format inventory.json terms.json > theirs
-  "$PROGRAM" $format inventory.json terms.json > ours
+for options in '' --json '--owned owned.json' '--owned owned.json --json'; do
+  stet run src/main.stet -- $options inventory.json terms.json > theirs
+  "$PROGRAM" $options inventory.json terms.json > ours
   cmp theirs ours
 done

@@ -1,19 +1,23 @@
-// The command that drives the library. It reads two JSON files, and prints the quote.
+// The command that drives the library. It reads its JSON files, and prints the quote.
 import cli
 import io
 import json { Json }
-import license_quote { Inventory, Terms, explain_quote, explain_refusal, make_quote }
+import license_quote {
+  Holdings, Inventory, Terms, explain_net_quote, explain_net_refusal, explain_quote,
+  explain_refusal, make_net_quote, make_quote,
+}
 import system
 
 // Works out the software licenses that a school district needs, and what they cost.
 data Options {
   inventory: cli.File,  // the district's staff, devices and servers, as JSON
   terms: cli.File,      // the vendors' terms, as JSON
+  owned: cli.File?,     // the licenses that the district already owns, as JSON
   as_json: Bool,        // print the quote as JSON, with every person and machine that was counted
 }
 
 Options is cli.Cli {
-  inventory as "INVENTORY", terms as "TERMS", as_json as "--json"
+  inventory as "INVENTORY", terms as "TERMS", owned as "--owned FILE", as_json as "--json"
 }
 
 // Each case holds the message for the user.
@@ -29,17 +33,24 @@ fn read_json<T: Json + Owned>(file: cli.File) -> T {
   }
 }
 
+fn pretty_json<T: Json>(value: T) -> Text { "{json.pretty(json.encode(value))}\n" }
+
 fn run(options: Options) {
   district = read_json<Inventory>(options.inventory)
   offered = read_json<Terms>(options.terms)
-  quoted = make_quote(district, offered) catch reason {
-    fail Failure.refused(explain_refusal(reason))
-  }
+  output = if options.owned is some(file) {
+    holdings = read_json<Holdings>(file)
+    quoted = make_net_quote(district, offered, holdings) catch reason {
+      fail Failure.refused(explain_net_refusal(reason))
+    }
 
-  output = if options.as_json {
-    "{json.pretty(json.encode(quoted))}\n"
+    if options.as_json { pretty_json(quoted) } else { explain_net_quote(quoted) }
   } else {
-    explain_quote(quoted)
+    quoted = make_quote(district, offered) catch reason {
+      fail Failure.refused(explain_refusal(reason))
+    }
+
+    if options.as_json { pretty_json(quoted) } else { explain_quote(quoted) }
   }
 
   io.with_stdout(printer => printer(output)) catch e {

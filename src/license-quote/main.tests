@@ -526,3 +526,272 @@ test "an extreme number anywhere gives a quote or a message" with scenarios {
 }
 
 const number_bytes = ascii_set("0123456789.")
+
+// One owned entry, as JSON. `more` has any other fields.
+fn entry(id: Str, product: Str, licenses: Int, more: Str = "") -> Text {
+  rest = if more.is_empty() { "" } else { ", {more}" }
+  "\{\"id\": \"{id}\", \"product\": \"{product}\", \"licenses\": {licenses}{rest}}"
+}
+
+fn holding(entries: [Text]) -> Text {
+  `{"needed_through": "2028-06-30", "owned": [` + entries.join(", ") + "]}"
+}
+
+fn run_owned(inventory_json: Str, terms_json: Str, owned_json: Str) -> CommandResult {
+  write_file("inventory.json", inventory_json)
+  write_file("terms.json", terms_json)
+  write_file("owned.json", owned_json)
+  run_command("--owned owned.json inventory.json terms.json")
+}
+
+// Expects a quote that has `rows` together, as they're indented under a product.
+fn expect_rows(outcome: CommandResult, rows: [Str], total: Str) {
+  expect (outcome.exit_code, outcome.stderr) == (0, "")
+  expect outcome.stdout.contains("\n" + rows.map(row => "  {row}\n").join(""))
+  expect outcome.stdout.lines().last()?.words().list() == ["Total", total]
+}
+
+const antivirus_terms = `{"products": {"Antivirus": {"vendor": "Acme", "measure": "device", `
+  + `"pricing": {"pack_size": 5, "pack_price": 150, `
+  + `"volume_discounts": [{"from_licenses": 250, "percent": 15}]}}}}`
+
+// Devices from "d1" on. All but the last have Antivirus.
+fn protected_devices(count: Size) -> Text {
+  devices = List.filled_by(count, at => "\{\"id\": \"d{at + 1}\", \"software\": [\"Antivirus\"]}")
+  `{"devices": [` + devices.join(", ") + ", \{\"id\": \"d{count + 1}\"}]}"
+}
+
+test "only what's short is bought, and only that counts toward a tier" with scenarios {
+  (licenses, order, total) = each(
+    (1000, "1,000 owned, 240 to buy, 48 packs of 5 = 240 licenses (0 spare)", "$7,200.00"),
+    (994, "994 owned, 246 to buy, 50 packs of 5 = 250 licenses (4 spare)", "$6,375.00"),
+  )
+  holdings = holding([entry("PO-1", "Antivirus", licenses)])
+  with_tool(() => {
+    outcome = run_owned(protected_devices(1240), antivirus_terms, holdings)
+    expect_rows(outcome, ["Order: 1,240 needed, {order}"], total)
+  })
+}
+
+test "owning nothing gives the same quote as no option" with scenarios {
+  with_tool(() => {
+    outcome = run_owned(protected_devices(1240), antivirus_terms, holding([]))
+    expect outcome == run_command("inventory.json terms.json")
+    order = "Order: 1,240 needed, 248 packs of 5 = 1,240 licenses (0 spare)"
+    expect_rows(outcome, [order], "$31,620.00")
+  })
+}
+
+test "an entry that expires before the last day isn't used" with scenarios {
+  (expires, usage, order, total) = each(
+    (
+      "2028-06-30",
+      "1,000 used",
+      "1,000 owned, 240 to buy, 48 packs of 5 = 240 licenses",
+      "$7,200.00",
+    ),
+    (
+      "2028-06-29",
+      "0 used, since it expires too soon (on 2028-06-29, but needed through 2028-06-30)",
+      "0 owned, 1,240 to buy, 248 packs of 5 = 1,240 licenses",
+      "$31,620.00",
+    ),
+  )
+  holdings = holding([entry("PO-1", "Antivirus", 1000, "\"expires\": \"{expires}\"")])
+  with_tool(() => {
+    expect_rows(
+      run_owned(protected_devices(1240), antivirus_terms, holdings),
+      ["  PO-1: 1,000 licenses, {usage}", "Order: 1,240 needed, {order} (0 spare)"],
+      total,
+    )
+  })
+}
+
+test "tied entries are used first, each for its own machine" with scenarios {
+  (licenses, usage, order, total) = each(
+    (5, "5 used", "6 owned, 1 to buy, 1 pack of 5 = 5 licenses (4 spare)", "$150.00"),
+    (9, "6 used, since 3 aren't needed", "7 owned, nothing to buy", "$0.00"),
+  )
+  holdings = holding([
+    entry("A", "Antivirus", licenses),
+    entry("B", "Antivirus", 3, `"machine": "D1"`),
+    entry("C", "Antivirus", 1, `"machine": "d1"`),
+    entry("D", "Antivirus", 1, `"machine": "d8"`),
+    entry("E", "Antivirus", 1, `"machine": "gone"`),
+  ])
+  with_tool(() => {
+    expect_rows(
+      run_owned(protected_devices(7), antivirus_terms, holdings),
+      [
+        "Already owned:",
+        "  A: {licenses} licenses, {usage}",
+        "  B: 3 licenses tied to D1, 1 used, since 2 aren't needed",
+        "  C: 1 license tied to d1, 0 used, since 1 isn't needed",
+        "  D: 1 license tied to d8, 0 used, since 1 isn't needed",
+        "  E: 1 license tied to gone, 0 used, since its machine isn't in the inventory",
+        "Order: 7 needed, {order}",
+      ],
+      total,
+    )
+  })
+}
+
+test "staff licenses are rounded up before the owned ones come off" with scenarios {
+  jobs = [
+    job("E1", "Elm", "20"),
+    job("E1", "Oak", "20"),
+    job("E2", "Elm", "20"),
+    job("E3", "Elm", "10"),
+  ]
+  district = `{"staff": [` + jobs.join(", ") + "]}"
+  with_tool(() => {
+    expect_rows(
+      run_owned(district, office_terms, holding([entry("PO-2", "Office", 1)])),
+      [
+        "  PO-2: 1 license, 1 used",
+        "Order: 2 needed, 1 owned, 1 to buy, 1 pack of 1 = 1 license (0 spare)",
+      ],
+      "$72.00",
+    )
+  })
+}
+
+const database_servers = """
+  \{"servers": [
+    \{"id": "h1", "processors": 2, "cores_per_processor": 8, "virtual_machines": [
+      \{"id": "v1", "cores": 8, "software": ["Database"]},
+      \{"id": "v2", "cores": 8, "software": ["Database"]},
+      \{"id": "v3", "cores": 8, "software": ["Database"]}]},
+    \{"id": "h2", "processors": 2, "cores_per_processor": 8, "virtual_machines": [
+      \{"id": "v4", "cores": 5, "software": ["Database"]}]}
+  ]}
+  """
+
+const shared_core_terms = `{"products": {"Database": {"vendor": "Acme", "measure": {"server": {`
+  + `"per_host": {"unit": "core", "minimum_cores": 16}, `
+  + `"per_virtual_machine": {"unit": "core", "minimum_cores": 4}}}, `
+  + `"pricing": {"pack_size": 2, "pack_price": 900}}}}`
+
+const oem_entry = entry("OEM", "Database", 16, `"machine": "h2"`)
+const guest_entry = entry("PO-4", "Database", 2, `"for_virtual_machines": true`)
+
+test "where both methods share an order, a tied entry covers either" with scenarios {
+  holdings = holding([oem_entry, entry("PO-3", "Database", 3)])
+  with_tool(() => {
+    expect_rows(
+      run_owned(database_servers, shared_core_terms, holdings),
+      [
+        "  OEM: 16 licenses tied to h2, 5 used, since 11 aren't needed",
+        "  PO-3: 3 licenses, 3 used",
+        "Order: 21 needed, 8 owned, 13 to buy, 7 packs of 2 = 14 licenses (1 spare)",
+      ],
+      "$6,300.00",
+    )
+  })
+}
+
+const separate_core_terms = shared_core_terms.replace(
+  `"minimum_cores": 4`,
+  `"minimum_cores": 4, "pricing": {"pack_price": 400}`,
+)
+
+test "where virtual machines have their own order, it has its own entries" with scenarios {
+  holdings = holding([oem_entry, entry("PO-3", "Database", 40), guest_entry])
+  with_tool(() => {
+    expect_rows(
+      run_owned(database_servers, separate_core_terms, holdings),
+      [
+        "  OEM: 16 licenses tied to h2, 0 used, since 16 aren't needed",
+        "  PO-3: 40 licenses, 16 used, since 24 aren't needed",
+        "  PO-4: 2 licenses for virtual machines, 2 used",
+        "Order for hosts: 16 needed, 16 owned, nothing to buy",
+        "Order for virtual machines: 5 needed, 2 owned, 3 to buy, 3 packs of 1 = 3 licenses (0 spare)",
+      ],
+      "$1,200.00",
+    )
+  })
+}
+
+test "an order with no entries reads as ever, though the product's other has some" with scenarios {
+  with_tool(() => {
+    outcome = run_owned(database_servers, separate_core_terms, holding([guest_entry]))
+    expect_rows(
+      outcome,
+      ["Order for hosts: 16 needed, 8 packs of 2 = 16 licenses (0 spare)"],
+      "$8,400.00",
+    )
+  })
+}
+
+test "a repeated or faulty entry exits with 1, and is named" with scenarios {
+  devices = protected_devices(1)
+  with_tool(() => {
+    repeated = [entry("PO-1", "Antivirus", 1), entry("po-1", "Antivirus", 1)]
+    expect run_owned(devices, antivirus_terms, holding(repeated))
+      == stopped(1, `owned entries "PO-1" and "po-1" have the same id`)
+
+    misspelled = entry("PO-1", "Antivrus", 1, `"expires": "2020-01-01"`)
+    expect run_owned(devices, antivirus_terms, holding([misspelled]))
+      == stopped(1, `owned entry "PO-1" is for "Antivrus", which isn't in the terms`)
+
+    tied_staff = entry("PO-2", "Office", 1, `"machine": "d1"`)
+    expect run_owned(`{"devices": [{"id": "d1"}]}`, office_terms, holding([tied_staff]))
+      == stopped(1, `owned entry "PO-2" is tied to a machine, but "Office" is licensed per staff`)
+
+    tied_guest = entry("OEM", "Database", 1, `"machine": "v4"`)
+    expect run_owned(database_servers, shared_core_terms, holding([tied_guest]))
+      == stopped(1, `owned entry "OEM" is tied to "v4", which is a virtual machine`)
+
+    expect run_owned(database_servers, shared_core_terms, holding([guest_entry])) == stopped(
+      1,
+      `owned entry "PO-4" is for virtual machines, which have no pricing of their own for "Database"`,
+    )
+
+    expect run_owned(devices, office_terms, holding([]))
+      == stopped(1, `device "d1" has "Antivirus", which isn't in the terms`)
+  })
+}
+
+test "an owned file that's missing or malformed exits with 2" with scenarios {
+  (holdings, problem): (Text, Str) = each(
+    (
+      holding([entry("A", "Antivirus", 1, `"expires": "2027-02-29"`)]),
+      "owned[0].expires: must be a date, such as 2026-01-02",
+    ),
+    (holding([]).replace("06-30", "6-30"), "needed_through: must be a date, such as 2026-01-02"),
+    (holding([entry("A", "Antivirus", 0)]), "owned[0].licenses: must be at least 1"),
+    (holding([entry("A", "Antivirus", 1, `"machine": " "`)]), "owned[0].machine: can't be blank"),
+    (`{"owned": []}`, "needed_through: is needed"),
+    (`{"needed_through": "2028-06-30"}`, "owned: is needed"),
+    (
+      holding([entry("A", "Antivirus", 1, `"count": 1`)]),
+      "owned[0].count: line 1: the name at column 95 isn't allowed here",
+    ),
+  )
+  with_tool(() => {
+    expect run_owned(`{}`, antivirus_terms, holdings) == stopped(2, "owned.json: {problem}")
+    expect run_command("--owned x inventory.json terms.json")
+      == stopped(2, `"x": no such file or folder`)
+  })
+}
+
+const example_owned: [u8] = embed "../../example/owned.json"
+
+test "the example's net quote as JSON says how each entry is used" with scenarios {
+  with_tool(() => {
+    write_file("inventory.json", example_inventory)
+    write_file("terms.json", example_terms)
+    write_file("owned.json", example_owned)
+    output = run_command("--json --owned owned.json inventory.json terms.json").stdout
+    quoted = json.decode_strict<license_quote.NetQuote>(output)
+    expect quoted.lines.map((_, it) => (it.owned.needed, it.owned.owned, it.owned.to_buy, it.total))
+      == [(3, 2, 1, 43.20), (3, 0, 3, 99.95), (21, 8, 13, 4725)]
+    expect quoted.lines["Database"].owned.entries.map(it => (it.entry.id, it.used, it.why_unused))
+      == [("PO-3", 3, none), ("OEM", 5, :not_needed)]
+    expect quoted.lines["Antivirus"].owned.entries[0].why_unused is some(:expires_too_soon(dates))
+      and "{dates.expires} {dates.needed_through}" == "2027-08-31 2028-06-30"
+
+    // Whatever reads a quote's JSON finds the same fields in a net quote's.
+    expect json.decode<license_quote.Quote>(output).total == 4868.15
+  })
+}
