@@ -2,7 +2,8 @@
 // its place.
 import json
 import ./inventory
-import ./model { District }
+import ./model { District, Purchase }
+import ./net_quote as net_quoting
 import ./quote as quoting
 import ./staff
 
@@ -74,8 +75,7 @@ fn guest_figures(server: ServerChoice, count: GuestCount, terms: GuestTerms) -> 
   figures
 }
 
-fn server_figures(licensing: ServerLicensing) -> List<Int> {
-  count = licensing.count
+fn server_figures(count: ServerCount) -> List<Int> {
   var figures = whole([count.servers.size, count.host_licenses, count.guest_licenses])
   for server in count.servers {
     if server.per_host is some(it) and count.terms.per_host is some(host) {
@@ -87,9 +87,23 @@ fn server_figures(licensing: ServerLicensing) -> List<Int> {
     }
   }
 
-  figures += order_figures(licensing.order)
-  if licensing.guest_order is some(order) { figures += order_figures(order) }
   figures
+}
+
+fn count_figures(licensing: Licensing) -> List<Int> {
+  match licensing {
+    :staff(it) => staff_figures(it.count)
+    :device(it) => device_figures(it.count)
+    :server(it) => server_figures(it.count)
+  }
+}
+
+fn orders_in(licensing: Licensing) -> List<Order> {
+  match licensing {
+    :staff(it) => [it.order]
+    :device(it) => [it.order]
+    :server(it) => if it.guest_order is some(order) { [it.order, order] } else { [it.order] }
+  }
 }
 
 fn order_figures(order: Order) -> List<Int> {
@@ -112,11 +126,7 @@ test "every printed figure is the quote's own" (district: District) {
   quoted = quoting.make(district.inventory(), district.terms())
   var figures = List<Int>()
   for _, line in quoted.lines {
-    figures += match line.licensing {
-      :staff(it) => staff_figures(it.count) + order_figures(it.order)
-      :device(it) => device_figures(it.count) + order_figures(it.order)
-      :server(it) => server_figures(it)
-    }
+    figures += count_figures(line.licensing) + orders_in(line.licensing).flat_map(order_figures)
   }
 
   for _, line in quoted.lines { figures.push(line.total.units) }
@@ -142,4 +152,39 @@ test "a weight is rounded up to two places, and says so only if that changed it"
 test "the quote's JSON reads back as the same quote" (district: District) {
   quoted = quoting.make(district.inventory(), district.terms())
   expect json.decode_strict<Quote>(json.encode(quoted)) == quoted
+}
+
+fn entry_figures(it: EntryUse) -> List<Int> {
+  shown = whole([it.entry.licenses, it.used])
+  if it.why_unused == :not_needed { shown + whole([it.entry.licenses - it.used]) } else { shown }
+}
+
+test "every printed figure is the net quote's own" (district: District, purchases: List<Purchase>) {
+  quoted = net_quoting.make(district.inventory(), district.terms(), district.holdings(purchases))
+  var figures = List<Int>()
+  for _, line in quoted.lines {
+    var coverages: List<Coverage> = [line.owned]
+    if line.guest_owned is some(guests) { coverages.push(guests) }
+    figures += count_figures(line.licensing)
+    for coverage in coverages { figures += coverage.entries.flat_map(entry_figures) }
+    for at, order in orders_in(line.licensing) {
+      Coverage { entries, needed, owned, to_buy: _ } = coverages[at]
+      if not entries.is_empty() { figures += whole([needed, owned]) }
+      figures += order_figures(order)
+    }
+  }
+
+  for _, line in quoted.lines { figures.push(line.total.units) }
+  figures.push(quoted.total.units)
+  expect figures_in(net_quote(quoted)) == figures
+}
+
+test "owning nothing reads just as the full quote does" (district: District) {
+  expect net_quote(net_quoting.make(district.inventory(), district.terms(), district.holdings([])))
+    == quote(quoting.make(district.inventory(), district.terms()))
+}
+
+test "a net quote's JSON reads back the same" (district: District, purchases: List<Purchase>) {
+  quoted = net_quoting.make(district.inventory(), district.terms(), district.holdings(purchases))
+  expect json.decode_strict<NetQuote>(json.encode(quoted)) == quoted
 }

@@ -1,8 +1,11 @@
 // Compares whole quotes with a plain model that's written from the spec, and calls none of the
 // library's functions. The districts are small, so that people, minimums and tiers often overlap.
+import time { Date }
 import ./amounts { Usd }
 import ./devices { DeviceCount }
 import ./inventory { Device, Inventory, Job, Name, Server, VirtualMachine }
+import ./net_quote
+import ./owned { Coverage, Entry, EntryUse, Holdings, Lapse, Unused }
 import ./pricing { Order, Percent, Pricing, VolumeTier }
 import ./quote { Line }
 import ./servers {
@@ -445,5 +448,130 @@ test "among several products, each matches the model as if it were alone" (distr
       :per_device => expect_device_line(line, own.laptops, own.hosts, deal.prices)
       :per_server(offer) => expect_server_line(line, own.hosts, offer, deal.prices)
     }
+  }
+}
+
+// Where an owned entry is tied. Each number wraps around the machines that there are.
+type Tie = untied | laptop(Few) | host(Few) | gone
+
+// One owned entry. It's for the product at `deal`, which also wraps around.
+pub data Purchase { deal: Some, licenses: Some, days_left: DaysLeft?, tie: Tie, for_guests: Bool }
+type DaysLeft = Int where -2 <= it <= 2
+
+// The days around it are in two different years.
+fn last_day() -> Date { Date.of(2028, 12, 31) else panic("that's a date") }
+
+fn Deal.guest_prices(self) -> Prices? {
+  :per_server(:both(_, _, own)) = @selling else return none
+  own
+}
+
+// Mends each draw that would be refused, so that every one reaches a quote. net_quote.tests has
+// the ones that are refused.
+pub fn District.holdings(self, purchases: [Purchase]) -> Holdings {
+  var entries = List<Entry>()
+  for at, purchase in purchases {
+    if @deals.is_empty() { break }
+    index = purchase.deal % @deals.size
+    machine: Name? = match purchase.tie {
+      _ if @deals[index].selling is :per_staff(_) => none
+      :untied => none
+      :laptop(number) => "D{number % max(@site.laptops.size, 1)}"
+      :host(number) => " S{number % max(@site.hosts.size, 1)}"
+      :gone => "gone"
+    }
+
+    entries.push(Entry {
+      id: "PO{at}",
+      product: product_names[index],
+      licenses: purchase.licenses,
+      expires: purchase.days_left.map(days => last_day().plus_days(days) else panic("it's near")),
+      machine,
+      for_virtual_machines: purchase.for_guests and @deals[index].guest_prices() is not none,
+    })
+  }
+
+  Holdings { needed_through: last_day(), owned: entries }
+}
+
+// Returns one item for each license that an order needs: the id of the device or server that it's
+// for, or else "". `full` has been compared with the model.
+fn seats(full: quote.Licensing, for_guests: Bool) -> List<Text> {
+  match full {
+    :staff(it) => List.filled(it.count.licenses, Text(""))
+    :device(it) => (it.count.devices + it.count.servers).map(id => Text(id))
+      + it.count.virtual_machines.map(_ => Text(""))
+    :server(it) => it.count.servers.flat_map(server => {
+      is_for_guests = it.guest_order is not none and server.method is :per_virtual_machine
+      List.filled(if is_for_guests == for_guests { server.licenses } else { 0 }, Text(server.id))
+    })
+  }
+}
+
+// Hands out the entries' licenses one at a time, each to a seat that has none yet.
+fn hand_out(entries: [Entry], take open: List<Text>, site: Site) -> Coverage {
+  machines = device_list(site.laptops).map(it => it.id) + server_list(site.hosts).map(it => it.id)
+  needed = open.size
+  var uses = entries.map(entry => EntryUse { entry, used: 0, why_unused: none })
+  for is_tied in [true, false] {
+    for edit it in uses {
+      if (it.entry.machine is not none) != is_tied { continue }
+      machine = it.entry.machine.map(id => id.trim().lower_ascii())
+      if it.entry.expires is some(expires) and expires.year == 2028 and expires.day < 31 {
+        it.why_unused = Unused.expires_too_soon(Lapse { expires, needed_through: last_day() })
+      } else if machine is some(id) and not machines.any(listed => listed == id) {
+        it.why_unused = :machine_not_in_inventory
+      }
+
+      while it.why_unused is none and it.used < it.entry.licenses {
+        if open.find_where(seat => machine is none or machine == seat) is some(at) {
+          _ = open.swap_remove(at)
+          it.used += 1
+        } else {
+          it.why_unused = :not_needed
+        }
+      }
+    }
+  }
+
+  Coverage { entries: uses, needed, owned: uses.sum(it => it.used), to_buy: open.size }
+}
+
+test "net quotes match the model" (district: District, purchases: List<Purchase>) {
+  holdings = district.holdings(purchases)
+  full = quote.make(district.inventory(), district.terms())
+  net = net_quote.make(district.inventory(), district.terms(), holdings)
+  expect (net.needed_through, net.lines.keys()) == (last_day(), full.lines.keys())
+  expect net.total.units == net.lines.values().sum(line => line.total.units)
+
+  for index, deal in district.deals {
+    name = product_names[index]
+    line = net.lines[name]
+    [main, guests] = [false, true].map(for_guests => {
+      entries =
+        holdings.owned.filter(it => it.product == name and it.for_virtual_machines == for_guests)
+      hand_out(entries, seats(full.lines[name].licensing, for_guests), district.site)
+    }) else panic("there are two")
+
+    expect (line.vendor, line.owned) == (full.lines[name].vendor, main)
+    expect line.guest_owned == deal.guest_prices().map(_ => guests)
+
+    var cents = 0
+    match (full.lines[name].licensing, line.licensing) {
+      (:staff(before), :staff(it)) if it.count == before.count =>
+        cents += deal.prices.expect_order(it.order, main.to_buy)
+      (:device(before), :device(it)) if it.count == before.count =>
+        cents += deal.prices.expect_order(it.order, main.to_buy)
+      (:server(before), :server(it)) if it.count == before.count => {
+        cents += deal.prices.expect_order(it.order, main.to_buy)
+        expect (it.guest_order is none) == (deal.guest_prices() is none)
+        if (it.guest_order, deal.guest_prices()) is (some(order), some(prices)) {
+          cents += prices.expect_order(order, guests.to_buy)
+        }
+      }
+      else => panic("what's owned shouldn't change a count")
+    }
+
+    expect line.total.units == cents
   }
 }
