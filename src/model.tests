@@ -537,7 +537,7 @@ fn hand_out(entries: [Entry], take open: List<Text>, site: Site) -> Coverage {
   Coverage { entries: uses, needed, owned: uses.sum(it => it.used), to_buy: open.size }
 }
 
-test "net quotes match the model" (district: District, purchases: List<Purchase>) {
+fn expect_net_quote(district: District, purchases: [Purchase]) {
   holdings = district.holdings(purchases)
   full = quote.make(district.inventory(), district.terms())
   net = net_quote.make(district.inventory(), district.terms(), holdings)
@@ -574,4 +574,22 @@ test "net quotes match the model" (district: District, purchases: List<Purchase>
 
     expect line.total.units == cents
   }
+}
+
+test "net quotes match the model" (district: District, purchases: List<Purchase>) {
+  expect_net_quote(district, purchases)
+}
+
+// The test above seldom ties an entry to a server whose product has two orders.
+test "net quotes with two orders match the model" (
+  hosts: [Host; 4],
+  rules: (HostRule, GuestRule),
+  prices: [Prices; 2],
+  pattern: [Bool; 5],
+  purchases: [Purchase; 12],
+) {
+  offer = Offer.both(rules.0, rules.1, prices[1])
+  deal = Deal { selling: :per_server(offer), prices: prices[0], pattern }
+  site = Site { rows: [], laptops: [false], hosts: copy hosts[..] }
+  expect_net_quote(District { site, deals: [deal] }, purchases)
 }
