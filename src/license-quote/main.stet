@@ -3,8 +3,8 @@ import cli
 import io
 import json { Json }
 import license_quote {
-  Holdings, Inventory, Terms, explain_net_quote, explain_net_refusal, explain_quote,
-  explain_refusal, make_net_quote, make_quote,
+  Holdings, Inventory, NetQuote, Quote, Terms, explain_net_quote, explain_net_refusal,
+  explain_quote, explain_refusal, make_net_quote, make_quote,
 }
 import system
 
@@ -19,6 +19,8 @@ data Options {
 Options is cli.Cli {
   inventory as "INVENTORY", terms as "TERMS", owned as "--owned FILE", as_json as "--json"
 }
+
+type Quoted = full(Quote) | net(NetQuote)
 
 // Each case holds the message for the user.
 type Failure = refused(Text) | bad_input(Text) | write_failed(Text)
@@ -35,22 +37,26 @@ fn read_json<T: Json + Owned>(file: cli.File) -> T {
 
 fn pretty_json<T: Json>(value: T) -> Text { "{json.pretty(json.encode(value))}\n" }
 
-fn run(options: Options) {
+// The inventory is read in a call of its own, so that it's freed before a large quote is written.
+fn read_and_quote(options: Options) -> Quoted {
   district = read_json<Inventory>(options.inventory)
   offered = read_json<Terms>(options.terms)
-  output = if options.owned is some(file) {
+  if options.owned is some(file) {
     holdings = read_json<Holdings>(file)
-    quoted = make_net_quote(district, offered, holdings) catch reason {
+    :net(make_net_quote(district, offered, holdings) catch reason {
       fail Failure.refused(explain_net_refusal(reason))
-    }
-
-    if options.as_json { pretty_json(quoted) } else { explain_net_quote(quoted) }
+    })
   } else {
-    quoted = make_quote(district, offered) catch reason {
+    :full(make_quote(district, offered) catch reason {
       fail Failure.refused(explain_refusal(reason))
-    }
+    })
+  }
+}
 
-    if options.as_json { pretty_json(quoted) } else { explain_quote(quoted) }
+fn run(options: Options) {
+  output = match read_and_quote(options) {
+    :full(quoted) => if options.as_json { pretty_json(quoted) } else { explain_quote(quoted) }
+    :net(quoted) => if options.as_json { pretty_json(quoted) } else { explain_net_quote(quoted) }
   }
 
   io.with_stdout(printer => printer(output)) catch e {
