@@ -16,6 +16,30 @@ stet run src/main.stet > out
 grep -F 'Per device: 1 device = 1 license' out
 grep -E '^Total +\$99\.95$' out
 
+# A program from before there were net quotes, whose patterns name every case and every field.
+cat > src/main.stet <<'END'
+import district/license_quote { Inventory, Line, Quote, Refusal, ServerLicensing, Terms }
+
+fn is_about_staff(refusal: Refusal) -> Bool {
+  match refusal {
+    :repeated_job(_, _, _) | :too_many_hours(_, _) => true
+    :repeated_machine(_) | :no_terms(_) | :wrong_measure(_) | :too_large(_) => false
+  }
+}
+
+fn main() {
+  Quote { lines, total: _ } = license_quote.make_quote(Inventory {}, Terms { products: Map() })
+    catch refusal { return Console.print("{is_about_staff(refusal)}") }
+  for _, line in lines {
+    Line { vendor, licensing, total: _ } = line
+    if licensing is :server(ServerLicensing { count: _, order: _, guest_order: none }) {
+      Console.print(vendor)
+    }
+  }
+}
+END
+stet run src/main.stet
+
 # The command's own source, to show that a user of the library can do all that the command does.
 sed 's|^import license_quote|import district/license_quote|' \
   "$library/src/license-quote/main.stet" > src/main.stet
