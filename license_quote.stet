@@ -32,6 +32,8 @@ pub fn explain_refusal(reason: Refusal) -> Text { explain.refusal(reason) }
 // Prices just the licenses that are still needed once those in `holdings` have been used.
 pub fn make_net_quote(district: Inventory, offered: Terms, holdings: Holdings) -> NetQuote
     fails NetRefusal {
+  claim same as net_quote.make
+
   net_quote.make(district, offered, holdings)
 }
 

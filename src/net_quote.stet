@@ -1,13 +1,16 @@
 // `net_quote.make` prices just the licenses that the district doesn't already own. It starts from
 // the full quote, so what's owned can't change a count or a server's method.
+part net_quote_rules
+
 import json { Json }
 import time { Date }
 import ./amounts { Count, Price }
 import ./inventory { Inventory, Name, match_key }
 import ./owned { Coverage, Entry, Holdings, Need, Part }
-import ./quote { DeviceLicensing, Licensing, Line, Refusal, ServerLicensing, StaffLicensing }
+import ./pricing { Order }
+import ./quote { DeviceLicensing, Licensing, Line, Quote, Refusal, ServerLicensing, StaffLicensing }
 import ./servers { ServerChoice }
-import ./terms { Terms }
+import ./terms { Product, Terms }
 
 // These types stand beside Quote, Line and Refusal, since a new field or case in one of those would
 // break the patterns in our users' programs.
@@ -38,23 +41,91 @@ pub type EntryFault =
   | no_pricing_for_virtual_machines
 
 pub fn make(district: Inventory, offered: Terms, holdings: Holdings) -> NetQuote {
+  claim never panics
+  claim terminates
+
+  claim if succeeds {
+    quote.make(district, offered) returns full
+      and is_net_of(result, full, holdings, machine_keys(district))
+  }
+
+  // Just the sound entries get a quote, and a refusal names a fault that's really there.
+  spec are_entries_sound = has_distinct_ids(holdings.owned)
+    and every entry in holdings.owned { is_sound(entry, district, offered) }
+  claim if succeeds { are_entries_sound }
+  claim if quote.make(district, offered) returns full
+      and are_entries_sound
+      and list_prices_fit(full) {
+    succeeds
+  }
+
+  claim if quote.make(district, offered) fails reason { fails :district(it) and it == reason }
+  claim if quote.make(district, offered) returns full and fails refusal {
+    names_bad_entry(refusal, holdings.owned, district, offered)
+      or (refusal is :district(:too_large(name))
+        and full.lines.has(name)
+        and not list_prices_fit(full))
+  }
+
   full = quote.make(district, offered) catch refusal { fail NetRefusal.district(refusal) }
   check_ids(holdings.owned)
   check_entries(holdings.owned, district, offered)
 
-  machines = keys_of(district.devices.map(it => it.id) + district.servers.map(it => it.id))
+  prove every name, line in full.lines {
+    has_all_parts(line.licensing)
+      and offered.products.get(name) is some(product)
+      and prices_guests_apart(product) == (guest_order(line.licensing) is not none)
+  }
+
+  deduct(full, holdings, machine_keys(district))
+}
+
+// Orders each line of `full` again, less what's owned.
+fn deduct(full: Quote, holdings: Holdings, machines: Set<Text>) -> NetQuote {
+  proved require every _, line in full.lines { has_all_parts(line.licensing) }
+  proved require every entry in holdings.owned {
+    if entry.for_virtual_machines and full.lines.get(entry.product) is some(line) {
+      guest_order(line.licensing) is not none
+    }
+  }
+
+  claim if succeeds { is_net_of(result, full, holdings, machines) }
+  claim if fails refusal {
+    refusal is :district(:too_large(name)) and full.lines.has(name) and not list_prices_fit(full)
+  }
+
   by_product = holdings.owned.group_by(entry => entry.product)
 
   var lines = Map<Name, NetLine>(), total: Price = 0
   for name, full_line in full.lines {
+    invariant every done, line in lines {
+      not _rest.has(done)
+        and full.lines.get(done) is some(it)
+        and is_line_for(line, it, done, holdings, machines)
+    }
+
+    invariant every other, _ in full.lines { _rest.has(other) or lines.has(other) }
+    invariant lines.keys() + _rest.keys() == full.lines.keys()
+    invariant total.units == lines.values().sum(line => line.total.units)
+    invariant total.units + all_list_cents(_rest.entry_list())
+      <= all_list_cents(full.lines.entry_list())
+
     entries = by_product.get(name) else []
+    prove identical(entries, entries_for(holdings, name))
     line = make_line(full_line, entries, holdings.needed_through, machines) catch _ {
       fail NetRefusal.district(:too_large(name))
     }
 
+    prove uses_entries(line, full_line.licensing, entries, holdings.needed_through, machines)
+    prove is_line_for(line, full_line, name, holdings, machines)
+
     // A smaller order can miss a volume tier, and so cost more than the full one.
     total = total.checked_add(line.total) else fail NetRefusal.district(:too_large(name))
     lines[name] = line
+  }
+
+  prove every name, it in full.lines {
+    lines.get(name) is some(line) and is_line_for(line, it, name, holdings, machines)
   }
 
   NetQuote { needed_through: holdings.needed_through, lines, total }
@@ -62,8 +133,19 @@ pub fn make(district: Inventory, offered: Terms, holdings: Holdings) -> NetQuote
 
 // Fails at the first entry that has an earlier one's id, and so may be the same licenses.
 fn check_ids(entries: [Entry]) {
+  claim succeeds == has_distinct_ids(entries)
+  claim if fails refusal {
+    refusal is :repeated_entry(first_id, id) and is_repeated(entries, first_id, id)
+  }
+
   var seen = Map<Text, Name>()
-  for entry in entries {
+  for at, entry in entries {
+    invariant has_distinct_ids(entries[..at])
+    invariant every it in entries[..at] { seen.has(match_key(it.id)) }
+    invariant every key, id in seen {
+      match_key(id) == key and entries[..at].any(it => it.id == id)
+    }
+
     key = match_key(entry.id)
     if seen.get(key) is some(first_id) { fail NetRefusal.repeated_entry(first_id, entry.id) }
     seen[key] = entry.id
@@ -72,7 +154,11 @@ fn check_ids(entries: [Entry]) {
 
 // Fails at the first entry that makes no sense for this district, even if it has expired.
 fn check_entries(entries: [Entry], district: Inventory, offered: Terms) {
+  claim succeeds == every entry in entries { is_sound(entry, district, offered) }
+  claim if fails refusal { names_bad_entry(refusal, entries, district, offered) }
+
   guests = keys_of(district.servers.flat_map(server => server.virtual_machines).map(it => it.id))
+  prove every key: Text { guests.has(key) == is_virtual_machine(district, key) }
   for entry in entries {
     if find_fault(entry, offered, guests) is some(fault) {
       fail NetRefusal.faulty_entry(entry, fault)
@@ -97,21 +183,71 @@ fn find_fault(entry: Entry, offered: Terms, guests: Set<Text>) -> EntryFault? {
   none
 }
 
-fn keys_of(ids: [Name]) -> Set<Text> { Set.of(ids.map(id => match_key(id))) }
+// The keys of the devices and servers, which are what an entry can be tied to.
+fn machine_keys(district: Inventory) -> Set<Text> {
+  claim every key: Text { result.has(key) == is_listed(district, key) }
+
+  keys_of(district.devices.map(it => it.id) + district.servers.map(it => it.id))
+}
+
+fn keys_of(ids: [Name]) -> Set<Text> {
+  claim every key: Text { result.has(key) == ids.any(id => match_key(id) == key) }
+
+  Set.of(ids.map(id => match_key(id)))
+}
 
 // `entries` are those of the line's product.
 fn make_line(full: Line, entries: [Entry], needed_through: Date, machines: Set<Text>) -> NetLine {
+  proved require has_all_parts(full.licensing)
+  proved require guest_order(full.licensing) is not none
+    or entries.all(it => not it.for_virtual_machines)
+
+  claim if succeeds { is_reordered(result, full) }
+  claim if succeeds {
+    uses_entries(result, full.licensing, entries, needed_through, machines)
+  }
+
+  claim if succeeds {
+    result.total.units <= list_cents(full.licensing)
+  } else {
+    not amounts.fits(list_cents(full.licensing))
+  }
+
   main_entries = entries.filter(entry => not entry.for_virtual_machines)
   main = owned.cover(main_need(full.licensing), main_entries, needed_through, machines)
   guest_entries = entries.filter(entry => entry.for_virtual_machines)
   guests = guest_need(full.licensing)
     .map(need => owned.cover(need, guest_entries, needed_through, machines))
 
+  prove identical(main_entries, entries.filter(entry => not entry.for_virtual_machines))
+  prove owned.is_covered(
+    main,
+    main_entries,
+    needed_through,
+    main_need(full.licensing).parts,
+    machines,
+  )
+  prove owned.is_covered(
+    main,
+    entries.filter(entry => not entry.for_virtual_machines),
+    needed_through,
+    main_need(full.licensing).parts,
+    machines,
+  )
+  prove if (guests, guest_need(full.licensing)) is (some(it), some(need)) {
+    owned.is_covered(it, guest_entries, needed_through, need.parts, machines)
+  }
+
   (licensing, total) = order_rest(full.licensing, main.to_buy, guests?.to_buy else 0)
   NetLine { vendor: full.vendor, licensing, owned: main, guest_owned: guests, total }
 }
 
 fn main_need(full: Licensing) -> Need {
+  proved require has_all_parts(full)
+
+  claim result.parts.sum(part => part.licenses) <= result.licenses == main_order(full).required
+  claim every key: Text { owned.part_for(result.parts, key) == main_part(full, key) }
+
   match full {
     :staff(it) => Need { licenses: it.order.required, parts: [] }
     :device(it) => {
@@ -128,6 +264,14 @@ fn main_need(full: Licensing) -> Need {
 
 // Returns none unless virtual machines have their own order.
 fn guest_need(full: Licensing) -> Need? {
+  proved require has_all_parts(full)
+
+  claim result?.licenses == guest_order(full)?.required
+  claim if result is some(need) {
+    need.parts.sum(part => part.licenses) <= need.licenses
+      and every key: Text { owned.part_for(need.parts, key) == guest_part(full, key) }
+  }
+
   :server(it) = full else return none
   order = try it.guest_order
   served = it.count.servers.filter(server => server.method is :per_virtual_machine)
@@ -142,18 +286,26 @@ fn server_parts(servers: [ServerChoice]) -> List<Part> {
 fn order_rest(full: Licensing, to_buy: Count, to_buy_for_guests: Count) -> (Licensing, Price) {
   match full {
     :staff(it) => {
-      order = it.order.pricing.order(to_buy)
+      order = reduce(it.order, to_buy)
       (:staff(StaffLicensing { count: it.count, order }), order.total)
     }
     :device(it) => {
-      order = it.order.pricing.order(to_buy)
+      order = reduce(it.order, to_buy)
       (:device(DeviceLicensing { count: it.count, order }), order.total)
     }
     :server(it) => {
-      order = it.order.pricing.order(to_buy)
-      guest_order = it.guest_order.map(separate => separate.pricing.order(to_buy_for_guests))
+      order = reduce(it.order, to_buy)
+      guest_order = it.guest_order.map(separate => reduce(separate, to_buy_for_guests))
       total = amounts.add_prices(order.total, guest_order?.total else 0)
       (:server(ServerLicensing { count: it.count, order, guest_order }), total)
     }
   }
+}
+
+fn reduce(full: Order, to_buy: Count) -> Order {
+  claim if succeeds { result.pricing == full.pricing and result.required == to_buy }
+  claim if to_buy <= full.required { succeeds and result.total <= full.list_price }
+
+  prove if to_buy <= full.required { to_buy.ceil_div(full.pricing.pack_size) <= full.packs }
+  full.pricing.order(to_buy)
 }

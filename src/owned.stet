@@ -1,4 +1,6 @@
 // The licenses that the district already owns, and how many of them an order can use.
+part owned_rules
+
 import json { Json }
 import time { Date }
 import ./amounts { Count, Positive }
@@ -37,33 +39,129 @@ pub data Part { id: Name, licenses: Count }
 // Uses an order's entries toward its need. `machines` has the key of each device and server in the
 // inventory.
 pub fn cover(need: Need, entries: [Entry], needed_through: Date, machines: Set<Text>) -> Coverage {
+  proved require need.parts.sum(part => part.licenses) <= need.licenses
+
+  claim result.needed == need.licenses
+  claim is_covered(result, entries, needed_through, need.parts, machines)
+
   // Tied entries go first, since the others can be used anywhere.
-  tied = use_tied(need.parts, entries, needed_through)
-  var to_buy: Count = need.licenses - tied.sum(), uses = List<EntryUse>()
+  var uses = use_tied(need.parts, entries, needed_through, machines)
+  var to_buy: Count = need.licenses - uses.sum(it => it.used)
+  spec tied = uses
   for at, entry in entries {
-    var used = tied[at]
+    invariant lists_just(uses, entries)
+    invariant uses.sum(it => it.used) + to_buy == need.licenses
+    invariant every key: Text { used_on(uses, key) == used_on(tied, key) }
+    invariant every n in 0..entries.size {
+      if n >= at or entries[n].machine is not none { uses[n] == tied[n] }
+    }
+
+    invariant every it in uses {
+      is_within(it, needed_through) and is_explained(it, needed_through, machines)
+    }
+
+    invariant every n in 0..at {
+      if entries[n].machine is none and has_spare(uses[n], needed_through) { to_buy == 0 }
+    }
+
+    invariant every n in 0..at {
+      every earlier in 0..n {
+        if entries[earlier].machine is none
+            and entries[n].machine is none
+            and has_spare(uses[earlier], needed_through) {
+          uses[n].used == 0
+        }
+      }
+    }
+
     if entry.machine is none and entry.lapse(needed_through) is none {
       used = min(entry.licenses, to_buy)
       to_buy -= used
+      uses[at] = entry.using(used, needed_through, machines)
     }
-
-    uses.push(EntryUse {
-      entry,
-      used,
-      why_unused: entry.why_unused(used, needed_through, machines),
-    })
   }
 
-  Coverage { entries: uses, needed: need.licenses, owned: need.licenses - to_buy, to_buy }
+  prove every it in uses {
+    if it.entry.machine is none and has_spare(it, needed_through) { to_buy == 0 }
+  }
+
+  prove every it in uses {
+    if tie(it.entry) is some(key) and has_spare(it, needed_through) {
+      used_on(uses, key) == part_for(need.parts, key)
+    }
+  }
+
+  prove every n in 0..uses.size {
+    every earlier in 0..n {
+      if tie(entries[earlier]) is some(key)
+          and tie(entries[n]) == key
+          and has_spare(tied[earlier], needed_through) {
+        tied[n].used == 0
+      }
+    }
+  }
+
+  prove is_in_turn(uses, needed_through)
+  coverage = Coverage {
+    entries: uses,
+    needed: need.licenses,
+    owned: need.licenses - to_buy,
+    to_buy,
+  }
+
+  prove is_honest(coverage, needed_through, need.parts)
+  prove is_thrifty(coverage, needed_through, need.parts)
+  prove is_in_turn(coverage.entries, needed_through)
+  prove are_explained(coverage.entries, needed_through, machines)
+
+  coverage
 }
 
-// Returns how many of each entry's licenses go to the machine that it's tied to, if any.
-fn use_tied(parts: [Part], entries: [Entry], needed_through: Date) -> List<Count> {
-  // Most orders have no tied entry, and it saves time to make no keys for their machines.
-  if entries.all(entry => entry.machine is none) { return List.filled(entries.size, 0) }
+// Uses each tied entry toward its own machine's part, and leaves the others unused.
+fn use_tied(
+  parts: [Part],
+  entries: [Entry],
+  needed_through: Date,
+  machines: Set<Text>,
+) -> List<EntryUse> {
+  proved require amounts.fits(parts.sum(part => part.licenses))
 
-  var uncovered = by_machine(parts), counts = List<Count>()
-  for entry in entries {
+  claim lists_just(result, entries)
+  claim result.sum(it => it.used) <= parts.sum(part => part.licenses)
+  claim every key: Text { used_on(result, key) <= part_for(parts, key) }
+  claim every it in result { is_tied_use(it, needed_through, machines) }
+  claim every it in result {
+    if tie(it.entry) is some(key) and has_spare(it, needed_through) {
+      used_on(result, key) == part_for(parts, key)
+    }
+  }
+
+  claim is_in_turn(result, needed_through)
+
+  // Most orders have no tied entry, and it saves time to make no keys for their machines.
+  has_ties = entries.any(entry => entry.machine is not none)
+  var uncovered = if has_ties { by_machine(parts) } else { Map<Text, Count>() }
+  var uses = List<EntryUse>()
+  for at, entry in entries {
+    invariant lists_just(uses, entries[..at])
+    invariant uses.sum(it => it.used) + uncovered.values().sum() <= parts.sum(part => part.licenses)
+    invariant every key: Text {
+      if has_ties {
+        used_on(uses, key) + (uncovered.get(key) else 0) == part_for(parts, key)
+      } else {
+        used_on(uses, key) == 0
+      }
+    }
+
+    invariant every it in uses { is_tied_use(it, needed_through, machines) }
+    invariant every it in uses {
+      if tie(it.entry) is some(key) and has_spare(it, needed_through) {
+        (uncovered.get(key) else 0) == 0
+      }
+    }
+
+    invariant is_in_turn(uses, needed_through)
+
     var used: Count = 0
     if entry.machine is some(id)
         and entry.lapse(needed_through) is none
@@ -72,15 +170,26 @@ fn use_tied(parts: [Part], entries: [Entry], needed_through: Date) -> List<Count
       part -= used
     }
 
-    counts.push(used)
+    uses.push(entry.using(used, needed_through, machines))
   }
 
-  counts
+  uses
 }
 
 fn by_machine(parts: [Part]) -> Map<Text, Count> {
+  proved require amounts.fits(parts.sum(part => part.licenses))
+
+  claim result.values().sum() == parts.sum(part => part.licenses)
+  claim every key: Text { (result.get(key) else 0) == part_for(parts, key) }
+
   var totals = Map<Text, Count>()
-  for part in parts { totals.get_or_insert(match_key(part.id), 0) += part.licenses }
+  for at, part in parts {
+    invariant totals.values().sum() == parts[..at].sum(it => it.licenses)
+    invariant every key: Text { (totals.get(key) else 0) == part_for(parts[..at], key) }
+
+    totals.get_or_insert(match_key(part.id), 0) += part.licenses
+  }
+
   totals
 }
 
@@ -89,9 +198,19 @@ fn Entry.lapse(self, needed_through: Date) -> Lapse? {
   if expires < needed_through { Lapse { expires, needed_through } } else { none }
 }
 
-fn Entry.why_unused(self, used: Count, needed_through: Date, machines: Set<Text>) -> Unused? {
-  if used == @licenses { return none }
-  if @lapse(needed_through) is some(dates) { return :expires_too_soon(dates) }
-  if @machine is some(id) and not machines.has(match_key(id)) { return :machine_not_in_inventory }
-  :not_needed
+fn Entry.using(self, used: Count, needed_through: Date, machines: Set<Text>) -> EntryUse {
+  claim result.entry == self and result.used == used
+  claim is_explained(result, needed_through, machines)
+
+  why_unused: Unused? = if used == @licenses {
+    none
+  } else if @lapse(needed_through) is some(dates) {
+    :expires_too_soon(dates)
+  } else if @machine is some(id) and not machines.has(match_key(id)) {
+    :machine_not_in_inventory
+  } else {
+    :not_needed
+  }
+
+  EntryUse { entry: self, used, why_unused }
 }

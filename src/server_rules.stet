@@ -33,7 +33,7 @@ pub spec fn is_covered(count: ServerCount, server: Server, product: Name) -> Boo
   }
 }
 
-spec fn licenses_by(method: Method, choices: [ServerChoice]) -> Int {
+pub spec fn licenses_by(method: Method, choices: [ServerChoice]) -> Int {
   choices.sum(choice => if choice.method == method { choice.licenses } else { 0 })
 }
 
