@@ -140,7 +140,6 @@ fn check_ids(entries: [Entry]) {
 
   var seen = Map<Text, Name>()
   for at, entry in entries {
-    invariant has_distinct_ids(entries[..at])
     invariant every it in entries[..at] { seen.has(match_key(it.id)) }
     invariant every key, id in seen {
       match_key(id) == key and entries[..at].any(it => it.id == id)
@@ -219,17 +218,9 @@ fn make_line(full: Line, entries: [Entry], needed_through: Date, machines: Set<T
   guests = guest_need(full.licensing)
     .map(need => owned.cover(need, guest_entries, needed_through, machines))
 
-  prove identical(main_entries, entries.filter(entry => not entry.for_virtual_machines))
   prove owned.is_covered(
     main,
     main_entries,
-    needed_through,
-    main_need(full.licensing).parts,
-    machines,
-  )
-  prove owned.is_covered(
-    main,
-    entries.filter(entry => not entry.for_virtual_machines),
     needed_through,
     main_need(full.licensing).parts,
     machines,
@@ -306,6 +297,5 @@ fn reduce(full: Order, to_buy: Count) -> Order {
   claim if succeeds { result.pricing == full.pricing and result.required == to_buy }
   claim if to_buy <= full.required { succeeds and result.total <= full.list_price }
 
-  prove if to_buy <= full.required { to_buy.ceil_div(full.pricing.pack_size) <= full.packs }
   full.pricing.order(to_buy)
 }
