@@ -36,6 +36,6 @@ None.
 - A district that's refused without `--owned` is refused with it, for the same fault, even if we own all of an order that's too large.
 - Owned entries have their own set of ids, so one may have the same id as a machine or a person.
 - The owned file must have its `owned` list, which may be empty.
-- An entry that's tied to a machine with no part in its order isn't needed. So it is with a per-server entry that's tied to a device, or a per-device entry that's tied to a server which has the product only on its virtual machines.
+- An entry that's tied to a machine with no part in its order isn't needed. That includes a per-server entry that's tied to a device, and a per-device entry that's tied to a server which has the product only on its virtual machines.
 - All of a product's entries are shown before its first order, with those for virtual machines last. An order counts as having entries even if none of them is used.
 - There's one owned file. If `--owned` is repeated, the last one is read.

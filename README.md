@@ -5,6 +5,7 @@ A Stet library that turns a district's staff, devices and servers into license c
     stet build src/license-quote/main.stet -o tmp/license-quote
     tmp/license-quote example/inventory.json example/terms.json
     tmp/license-quote --json example/inventory.json example/terms.json
+    tmp/license-quote --owned example/owned.json example/inventory.json example/terms.json
 
 The quote has the working for each product, and then the totals. Here's part of it:
 
@@ -46,6 +47,29 @@ A district is refused if someone's jobs add up to more than 168 hours a week, or
 - `per_virtual_machine` has a `unit` (`"core"` or `"virtual_machine"`), `minimum_cores`? and `pricing`?. Without its own pricing, it takes the same licenses as hosts do, and shares their packs and volume discount. If both methods are permitted and just one of them counts cores, it must have its own `pricing`.
 - `pricing` has `pack_price` in dollars, `pack_size`? (1 if it's left out), `education_percent`? and `volume_discounts`?, a list such as `[{"from_licenses": 20, "percent": 10}]`.
 
+## What you already own
+With `--owned FILE`, the quote buys only what's still short. The file has `needed_through`, the last day that you're budgeting for, and `owned`, a list of entries. Dates are written YYYY-MM-DD.
+
+| An entry has | Meaning |
+|-|-|
+| `id`, `product`, `licenses` | Its own id, a product in the terms, and at least 1 license. |
+| `expires`? | Its last valid day. It's used only if that's on or after `needed_through`. |
+| `machine`? | The device or server that it's tied to. It covers only that machine's part of the order: 1 if the machine itself has a per-device product, or the server's count for a per-server one. |
+| `for_virtual_machines`? | If true, it counts only toward the order that virtual machines have their own `pricing` for. Any other entry counts only toward the product's main order. |
+
+Tied entries are used first, and then the others, each in the order listed. What's left is ordered in packs, and only that order counts toward a volume tier. So owning a few licenses can raise the cost, if the smaller order misses a tier.
+
+      Already owned:
+        PO-3: 3 licenses, 3 used
+        OEM: 16 licenses tied to oak-1, 5 used, since 11 aren't needed
+      Order: 21 needed, 8 owned, 13 to buy, 7 packs of 2 = 14 licenses (1 spare)
+
+**What you own changes no count, and no server's method.** Each server still takes the method that's cheaper at list price, even if you own licenses that would make the other one free.
+
+The quote is refused if two entries have the same id, or if an entry's product has no terms, it's tied to a virtual machine, it's tied and its product is per staff, or it's for virtual machines that have no pricing of their own. That holds even if it has expired.
+
+With `--json`, the quote also has `needed_through`. Each line also has `owned` for its main order, and `guest_owned` if it has a `guest_order`. Those have `needed`, `owned`, `to_buy` and `entries`, each with the `entry`, how many are `used`, and `why_unused` unless all are. An order's `required` is what's left to buy.
+
 ## The library
 Add it to your project with `stet add DIR district/license_quote`, where DIR is this folder. license_quote.stet has all that you can use, and it reads and prints nothing itself.
 
@@ -62,8 +86,10 @@ fn main() {
 }
 ```
 
+To use what you own, pass a `Holdings` too, to `make_net_quote`. It returns a `NetQuote` for `explain_net_quote`, or fails with a `NetRefusal` for `explain_net_refusal`.
+
 ## What's proved
-`make_quote` is proved to give the same quote or refusal as `quote.make`, which the other claims are about. These hold for every quote that it returns.
+`make_quote` is proved to give the same quote or refusal as `quote.make`, which the next two lists are about. These hold for every quote that it returns.
 - It has one line for each product in the terms, in their order, with that product's vendor.
 - Every listed installation is in its product's count, and the order supplies that count.
 - A per-device count is the number of machines that have the product, and names each of them.
@@ -79,15 +105,25 @@ These hold for every call of it.
 - A refusal names a fault that's really there. If the total is too large, it's only proved to name one of the products.
 - It doesn't crash or hang, as long as there's enough memory.
 
-The proofs start at an `Inventory` and `Terms`, and stop at the `Quote` or the refusal. They take two ids, or two schools, to be the same when `inventory.match_key` says so, so two people who were given one id are covered as one, unless the roster is refused. They rely on what Stet's own libraries claim, and on the run-time checks below.
+`make_net_quote` is likewise proved to match `net_quote.make`. These hold for every call of it.
+- Its quote has the same products, vendors, counts and methods as `make_quote`'s. Each owned entry is listed once, with its own product's order of the right kind.
+- Every license that an order needs is either owned or bought. Packs and discounts are as above, for just what's left to buy, and the orders add up to the total.
+- No entry gives more licenses than it has, or any if it expires too soon. The entries that are tied to a machine never give more than its part of that order's count.
+- If an entry that's in date has licenses left, then tied entries cover all of its machine's part, or if it's untied, its order has nothing to buy. So no pack could be saved by using what's owned. Among untied entries, or those of one machine, the earlier are used up first.
+- An entry gives a reason just when some of it is unused, and that's the first one that applies, with the right dates.
+- It refuses whatever `make_quote` does, with the same reason, and any repeated or faulty entry. A refusal of an entry names a fault that it really has.
+- Otherwise it gives a quote, unless the full quote's list prices add up to more than 64 bits hold. Beyond that point, it's only tested that it refuses just the totals that don't fit.
+- It doesn't crash or hang, as long as there's enough memory.
+
+The proofs start at an `Inventory`, `Terms` and any `Holdings`, and stop at the quote or the refusal. They take two ids, or two schools, to be the same when `inventory.match_key` says so, so two people who were given one id are covered as one, unless the roster is refused. They rely on what Stet's own libraries claim, and on the run-time checks below.
 
 ## What's only tested
 - Reading the files, the exit codes, and all that's printed, including that printing doesn't crash. For generated districts, each printed figure is compared with the quote's data, and the JSON is read back. The wording has fixed examples.
 - That ids or schools which differ only in case, surrounding spaces or invisible characters are the same, and that each is shown as it was first typed, in a quote or in a roster's refusal.
-- Time and memory. A script quotes 100,000 people, 500,000 devices and 2,000 servers, and checks the counts. Measured by hand, that takes the command about a second and 600 MB. Another checks that thousands of products take about as long as a few. One server's virtual machines are still searched once for each product on that server.
-- That another project can add the library, run the example above, and do all that the command does.
+- Time and memory. A script quotes 100,000 people, 500,000 devices and 2,000 servers, and checks the counts. Measured by hand, that takes the command about a second and 600 MB. Another checks that thousands of products take about as long as a few. One server's virtual machines are still searched once for each product on that server. A third quotes 100,000 devices with a tied entry each, which takes under a second. By hand, the large district with 500,000 tied entries takes about 3 seconds and 1.1 GB.
+- That another project can add the library, run the example above, and do all that the command does, and that a program from before `--owned` still builds.
 
-As a second check on the claims, generated districts with up to six products are compared with a plain model, down to each person, machine and amount. Generated rosters, sound and doubtful, go through `make_quote`, and each refusal is compared with the faults that the roster has.
+As a second check on the claims, generated districts with up to six products are compared with a plain model, down to each person, machine and amount. So are their net quotes, with a model that hands out owned licenses one at a time. Generated rosters, sound and doubtful, go through `make_quote`, and each refusal is compared with the faults that the roster has.
 
 ## What's checked at run time
-The ranges of the numbers in the input, that names aren't blank, and that a product's terms make sense, including that cores don't share a pricing with another unit, are checked as the files are read. A program that builds such a value itself, out of range, panics there.
+The ranges of the numbers in the input, that names aren't blank, that dates are real, and that a product's terms make sense, including that cores don't share a pricing with another unit, are checked as the files are read. A program that builds such a value itself, out of range, panics there.
