@@ -1,7 +1,7 @@
 # Notes
 
 ## Open questions about the spec
-None.
+**With `--by-school`, who pays for someone who works at two schools?** The ticket doesn't say. For now, their one weight is divided among the jobs that list the product, in proportion to those jobs' hours. So with 30 hours at Elm and 10 at Oak, both with Office, Elm has 0.75 and Oak has 0.25. If only the Elm job lists Office, Elm has the whole 1, though the hours at Oak helped to make it 1, and Oak pays nothing. Dividing it among all of their jobs would charge Oak for a product that none of its rows list, which could break rule 16.
 
 ## Rules that must always hold
 1. Every installation that we list is covered by the quote, or there's no quote. One that its product's terms can't count, such as a per-staff product on a laptop, refuses the whole quote, and the message names it.
@@ -18,6 +18,9 @@ None.
 12. What we own changes no count, and no server's method.
 13. There's no quote if two owned entries have the same id, or if one has a product with no terms, is tied to a virtual machine, is tied while its product is per staff, or is for virtual machines that have no pricing of their own. That holds even if it has expired.
 14. Without `--owned`, what we own plays no part, and a program that uses only `make_quote` needs no change.
+15. Asking for the schools' shares changes no count, order, total or refusal.
+16. A school never pays for a product that none of its staff have.
+17. The schools' shares of a product add up to its cost, and with the devices and servers they add up to the quote's total, to the cent. The schools' exact weights add up to the district's.
 
 ## Other rules
 - Ids, including an owned entry's id and machine, and schools are compared without regard to case, surrounding spaces or invisible characters, and a name with nothing visible is blank. Product names have to match the terms exactly.
@@ -39,3 +42,5 @@ None.
 - An entry that's tied to a machine with no part in its order isn't needed. That includes a per-server entry that's tied to a device, and a per-device entry that's tied to a server which has the product only on its virtual machines.
 - All of a product's entries are shown before its first order, with those for virtual machines last. An order counts as having entries even if none of them is used.
 - There's one owned file. If `--owned` is repeated, the last one is read.
+- A school's share is its exact part of the cost, rounded down to a cent. The cents that are left go to the schools that lost the most by that, or to the one that's first in the roster if two lost the same. Each product is divided by itself.
+- Each school's weight is rounded up by itself to be shown, so those that are shown can add up to more than the district's.
