@@ -1,9 +1,11 @@
 // Works out the software licenses that a school district needs, and what they cost. This module is
 // all that other projects can use: build an Inventory and Terms, and pass them to `make_quote`.
 // To buy only what the district doesn't already own, pass its Holdings too, to `make_net_quote`.
+// To see what each school pays as well, call the `_by_school` form of either one.
 pub module
 
 import ./src/amounts
+import ./src/by_school
 import ./src/devices
 import ./src/explain
 import ./src/inventory
@@ -42,6 +44,24 @@ pub fn explain_net_quote(quoted: NetQuote) -> Text { explain.net_quote(quoted) }
 
 // Says why there's no net quote.
 pub fn explain_net_refusal(reason: NetRefusal) -> Text { explain.net_refusal(reason) }
+
+// Returns what `make_quote` does, and each school's share of its cost.
+pub fn make_quote_by_school(district: Inventory, offered: Terms) -> (Quote, BySchool)
+    fails Refusal {
+  by_school.make(district, offered)
+}
+
+// Returns what `make_net_quote` does, and each school's share of the cost of what's left to buy.
+pub fn make_net_quote_by_school(
+  district: Inventory,
+  offered: Terms,
+  holdings: Holdings,
+) -> (NetQuote, BySchool) fails NetRefusal {
+  by_school.make_net(district, offered, holdings)
+}
+
+// Writes the schools' shares for people to read.
+pub fn explain_by_school(divided: BySchool) -> Text { explain.shares(divided) }
 
 // Names, counts and amounts.
 pub type Name = inventory.Name
@@ -114,3 +134,9 @@ pub type Unused = owned.Unused
 pub type Lapse = owned.Lapse
 pub type NetRefusal = net_quote.NetRefusal
 pub type EntryFault = net_quote.EntryFault
+
+// What each school pays.
+pub type BySchool = by_school.BySchool
+pub type School = by_school.School
+pub type Share = by_school.Share
+pub type Weight = by_school.Weight

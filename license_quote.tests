@@ -52,3 +52,40 @@ test "a net quote lists the entries, and then orders what's left" {
     """
   expect explain_net_quote(make_net_quote(district, offered, holdings)) == "{expected}\n"
 }
+
+test "the shares come with the same quote, and a name can't add a row to them" {
+  district = Inventory {
+    staff: [
+      Job { id: "E1", school: "Elm\n", weekly_hours: 10, software: ["Off\nice"] },
+      Job { id: "E2", school: "Oak", weekly_hours: 30, software: ["Off\nice"] },
+    ],
+  }
+
+  office = Product {
+    vendor: "Acme",
+    measure: :staff(StaffTerms { full_time_hours: 30, part_time: :pro_rata }),
+    pricing: Pricing { pack_price: 1000 },
+  }
+
+  offered = Terms { products: Map.of_pairs([("Off\nice", office)]) }
+  (quoted, divided) = make_quote_by_school(district, offered)
+  expected = """
+    By school:
+      Elm\u{fffd}: $500.00
+        Off\u{fffd}ice: about 0.34 of about 1.34 weighted staff, $500.00
+      Oak: $1,500.00
+        Off\u{fffd}ice: 1 of about 1.34 weighted staff, $1,500.00
+      Devices and servers: $0.00
+    """
+  expect quoted == make_quote(district, offered)
+  expect explain_by_school(divided) == "{expected}\n"
+
+  holdings = Holdings {
+    needed_through: Date.of(2028, 6, 30) else panic("that's a date"),
+    owned: [Entry { id: "PO-1", product: "Off\nice", licenses: 1 }],
+  }
+
+  (net, net_divided) = make_net_quote_by_school(district, offered, holdings)
+  expect net == make_net_quote(district, offered, holdings)
+  expect net_divided.schools.map(school => school.total) == [250, 750]
+}

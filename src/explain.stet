@@ -2,6 +2,7 @@
 import printf
 import unicode
 import ./amounts { Price }
+import ./by_school { BySchool, School, Share, Weight }
 import ./devices { DeviceCount }
 import ./inventory { Hours, Name, max_weekly_hours }
 import ./net_quote { EntryFault, NetQuote, NetRefusal }
@@ -27,15 +28,30 @@ pub fn net_quote(quoted: NetQuote) -> Text {
   working.join("") + summary(quoted.lines.map((name, line) => (name, line.total)), quoted.total)
 }
 
+pub fn shares(divided: BySchool) -> Text {
+  machines = "Devices and servers: {dollars(divided.devices_and_servers)}"
+  block("By school:", divided.schools.flat_map(school_rows) + [machines])
+}
+
+fn school_rows(school: School) -> List<Text> {
+  ["{school.name}: {dollars(school.total)}"] + indented(school.shares.map(share_row))
+}
+
+fn share_row(it: Share) -> Text {
+  "{it.product}: {weight_text(it.weight)} of {weight_text(it.district_weight)} weighted staff, "
+    + dollars(it.amount)
+}
+
 fn section(product: Name, vendor: Name, working: [Text]) -> Text {
+  block("{product} ({vendor})", working) + "\n"
+}
+
+fn block(heading: Text, rows: [Text]) -> Text {
   var text = ""
 
   // Names come from the input, so they mustn't be able to start a row of their own.
-  for row in ["{product} ({vendor})"] + indented(working) {
-    text.add("{printf.replace_control_chars(row)}\n")
-  }
-
-  text + "\n"
+  for row in [heading] + indented(rows) { text.add("{printf.replace_control_chars(row)}\n") }
+  text
 }
 
 fn summary(costs: [(Name, Price)], total: Price) -> Text {
@@ -150,7 +166,11 @@ fn weight(group: [WeightedPerson], count: StaffCount) -> Text {
   shown = Hundredths.from_ratio(parts, count.parts_per_license, :up)
     else panic("a weight is at most the number of people")
   is_exact = i128(shown.units) * count.parts_per_license == i128(parts) * 100
-  if is_exact { number(shown) } else { "about {number(shown)}" }
+  weight_text(Weight { rounded_up: shown, is_exact })
+}
+
+fn weight_text(it: Weight) -> Text {
+  if it.is_exact { number(it.rounded_up) } else { "about {number(it.rounded_up)}" }
 }
 
 fn device_rows(count: DeviceCount) -> List<Text> {
