@@ -45,7 +45,8 @@ sed 's|^import license_quote|import district/license_quote|' \
   "$library/src/license-quote/main.stet" > src/main.stet
 stet needs --fix
 cp "$library"/example/*.json .
-for options in '' --json '--owned owned.json' '--owned owned.json --json'; do
+for options in '' --json '--owned owned.json' '--owned owned.json --json' \
+    --by-school '--by-school --owned owned.json --json'; do
   stet run src/main.stet -- $options inventory.json terms.json > theirs
   "$PROGRAM" $options inventory.json terms.json > ours
   cmp theirs ours

@@ -1,10 +1,12 @@
 // The command that drives the library. It reads its JSON files, and prints the quote.
 import cli
+import format { Flat }
 import io
 import json { Json }
 import license_quote {
-  Holdings, Inventory, NetQuote, Quote, Terms, explain_net_quote, explain_net_refusal,
-  explain_quote, explain_refusal, make_net_quote, make_quote,
+  BySchool, Holdings, Inventory, NetQuote, Quote, Terms, explain_by_school, explain_net_quote,
+  explain_net_refusal, explain_quote, explain_refusal, make_net_quote, make_net_quote_by_school,
+  make_quote, make_quote_by_school,
 }
 import system
 
@@ -13,14 +15,23 @@ data Options {
   inventory: cli.File,  // the district's staff, devices and servers, as JSON
   terms: cli.File,      // the vendors' terms, as JSON
   owned: cli.File?,     // the licenses that the district already owns, as JSON
+  by_school: Bool,      // also print each school's share of the cost
   as_json: Bool,        // print the quote as JSON, with every person and machine that was counted
 }
 
 Options is cli.Cli {
-  inventory as "INVENTORY", terms as "TERMS", owned as "--owned FILE", as_json as "--json"
+  inventory as "INVENTORY",
+  terms as "TERMS",
+  owned as "--owned FILE",
+  by_school as "--by-school",
+  as_json as "--json"
 }
 
-type Quoted = full(Quote) | net(NetQuote)
+// As JSON, this has the quote's own fields, and then `by_school` unless that's none.
+data Report<Q> { quoted: Flat<Q>, by_school: BySchool? }
+Report<Q: Json> is Json
+
+type Quoted = full(Report<Quote>) | net(Report<NetQuote>)
 
 // Each case holds the message for the user.
 type Failure = refused(Text) | bad_input(Text) | write_failed(Text)
@@ -43,20 +54,53 @@ fn read_and_quote(options: Options) -> Quoted {
   offered = read_json<Terms>(options.terms)
   if options.owned is some(file) {
     holdings = read_json<Holdings>(file)
-    :net(make_net_quote(district, offered, holdings) catch reason {
+    :net(net_report(district, offered, holdings, options.by_school) catch reason {
       fail Failure.refused(explain_net_refusal(reason))
     })
   } else {
-    :full(make_quote(district, offered) catch reason {
+    :full(full_report(district, offered, options.by_school) catch reason {
       fail Failure.refused(explain_refusal(reason))
     })
   }
 }
 
+fn full_report(district: Inventory, offered: Terms, has_shares: Bool) -> Report<Quote> {
+  if not has_shares {
+    return Report { quoted: Flat(make_quote(district, offered)), by_school: none }
+  }
+
+  (quoted, by_school) = make_quote_by_school(district, offered)
+  Report { quoted: Flat(quoted), by_school }
+}
+
+fn net_report(
+  district: Inventory,
+  offered: Terms,
+  holdings: Holdings,
+  has_shares: Bool,
+) -> Report<NetQuote> {
+  if not has_shares {
+    return Report { quoted: Flat(make_net_quote(district, offered, holdings)), by_school: none }
+  }
+
+  (quoted, by_school) = make_net_quote_by_school(district, offered, holdings)
+  Report { quoted: Flat(quoted), by_school }
+}
+
+fn Report.text(self, explain: fn(Q) -> Text) -> Text {
+  var text = explain(@quoted.value)
+  if @by_school is some(divided) { text.add("\n{explain_by_school(divided)}") }
+  text
+}
+
 fn run(options: Options) {
   output = match read_and_quote(options) {
-    :full(quoted) => if options.as_json { pretty_json(quoted) } else { explain_quote(quoted) }
-    :net(quoted) => if options.as_json { pretty_json(quoted) } else { explain_net_quote(quoted) }
+    :full(report) => if options.as_json { pretty_json(report) } else { report.text(explain_quote) }
+    :net(report) => if options.as_json {
+      pretty_json(report)
+    } else {
+      report.text(explain_net_quote)
+    }
   }
 
   io.with_stdout(printer => printer(output)) catch e {

@@ -795,3 +795,166 @@ test "the example's net quote as JSON says how each entry is used" with scenario
     expect json.decode<license_quote.Quote>(output).total == 4868.15
   })
 }
+
+const school_terms = `{"products": {`
+  + `"Office": {"vendor": "Acme", "pricing": {"pack_price": 72}, `
+  + `"measure": {"staff": {"full_time_hours": 40, "part_time": "pro_rata"}}}, `
+  + `"Reader": {"vendor": "Acme", `
+  + `"pricing": {"pack_size": 10, "pack_price": 100, "education_percent": 20}, `
+  + `"measure": {"staff": {"full_time_hours": 40, "part_time": "in_full"}}}, `
+  + `"Antivirus": {"vendor": "Acme", "measure": "device", `
+  + `"pricing": {"pack_size": 5, "pack_price": 150}}}}`
+
+const protected_device = `{"id": "d1", "software": ["Antivirus"]}`
+
+fn write_district(jobs: [Text], device: Str = "", terms_json: Str = school_terms) {
+  write_file("inventory.json", `{"staff": [` + jobs.join(", ") + `], "devices": [` + device + "]}")
+  write_file("terms.json", terms_json)
+}
+
+fn write_elm_and_oak() {
+  jobs = [job("E1", "Elm", "40"), job("E2", "Elm", "40"), job("E3", "Oak", "40")]
+  write_district(jobs, protected_device)
+}
+
+// Expects `--by-school` to add just a blank line and `table` to a quote with this total.
+fn expect_shares(total: Str, table: Str, arguments: Str = "inventory.json terms.json") {
+  plain = run_command(arguments).stdout
+  expect plain.lines().last()?.words().list() == ["Total", total]
+  expect run_command("--by-school {arguments}") == printed("{plain}\n{table}")
+}
+
+test "each school's share follows the totals" with scenarios {
+  table = """
+    By school:
+      Elm: $144.00
+        Office: 2 of 3 weighted staff, $144.00
+      Oak: $72.00
+        Office: 1 of 3 weighted staff, $72.00
+      Devices and servers: $150.00
+    """
+  with_tool(() => {
+    write_elm_and_oak()
+    expect_shares("$366.00", table)
+  })
+}
+
+test "schools are listed as they first appear, and share by their exact weights" with scenarios {
+  table = """
+    By school:
+      Oak: $129.60
+        Office: 1.5 of 2.5 weighted staff, $129.60
+      Elm: $86.40
+        Office: 1 of 2.5 weighted staff, $86.40
+      Devices and servers: $0.00
+    """
+  with_tool(() => {
+    write_district([
+      job("E1", "Oak", "40"),
+      job("E2", "Elm", "20"),
+      job("E3", "ELM", "20"),
+      job("E4", "Oak", "20"),
+    ])
+    expect_shares("$216.00", table)
+  })
+}
+
+test "a school lists just its own products, in the terms' order" with scenarios {
+  table = """
+    By school:
+      Elm: $20.00
+        Reader: 1 of 4 weighted staff, $20.00
+      Oak: $132.00
+        Office: 1 of 1 weighted staff, $72.00
+        Reader: 3 of 4 weighted staff, $60.00
+      Ash: $0.00
+      Devices and servers: $0.00
+    """
+  with_tool(() => {
+    write_district([
+      job("E1", "Elm", "10").replace("Office", "Reader"),
+      job("E2", "Oak", "40").replace(`"Office"`, `"Reader", "Office"`),
+      job("E3", "Oak", "40").replace("Office", "Reader"),
+      job("E4", "Oak", "40").replace("Office", "Reader"),
+      job("E5", "Ash", "40", has_office: false),
+    ])
+    expect_shares("$152.00", table)
+  })
+}
+
+test "schools share the cost of what's left to buy" with scenarios {
+  (owned, elm, oak, total) =
+    each((2, "$48.00", "$24.00", "$222.00"), (3, "$0.00", "$0.00", "$150.00"))
+  table = """
+    By school:
+      Elm: {elm}
+        Office: 2 of 3 weighted staff, {elm}
+      Oak: {oak}
+        Office: 1 of 3 weighted staff, {oak}
+      Devices and servers: $150.00
+    """
+  with_tool(() => {
+    write_elm_and_oak()
+    write_file("owned.json", holding([entry("PO-1", "Office", owned)]))
+    expect_shares(total, table, "--owned owned.json inventory.json terms.json")
+  })
+}
+
+test "a school's weight is shown rounded up, but its share isn't" with scenarios {
+  table = """
+    By school:
+      Elm: $24.00
+        Office: about 0.34 of 1 weighted staff, $24.00
+      Oak: $48.00
+        Office: about 0.67 of 1 weighted staff, $48.00
+      Devices and servers: $0.00
+    """
+  offered = school_terms.replace(`40, "part_time": "pro_rata"`, `30, "part_time": "pro_rata"`)
+  with_tool(() => {
+    write_district([job("E1", "Elm", "10"), job("E2", "Oak", "20")], terms_json: offered)
+    expect_shares("$72.00", table)
+  })
+}
+
+test "with no staff, the machines have the only row" with scenarios {
+  with_tool(() => {
+    write_district([], protected_device)
+    expect_shares("$150.00", "By school:\n  Devices and servers: $150.00")
+  })
+}
+
+test "asking for the shares changes no refusal" with scenarios {
+  options = each("", "--json ", "--owned owned.json ")
+  with_tool(() => {
+    write_district([], protected_device.replace("Antivirus", "Office"))
+    write_file("owned.json", holding([]))
+    refusal = stopped(1, `device "d1" has "Office", whose terms can't cover a device`)
+    expect run_command("{options}inventory.json terms.json") == refusal
+    expect run_command("--by-school {options}inventory.json terms.json") == refusal
+  })
+}
+
+test "as JSON, the shares are one more field of the same quote" with scenarios {
+  (options, elm, oak) = each(("", "144.00", "72.00"), ("--owned owned.json ", "48.00", "24.00"))
+  shares = """
+    \{"schools": [
+      \{"name": "Elm", "shares": [\{"product": "Office",
+        "weight": \{"rounded_up": 2.00, "is_exact": true},
+        "district_weight": \{"rounded_up": 3.00, "is_exact": true},
+        "amount": {elm}}], "total": {elm}},
+      \{"name": "Oak", "shares": [\{"product": "Office",
+        "weight": \{"rounded_up": 1.00, "is_exact": true},
+        "district_weight": \{"rounded_up": 3.00, "is_exact": true},
+        "amount": {oak}}], "total": {oak}}
+    ], "devices_and_servers": 150.00}
+    """
+  with_tool(() => {
+    write_elm_and_oak()
+    write_file("owned.json", holding([entry("PO-1", "Office", 2)]))
+    plain = run_command("--json {options}inventory.json terms.json").stdout
+    output = run_command("--by-school --json {options}inventory.json terms.json").stdout
+    expect not plain.contains("by_school")
+    expect output.words().list().join("")
+      == "{plain.trim().trim_suffix("}")}, \"by_school\": {shares}}".words().list().join("")
+  })
+}
