@@ -1,6 +1,7 @@
 // The quote's data is proved, so these check that the printed quote shows that data, each figure in
 // its place.
 import json
+import ./by_school
 import ./inventory
 import ./model { District, Purchase }
 import ./net_quote as net_quoting
@@ -187,4 +188,20 @@ test "owning nothing reads just as the full quote does" (district: District) {
 test "a net quote's JSON reads back the same" (district: District, purchases: List<Purchase>) {
   quoted = net_quoting.make(district.inventory(), district.terms(), district.holdings(purchases))
   expect json.decode_strict<NetQuote>(json.encode(quoted)) == quoted
+}
+
+test "every printed figure is the shares' own" (district: District) {
+  (_, divided) = by_school.make(district.inventory(), district.terms())
+  figures = divided.schools.flat_map(school => {
+    [school.total.units] + school.shares.flat_map(it => {
+      [it.weight.rounded_up.units, it.district_weight.rounded_up.units, it.amount.units]
+    })
+  })
+
+  expect figures_in(shares(divided)) == figures + [divided.devices_and_servers.units]
+}
+
+test "the shares' JSON reads back the same" (district: District) {
+  (_, divided) = by_school.make(district.inventory(), district.terms())
+  expect json.decode_strict<BySchool>(json.encode(divided)) == divided
 }

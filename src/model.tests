@@ -2,11 +2,12 @@
 // library's functions. The districts are small, so that people, minimums and tiers often overlap.
 import time { Date }
 import ./amounts { Usd }
+import ./by_school { BySchool, School, Share, Weight }
 import ./devices { DeviceCount }
 import ./inventory { Device, Inventory, Job, Name, Server, VirtualMachine }
 import ./net_quote
 import ./owned { Coverage, Entry, EntryUse, Holdings, Lapse, Unused }
-import ./pricing { Order, Percent, Pricing, VolumeTier }
+import ./pricing { Hundredths, Order, Percent, Pricing, VolumeTier }
 import ./quote { Line }
 import ./servers {
   Guest, GuestCount, GuestTerms, GuestUnit, HostCount, HostTerms, HostUnit, Method, Reason,
@@ -108,6 +109,15 @@ fn StaffRule.terms(self) -> StaffTerms {
   StaffTerms { full_time_hours: inventory.Hours(@full_time), part_time }
 }
 
+// There are `3 * @full_time` of these to a license.
+fn StaffRule.weight(self, hours: Int) -> Int {
+  match @weighting {
+    :by_hours if hours < @full_time => 3 * hours
+    :two_thirds if hours < @full_time => 2 * @full_time
+    else => 3 * @full_time
+  }
+}
+
 fn expect_staff_line(line: Line, rows: [Row], rule: StaffRule, prices: Prices) {
   :staff(it) = line.licensing else panic("the line should count staff")
 
@@ -118,11 +128,7 @@ fn expect_staff_line(line: Line, rows: [Row], rule: StaffRule, prices: Prices) {
     own = rows.filter(row => row.person == person)
     if not own.any(row => row.has_app) { continue }
     hours = own.sum(row => Int(row.hours))
-    weight = match rule.weighting {
-      :by_hours if hours < rule.full_time => 3 * hours
-      :two_thirds if hours < rule.full_time => 2 * rule.full_time
-      else => shares_per_license
-    }
+    weight = rule.weight(hours)
 
     // An id or a school is shown as it was first typed.
     var schools = List<Name>()
@@ -592,4 +598,97 @@ test "net quotes with two orders match the model" (
   deal = Deal { selling: :per_server(offer), prices: prices[0], pattern }
   site = Site { rows: [], laptops: [false], hosts: copy hosts[..] }
   expect_net_quote(District { site, deals: [deal] }, purchases)
+}
+
+// Returns each school's weight for the product that `rows` mark, and the weight of one license.
+fn StaffRule.school_weights(self, rows: [Row], schools: [Few]) -> (List<Int>, Int) {
+  listing = rows.filter(row => row.has_app)
+  var scale = 1
+  for person in 1..=4 { scale *= max(hours_of(listing, person), 1) }
+
+  weights = schools.map(school => listing.filter(row => row.school == school).sum(row => {
+    @weight(hours_of(rows, row.person)) * scale * row.hours / hours_of(listing, row.person)
+  }))
+
+  (weights, 3 * @full_time * scale)
+}
+
+fn hours_of(rows: [Row], person: Int) -> Int {
+  rows.filter(row => row.person == person).sum(row => Int(row.hours))
+}
+
+fn shown_weight(weight: Int, one: Int) -> Weight {
+  rounded_up = Hundredths.units((weight * 100).ceil_div(one))
+  Weight { rounded_up, is_exact: weight * 100 % one == 0 }
+}
+
+// Hands out the last cents one at a time, each to the first of those who have paid least of their
+// exact share.
+fn cents_by_weight(cents: Int, weights: [Int]) -> List<Int> {
+  whole = weights.sum()
+  var paid = weights.map(weight => cents * weight / max(whole, 1))
+  while paid.sum() < cents {
+    short = List.filled_by(paid.size, at => cents * weights[at] - paid[at] * whole)
+    paid[short.find(short.max() else 0) else panic("someone has the product")] += 1
+  }
+
+  paid
+}
+
+// `costs` are those of the quote's lines, which have been compared with the model.
+fn District.shares(self, costs: [Usd]) -> BySchool {
+  var numbers = List<Few>(), schools = List<School>(), devices_and_servers: Usd = 0
+  for row in sound_rows(@site.rows) {
+    if numbers.has(row.school) { continue }
+    numbers.push(row.school)
+    schools.push(School { name: row.job().school, shares: [], total: 0 })
+  }
+
+  for index, deal in @deals {
+    :per_staff(rule) = deal.selling else {
+      devices_and_servers += costs[index]
+      continue
+    }
+
+    (weights, one) = rule.school_weights(deal.alone(@site).rows, numbers)
+    for at, cents in cents_by_weight(costs[index].units, weights) {
+      if weights[at] == 0 { continue }
+      schools[at].total += Usd.units(cents)
+      schools[at].shares.push(Share {
+        product: product_names[index],
+        weight: shown_weight(weights[at], one),
+        district_weight: shown_weight(weights.sum(), one),
+        amount: Usd.units(cents),
+      })
+    }
+  }
+
+  BySchool { schools, devices_and_servers }
+}
+
+fn expect_shares(district: District, purchases: [Purchase]) {
+  (inventory, offered) = (district.inventory(), district.terms())
+  (full, divided) = by_school.make(inventory, offered)
+  expect full == quote.make(inventory, offered)
+  expect divided == district.shares(full.lines.map((_, line) => Usd(line.total)))
+
+  holdings = district.holdings(purchases)
+  (net, net_divided) = by_school.make_net(inventory, offered, holdings)
+  expect net == net_quote.make(inventory, offered, holdings)
+  expect net_divided == district.shares(net.lines.map((_, line) => Usd(line.total)))
+}
+
+test "the schools' shares match the model" (district: District, purchases: List<Purchase>) {
+  expect_shares(district, purchases)
+}
+
+// The test above seldom has several people who each work at several schools.
+test "the shares of a busy roster match the model" (
+  rows: [Row; 10],
+  products: [(StaffRule, Prices, [Bool; 5]); 2],
+) {
+  deals =
+    products.map(((rule, prices, pattern)) => Deal { selling: :per_staff(rule), prices, pattern })
+  site = Site { rows: copy rows[..], laptops: [], hosts: [] }
+  expect_shares(District { site, deals }, [])
 }
