@@ -48,6 +48,8 @@ pub fn explain_net_refusal(reason: NetRefusal) -> Text { explain.net_refusal(rea
 // Returns what `make_quote` does, and each school's share of its cost.
 pub fn make_quote_by_school(district: Inventory, offered: Terms) -> (Quote, BySchool)
     fails Refusal {
+  claim same as by_school.make
+
   by_school.make(district, offered)
 }
 
@@ -57,6 +59,8 @@ pub fn make_net_quote_by_school(
   offered: Terms,
   holdings: Holdings,
 ) -> (NetQuote, BySchool) fails NetRefusal {
+  claim same as by_school.make_net
+
   by_school.make_net(district, offered, holdings)
 }
 

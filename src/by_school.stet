@@ -1,5 +1,7 @@
 // Divides a quote's cost among the district's schools. It only reads a finished quote, so it can't
 // change a count, an order or a total.
+part by_school_rules
+
 import big { Nat }
 import json { Json }
 import ./amounts { Price }
@@ -11,7 +13,7 @@ import ./owned { Holdings }
 import ./pricing { Hundredths }
 import ./quote { Licensing, Quote }
 import ./school_weights { Post, nat }
-import ./staff { StaffCount }
+import ./staff { Person, StaffCount }
 import ./terms { Terms }
 
 // A number of weighted staff, to two places. The costs are divided by the exact weights.
@@ -32,45 +34,165 @@ data Charge { product: Name, licensing: read Licensing, total: Price }
 data Staffing { names: List<Name>, posts: List<Post> }
 
 pub fn make(district: Inventory, offered: Terms) -> (Quote, BySchool) {
+  claim never panics except ["deep recursion"]
+  claim terminates
+
+  // Asking for the shares changes no quote, and no refusal.
+  claim if quote.make(district, offered) returns full { succeeds and identical(result.0, full) }
+  claim if quote.make(district, offered) fails reason { fails it and it == reason }
+
+  claim if succeeds { is_harmless(result.1, district.staff, result.0.total) }
+  claim if succeeds {
+    is_divided(result.1, district.staff, find_staffing(district.staff), charges_in(result.0))
+  }
+
   quoted = quote.make(district, offered)
-  charges =
-    quoted.lines.map((product, it) => Charge { product, licensing: it.licensing, total: it.total })
+  charges = charges_in(quoted)
+  spec everyone = staff.people(district.staff)
+  prove every product, it in quoted.lines {
+    is_counted(it.licensing, product, everyone) and is_free_if_unused(it.licensing, it.total)
+  }
+
+  prove every it in charges { is_sound(it, district.staff) } by {
+    charge_is_sound(it, district.staff, everyone)
+  }
+
   shares = divide(district.staff, charges)
   (quoted, shares)
 }
 
 pub fn make_net(district: Inventory, offered: Terms, holdings: Holdings) -> (NetQuote, BySchool) {
+  claim never panics except ["deep recursion"]
+  claim terminates
+
+  claim if net_quote.make(district, offered, holdings) returns net {
+    succeeds and identical(result.0, net)
+  }
+
+  claim if net_quote.make(district, offered, holdings) fails reason { fails it and it == reason }
+
+  claim if succeeds { is_harmless(result.1, district.staff, result.0.total) }
+  claim if succeeds {
+    is_divided(result.1, district.staff, find_staffing(district.staff), net_charges_in(result.0))
+  }
+
   quoted = net_quote.make(district, offered, holdings)
-  charges =
-    quoted.lines.map((product, it) => Charge { product, licensing: it.licensing, total: it.total })
+  charges = net_charges_in(quoted)
+  spec full = quote.make(district, offered)
+  spec everyone = staff.people(district.staff)
+  prove every product, it in full.lines { is_counted(it.licensing, product, everyone) }
+  prove every _, it in full.lines {
+    if it.licensing is :staff(line) { line.order.required == line.count.licenses }
+  }
+
+  prove every product, _ in quoted.lines { full.lines.has(product) }
+  prove every product, it in quoted.lines { is_counted(it.licensing, product, everyone) }
+  prove every _, it in quoted.lines { is_free_if_unused(it.licensing, it.total) }
+  prove every it in charges { is_sound(it, district.staff) } by {
+    charge_is_sound(it, district.staff, everyone)
+  }
+
   shares = divide(district.staff, charges)
   (quoted, shares)
 }
 
+fn charges_in(quoted: Quote) -> List<Charge> {
+  claim result.size == quoted.lines.size and every at, it in quoted.lines.entry_list() {
+    is_charge(result[at], it.key, it.value.licensing, it.value.total)
+  }
+
+  quoted.lines.map((product, it) => Charge { product, licensing: it.licensing, total: it.total })
+}
+
+fn net_charges_in(quoted: NetQuote) -> List<Charge> {
+  claim result.size == quoted.lines.size and every at, it in quoted.lines.entry_list() {
+    is_charge(result[at], it.key, it.value.licensing, it.value.total)
+  }
+
+  quoted.lines.map((product, it) => Charge { product, licensing: it.licensing, total: it.total })
+}
+
 fn divide(roster: [Job], charges: [Charge]) -> BySchool {
+  proved require every it in charges { is_sound(it, roster) }
+  proved require amounts.fits(charges.sum(it => it.total.units))
+
+  claim is_divided(result, roster, find_staffing(roster), charges)
+  claim are_own_shares(result.schools, roster)
+  claim result.schools.sum(it => it.total.units) + result.devices_and_servers.units
+    == charges.sum(it => it.total.units)
+
   staffing = find_staffing(roster)
   holders = Holders(roster, job => job.software)
   var schools = staffing.names.map(name => School { name, shares: [], total: 0 })
   var devices_and_servers: Price = 0
-  for charge in charges {
+  for done, charge in charges {
+    invariant schools.size == staffing.names.size and every at, school in schools {
+      school.name == staffing.names[at]
+        and has_shares(school, at, roster, staffing.posts, charges[..done])
+    }
+
+    invariant every product: Name {
+      paid_for(schools, product) == staff_cents(charges[..done], product)
+    }
+
+    invariant devices_and_servers.units == machine_cents(charges[..done])
+    invariant schools.sum(it => it.total.units) + devices_and_servers.units
+      == charges[..done].sum(it => it.total.units)
+
+    prove charges[..done].sum(it => it.total.units) + charge.total.units
+      <= charges.sum(it => it.total.units)
+    spec before = schools
     match charge.licensing {
       :staff(it) => {
         posts = holders.of(charge.product).map(at => staffing.posts[at])
-        for (at, share) in share_out(charge.product, charge.total, it.count, posts) {
-          schools[at].total += share.amount
-          schools[at].shares.push(share)
+        prove posts == posts_with(charge.product, roster, staffing.posts)
+        proof posts_are_counted(charge.product, it.count, roster, staffing)
+        shares = share_out(charge.product, charge.total, it.count, posts)
+        add_shares(edit schools, shares, charge.product)
+        prove every at, school in schools {
+          has_shares(school, at, roster, staffing.posts, charges[..done] + [charge])
+        } by {
+          one_more_charge(
+            before[at],
+            school,
+            at,
+            shares.get(at),
+            roster,
+            staffing.posts,
+            charges[..done],
+            charge,
+          )
         }
       }
-      :device(_) | :server(_) => devices_and_servers += charge.total
+      :device(_) | :server(_) => {
+        devices_and_servers += charge.total
+        prove every at, school in schools {
+          has_shares(school, at, roster, staffing.posts, charges[..done] + [charge])
+        } by {
+          one_more_charge(school, school, at, none, roster, staffing.posts, charges[..done], charge)
+        }
+      }
     }
+
+    prove identical(charges[..done + 1], charges[..done] + [charge])
+  }
+
+  prove every at, school in schools { has_own_shares(school, roster) } by {
+    shares_are_own(school, at, roster, staffing, charges)
   }
 
   BySchool { schools, devices_and_servers }
 }
 
 fn find_staffing(roster: [Job]) -> Staffing {
+  claim is_staffing(result.names, result.posts, roster)
+
   var names = List<Name>(), posts = List<Post>(), positions = Map<Text, Size>()
-  for job in roster {
+  for done, job in roster {
+    invariant is_staffing(names, posts, roster[..done])
+    invariant every key, at in positions { at < names.size and match_key(names[at]) == key }
+    invariant every at, name in names { positions.get(match_key(name)) == at }
+
     school = positions.get_or_insert(match_key(job.school), names.size)
     if school == names.size { names.push(job.school) }
     posts.push(Post { person: match_key(job.id), school, hours: job.weekly_hours })
@@ -79,22 +201,93 @@ fn find_staffing(roster: [Job]) -> Staffing {
   Staffing { names, posts }
 }
 
-// `posts` are the jobs that list the product. Returns the position and the share of each of their
-// schools.
-fn share_out(product: Name, cost: Price, count: StaffCount, posts: [Post]) -> List<(Size, Share)> {
+// `posts` are the jobs that list the product. Returns the shares of their schools, by position.
+fn share_out(product: Name, cost: Price, count: StaffCount, posts: [Post]) -> Map<Size, Share> {
+  proved require school_weights.are_counted(posts, count), is_shareable(cost, count)
+
+  claim result.values().sum(it => it.amount.units) == cost.units
+  claim every post in posts { result.has(post.school) }
+  claim every school, share in result {
+    share.product == product
+      and (any post in posts { post.school == school })
+      and is_share(share, school, cost, count, posts)
+  }
+
   weights = school_weights.weigh(posts, count)
-  owed = apportion.split(cost, weights.schools.map(it => it.pieces))
+  spec scale = weights.scale.value()
+  pieces = weights.schools.map(it => it.pieces)
+  prove pieces.sum(it => it.value()) == count.parts * scale
+  prove pieces.is_empty() == count.people.is_empty()
+  owed = apportion.split(cost, pieces)
   per_license = weights.scale.mul(nat(count.parts_per_license))
   district_weight = to_weight(nat(count.parts), nat(count.parts_per_license))
-  List.filled_by(owed.size, at => {
-    weight = to_weight(weights.schools[at].pieces, per_license)
-    (weights.schools[at].school, Share { product, weight, district_weight, amount: owed[at] })
-  })
+  var shares = Map<Size, Share>()
+  for at, it in weights.schools {
+    invariant shares.values().sum(share => share.amount.units)
+      == owed[..at].sum(amount => amount.units)
+    invariant every school: Size {
+      shares.has(school) == weights.schools[..at].any(done => done.school == school)
+    }
+
+    invariant every school, share in shares {
+      share.product == product and is_share(share, school, cost, count, posts)
+    }
+
+    prove it.pieces.value() <= count.parts * scale
+    prove it.pieces.value() <= count.people.size * per_license.value()
+    weight = to_weight(it.pieces, per_license)
+    share = Share { product, weight, district_weight, amount: owed[at] }
+    proof share_at_scale(share, it.school, cost, count, posts, weights.scale)
+    shares[it.school] = share
+  }
+
+  shares
 }
 
 fn to_weight(pieces: Nat, per_license: Nat) -> Weight {
+  proved require per_license.value() > 0, pieces.value() <= (1 << 56) * per_license.value()
+
+  claim is_shown(result, pieces.value(), per_license.value())
+
   exact = pieces.mul(nat(100)).div_rem(per_license) else panic("a license has some pieces")
+  prove exact.quotient.value() <= (1 << 56) * 100
   hundredths = exact.quotient.to_u64() else panic("a weight is at most the number of people")
   is_exact = exact.remainder.is_zero()
   Weight { rounded_up: Hundredths.units(Int(hundredths) + Int(not is_exact)), is_exact }
+}
+
+fn add_shares(edit schools: List<School>, shares: Map<Size, Share>, product: Name) {
+  spec cents = shares.values().sum(it => it.amount.units)
+  proved require every at, share in shares { at < schools.size and share.product == product }
+  proved require amounts.fits(schools.sum(it => it.total.units) + cents)
+
+  claim schools.size == (old schools).size
+    and every at, school in schools { is_after((old schools)[at], school, shares.get(at)) }
+  claim schools.sum(it => it.total.units) == (old schools).sum(it => it.total.units) + cents
+  claim every other: Name {
+    paid_for(schools, other)
+      == paid_for(old schools, other) + if other == product { cents } else { 0 }
+  }
+
+  for at, share in shares {
+    invariant schools.size == (old schools).size and every n, school in schools {
+      is_after((old schools)[n], school, if _rest.has(n) { none } else { shares.get(n) })
+    }
+
+    invariant schools.sum(it => it.total.units)
+        + _rest.entry_list().sum(it => it.value.amount.units)
+      == (old schools).sum(it => it.total.units) + cents
+    invariant every other: Name {
+      paid_for(schools, other)
+        == paid_for(old schools, other)
+          + if other == product {
+            cents - _rest.entry_list().sum(it => it.value.amount.units)
+          } else {
+            0
+          }
+    }
+
+    schools[at].total += share.amount
+    schools[at].shares.push(share)
+  }
 }

@@ -58,6 +58,9 @@ pub fn make(district: Inventory, offered: Terms) -> Quote {
     result.total.units == result.lines.values().sum(line => line.total.units)
   }
 
+  // This lets a caller's proof use the claims about `staff.people` without making that call itself.
+  claim if succeeds { staff.people(district.staff) returns _ }
+
   // No quote rests on a doubtful roster, whoever has the software.
   claim if succeeds { staff.has_possible_hours(district.staff) }
   claim if succeeds { staff.has_distinct_jobs(district.staff) }

@@ -1,6 +1,8 @@
 // Divides the district's weight for a per-staff product among its schools.
+part school_weights_rules
+
 import big { Nat }
-import ./amounts { Positive }
+import ./amounts { Count, Positive }
 import ./inventory { WeeklyHours }
 import ./staff { StaffCount }
 
@@ -18,27 +20,54 @@ data Stake { school: Size, parts: Positive, numerator: Positive, denominator: Po
 // `posts` are the jobs that list the product. Each person's weight is divided among theirs by
 // hours. The result has just the schools of those jobs, in order.
 pub fn weigh(posts: [Post], count: StaffCount) -> Weights {
-  hours = hours_by_person(posts)
-  stakes = posts.map(post => stake(post, count.people[post.person].parts, hours[post.person]))
+  proved require are_counted(posts, count)
+
+  claim never panics except ["deep recursion"]
+  claim is_weighed(result, posts, count)
+
+  // Nobody's weight is lost or counted twice, however many jobs they have.
+  claim result.schools.sum(it => it.pieces.value()) == count.parts * result.scale.value()
+
+  stakes = find_stakes(posts, count)
   denominators = Set.of(stakes.map(it => it.denominator)).keys()
   scale = common_multiple(denominators)
-  steps = Map.of(denominators, denominator => (denominator, divided(scale, denominator).quotient))
-
-  by_school = stakes.group_by(it => it.school)
-  schools = by_school.keys()
-    .sorted()
-    .map(school => SchoolWeight { school, pieces: add_up(by_school[school], steps) })
+  steps = find_steps(scale, denominators)
+  prove every it in stakes { denominators.has(it.denominator) }
+  schools = add_up_by_school(stakes, steps, scale)
+  proof stakes_weigh(Weights { scale, schools }, stakes, posts, count)
+  proof posts_add_up(posts, count, scale.value())
   Weights { scale, schools }
 }
 
+fn find_stakes(posts: [Post], count: StaffCount) -> List<Stake> {
+  proved require every post in posts { count.people.has(post.person) }
+
+  claim are_stakes(result, posts, count)
+
+  hours = hours_by_person(posts)
+  posts.map(post => stake(post, count.people[post.person].parts, hours[post.person]))
+}
+
 // In hundredths of an hour.
-fn hours_by_person(posts: [Post]) -> Map<Text, Int> {
-  var hours = Map<Text, Int>()
-  for post in posts { hours.get_or_insert(post.person, 0) += post.hours.units }
+fn hours_by_person(posts: [Post]) -> Map<Text, Count> {
+  claim every post in posts {
+    result.get(post.person) is some(it)
+      and it == hours_of(posts, post.person)
+      and it >= post.hours.units
+  }
+
+  var hours = Map<Text, Count>()
+  for at, post in posts {
+    invariant every person: Text { (hours.get(person) else 0) == hours_of(posts[..at], person) }
+    invariant every _, it in hours { it <= at * 168_00 }
+
+    hours.get_or_insert(post.person, 0) += post.hours.units
+  }
+
   hours
 }
 
-fn stake(post: Post, parts: Positive, all_hours: Int) -> Stake {
+fn stake(post: Post, parts: Positive, all_hours: Positive) -> Stake {
   // Most people have one job, and leaving out their hours keeps the scale small.
   (numerator, denominator) = if post.hours.units == all_hours {
     (1, 1)
@@ -50,19 +79,74 @@ fn stake(post: Post, parts: Positive, all_hours: Int) -> Stake {
 }
 
 fn common_multiple(numbers: [Positive]) -> Nat {
+  claim result.value() > 0 and every number in numbers { result.value() % number == 0 }
+
   var multiple = nat(1)
-  for number in numbers {
+  for at, number in numbers {
+    invariant multiple.value() > 0 and every it in numbers[..at] { multiple.value() % it == 0 }
+
     rest = divided(multiple, number).remainder.to_u64() else panic("it's less than an Int")
-    multiple = multiple.mul(nat(number / number.gcd(Int(rest))))
+    shared = number.gcd(Int(rest))
+    proof gains_factor(multiple.value(), number, shared)
+    prove every it in numbers[..at] { multiple.value() * (number / shared) % it == 0 } by {
+      keeps_factor(multiple.value(), it, number / shared)
+    }
+
+    multiple = multiple.mul(nat(number / shared))
   }
 
   multiple
 }
 
-// `steps` has the scale divided by each denominator.
-fn add_up(stakes: [Stake], steps: Map<Positive, Nat>) -> Nat {
+// Divides the scale by each denominator just once, since that's slow when the scale is large.
+fn find_steps(scale: Nat, denominators: [Positive]) -> Map<Positive, Nat> {
+  claim every it in denominators { has_step(it, result, scale.value()) }
+
+  var steps = Map<Positive, Nat>()
+  for at, denominator in denominators {
+    invariant every it in denominators[..at] { has_step(it, steps, scale.value()) }
+
+    steps[denominator] = divided(scale, denominator).quotient
+  }
+
+  steps
+}
+
+fn add_up_by_school(stakes: [Stake], steps: Map<Positive, Nat>, scale: Nat) -> List<SchoolWeight> {
+  proved require every it in stakes { has_step(it.denominator, steps, scale.value()) }
+
+  claim are_added_up(result, stakes, scale.value())
+
+  groups = stakes.group_by(it => it.school)
+  proof sum_by_groups(stakes, it => it.school, groups, it => stake_pieces(it, scale.value()))
+  var schools = List<SchoolWeight>()
+  for school, group in groups {
+    invariant schools.map(it => it.school) + _rest.keys() == groups.keys()
+    invariant every it in schools {
+      it.pieces.value() == school_pieces(stakes, it.school, scale.value())
+    }
+
+    invariant schools.sum(it => it.pieces.value())
+        + _rest.entry_list().sum(entry => entry.value.sum(it => stake_pieces(it, scale.value())))
+      == stakes.sum(it => stake_pieces(it, scale.value()))
+
+    schools.push(SchoolWeight { school, pieces: add_up(group, steps, scale) })
+  }
+
+  prove schools.all_distinct(it => it.school)
+  schools.sort_by(it => it.school)
+  schools
+}
+
+fn add_up(stakes: [Stake], steps: Map<Positive, Nat>, scale: Nat) -> Nat {
+  proved require every it in stakes { has_step(it.denominator, steps, scale.value()) }
+
+  claim result.value() == stakes.sum(it => stake_pieces(it, scale.value()))
+
   var pieces = Nat.zero()
-  for it in stakes {
+  for at, it in stakes {
+    invariant pieces.value() == stakes[..at].sum(done => stake_pieces(done, scale.value()))
+
     pieces = pieces.add(steps[it.denominator].mul(nat(it.parts).mul(nat(it.numerator))))
   }
 
@@ -73,4 +157,4 @@ fn divided(number: Nat, divisor: Positive) -> big.NatDivision {
   number.div_rem(nat(divisor)) else panic("the divisor is positive")
 }
 
-pub fn nat(number: amounts.Count) -> Nat { Nat.from_u64(u64(number)) }
+pub fn nat(number: Count) -> Nat { Nat.from_u64(u64(number)) }
