@@ -76,7 +76,6 @@ fn by_loss(rounded: [Rounded]) -> List<Int> {
   claim is_by_loss(result, rounded)
 
   var order = List.filled_by(rounded.size, at => at)
-  prove order == range_list(0, rounded.size)
   order.sort_with((a, b) => rounded[a].lost.compare(rounded[b].lost) > 0)
   order
 }

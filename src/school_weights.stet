@@ -82,16 +82,9 @@ fn common_multiple(numbers: [Positive]) -> Nat {
   claim result.value() > 0 and every number in numbers { result.value() % number == 0 }
 
   var multiple = nat(1)
-  for at, number in numbers {
-    invariant multiple.value() > 0 and every it in numbers[..at] { multiple.value() % it == 0 }
-
+  for number in numbers {
     rest = divided(multiple, number).remainder.to_u64() else panic("it's less than an Int")
     shared = number.gcd(Int(rest))
-    proof gains_factor(multiple.value(), number, shared)
-    prove every it in numbers[..at] { multiple.value() * (number / shared) % it == 0 } by {
-      keeps_factor(multiple.value(), it, number / shared)
-    }
-
     multiple = multiple.mul(nat(number / shared))
   }
 
@@ -103,11 +96,7 @@ fn find_steps(scale: Nat, denominators: [Positive]) -> Map<Positive, Nat> {
   claim every it in denominators { has_step(it, result, scale.value()) }
 
   var steps = Map<Positive, Nat>()
-  for at, denominator in denominators {
-    invariant every it in denominators[..at] { has_step(it, steps, scale.value()) }
-
-    steps[denominator] = divided(scale, denominator).quotient
-  }
+  for denominator in denominators { steps[denominator] = divided(scale, denominator).quotient }
 
   steps
 }

@@ -94,29 +94,6 @@ spec fn are_added_up(schools: [SchoolWeight], stakes: [Stake], scale: Int) -> Bo
     and schools.sum(it => it.pieces.value()) == stakes.sum(it => stake_pieces(it, scale))
 }
 
-proof fn gains_factor(multiple: Int, number: Int, shared: Int) {
-  require multiple > 0,
-    number > 0,
-    shared > 0,
-    number % shared == 0,
-    multiple % number % shared == 0
-
-  claim number / shared > 0 and multiple * (number / shared) % number == 0
-
-  factor = number / shared
-  times = multiple / number * factor + multiple % number / shared
-  prove multiple == times * shared
-  prove multiple * factor == times * number
-}
-
-proof fn keeps_factor(multiple: Int, number: Int, factor: Int) {
-  require multiple > 0, number > 0, factor > 0, multiple % number == 0
-
-  claim multiple * factor % number == 0
-
-  prove multiple * factor == multiple / number * factor * number
-}
-
 proof fn stake_weighs(it: Stake, post: Post, posts: [Post], count: StaffCount, scale: Int) {
   require is_stake(it, post, posts, count), scale > 0, scale % it.denominator == 0
 
@@ -125,9 +102,7 @@ proof fn stake_weighs(it: Stake, post: Post, posts: [Post], count: StaffCount, s
 
   step = scale / it.denominator
   prove hours_of(posts, post.person) > 0
-  prove scale == step * it.denominator
   prove scale * post.hours.units == step * it.numerator * hours_of(posts, post.person)
-  prove portion(post, posts, scale) == step * it.numerator
 }
 
 proof fn stakes_weigh(weights: Weights, stakes: [Stake], posts: [Post], count: StaffCount) {
@@ -150,11 +125,10 @@ proof fn stakes_weigh(weights: Weights, stakes: [Stake], posts: [Post], count: S
 
   prove every it in weights.schools {
     school_pieces(stakes, it.school, scale) == pieces_at(it.school, posts, count, scale)
-  } by {
-    filter_sum(stakes, stake => stake.school == it.school, stake => stake_pieces(stake, scale))
   }
 }
 
+// One cell of a table that has a row for each job and a column for each person.
 spec fn cell(post: Post, person: Text, posts: [Post], count: StaffCount, scale: Int) -> Int {
   if post.person == person { post_pieces(post, posts, count, scale) } else { 0 }
 }
@@ -173,11 +147,6 @@ proof fn person_adds_up(person: Text, posts: [Post], count: StaffCount, scale: I
     post => cell(post, person, posts, count, scale),
     post => hours * cell(post, person, posts, count, scale),
   )
-  prove every post in posts {
-    hours * cell(post, person, posts, count, scale)
-      == parts_of(count, person) * scale
-        * (if post.person == person { post.hours.units } else { 0 })
-  }
 
   sum_scaled(
     posts,
@@ -187,6 +156,7 @@ proof fn person_adds_up(person: Text, posts: [Post], count: StaffCount, scale: I
   )
 }
 
+// Adding up the jobs' weights person by person gives each person's own weight, and so the count's.
 proof fn posts_add_up(posts: [Post], count: StaffCount, scale: Int) {
   require are_counted(posts, count), is_exact_scale(scale, posts)
 
@@ -199,11 +169,6 @@ proof fn posts_add_up(posts: [Post], count: StaffCount, scale: Int) {
     person_adds_up(it.key, posts, count, scale)
   }
 
-  prove every post in posts {
-    people.sum(it => cell(post, it.key, posts, count, scale))
-      == post_pieces(post, posts, count, scale)
-  }
-
   sum_by_rows_or_columns(
     posts,
     people,
@@ -211,5 +176,4 @@ proof fn posts_add_up(posts: [Post], count: StaffCount, scale: Int) {
     post => post_pieces(post, posts, count, scale),
     it => scale * it.value.parts,
   )
-  sum_scaled(people, scale, it => it.value.parts, it => scale * it.value.parts)
 }
