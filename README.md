@@ -6,6 +6,7 @@ A Stet library that turns a district's staff, devices and servers into license c
     tmp/license-quote example/inventory.json example/terms.json
     tmp/license-quote --json example/inventory.json example/terms.json
     tmp/license-quote --owned example/owned.json example/inventory.json example/terms.json
+    tmp/license-quote --by-school example/inventory.json example/terms.json
 
 The quote has the working for each product, and then the totals. Here's part of it:
 
@@ -70,6 +71,22 @@ The quote is refused if two entries have the same id, or if an entry's product h
 
 With `--json`, the quote also has `needed_through`. Each line also has `owned` for its main order, and `guest_owned` if it has a `guest_order`. Those have `needed`, `owned`, `to_buy` and `entries`, each with the `entry`, how many are `used`, and `why_unused` unless all are. An order's `required` is what's left to buy.
 
+## Each school's share
+`--by-school` adds this after the totals, with or without `--owned`:
+
+    By school:
+      Elm: $82.47
+        Office Suite: 1.5 of about 2.36 weighted staff, $82.47
+      Oak: $47.13
+        Office Suite: about 0.86 of about 2.36 weighted staff, $47.13
+      Devices and servers: $6,782.45
+
+Every school in the roster is listed, with the per-staff products that its staff have. The schools share the cost of what's bought in proportion to their exact weights, and the shares add up to the cent. Machines belong to no school, so the last row has all the per-device and per-server products.
+
+**Someone who works at two schools** has one weight, which is divided by hours among the jobs that list the product. A school whose job doesn't list it pays nothing for it, though those hours still count toward the weight.
+
+With `--json`, the quote also has `by_school`, with `schools` and `devices_and_servers`. Each school has a `name`, a `total` and `shares`, each with its `product`, `weight`, `district_weight` and `amount`. A weight has `rounded_up`, to two places, and `is_exact`.
+
 ## The library
 Add it to your project with `stet add DIR district/license_quote`, where DIR is this folder. license_quote.stet has all that you can use, and it reads and prints nothing itself.
 
@@ -87,6 +104,8 @@ fn main() {
 ```
 
 To use what you own, pass a `Holdings` too, to `make_net_quote`. It returns a `NetQuote` for `explain_net_quote`, or fails with a `NetRefusal` for `explain_net_refusal`.
+
+`make_quote_by_school` and `make_net_quote_by_school` take the same arguments as those two, and fail in the same ways. Each returns a pair: the quote, and a `BySchool` for `explain_by_school`.
 
 ## What's proved
 `make_quote` is proved to give the same quote or refusal as `quote.make`, which the next two lists are about. These hold for every quote that it returns.
@@ -115,15 +134,24 @@ These hold for every call of it.
 - Otherwise it gives a quote, unless the full quote's list prices add up to more than 64 bits hold. Beyond that point, it's only tested that it refuses just the totals that don't fit.
 - It doesn't crash or hang, as long as there's enough memory.
 
-The proofs start at an `Inventory`, `Terms` and any `Holdings`, and stop at the quote or the refusal. They take two ids, or two schools, to be the same when `inventory.match_key` says so, so two people who were given one id are covered as one, unless the roster is refused. They rely on what Stet's own libraries claim, and on the run-time checks below.
+`make_quote_by_school` and `make_net_quote_by_school` are proved to match `by_school.make` and `by_school.make_net`. These hold for every call of them.
+- They give just the same quote, or the same refusal, as the call without the shares.
+- Each school in the roster is listed once, in the order that they first appear, as it was first typed.
+- A school has a share of just the per-staff products that its own jobs list, in the terms' order, and its amount is the sum of those. So it never pays for a product that none of its staff have.
+- A school's weight has each person's weight in proportion to their hours there, among the jobs that list the product. The schools' exact weights add up to the district's. Each that's given is rounded up to two places, and says whether that changed it.
+- Each share is less than a cent from the school's exact part of the product's cost, and the shares add up to that cost. Which schools get the spare cents is only tested.
+- The last row is the cost of the per-device and per-server products, and with the schools it adds up to the quote's total.
+- They don't crash or hang, as long as there's enough memory, and enough stack for the recursion in Stet's big integers.
+
+The proofs start at an `Inventory`, `Terms` and any `Holdings`, and stop at the quote, the shares or the refusal. They take two ids, or two schools, to be the same when `inventory.match_key` says so, so two people who were given one id are covered as one, unless the roster is refused. They rely on what Stet's own libraries claim, and on the run-time checks below.
 
 ## What's only tested
 - Reading the files, the exit codes, and all that's printed, including that printing doesn't crash. For generated districts, each printed figure is compared with the quote's data, and the JSON is read back. The wording has fixed examples.
 - That ids or schools which differ only in case, surrounding spaces or invisible characters are the same, and that each is shown as it was first typed, in a quote or in a roster's refusal.
-- Time and memory. A script quotes 100,000 people, 500,000 devices and 2,000 servers, and checks the counts. Measured by hand, that takes the command about a second and 600 MB. Another checks that thousands of products take about as long as a few. One server's virtual machines are still searched once for each product on that server. A third quotes 100,000 devices with a tied entry each, which takes under a second. By hand, the large district with 500,000 tied entries takes about 3 seconds and 1.1 GB.
+- Time and memory. A script quotes 100,000 people, 500,000 devices and 2,000 servers, and checks the counts. Measured by hand, that takes the command about a second and 600 MB. Another checks that thousands of products take about as long as a few. One server's virtual machines are still searched once for each product on that server. A third quotes 100,000 devices with a tied entry each, which takes under a second. By hand, the large district with 500,000 tied entries takes about 3 seconds and 1.1 GB. A fourth divides the cost of 100,000 people among 300 schools, and checks every share. That takes about a second, or 2 if everyone has two jobs with odd hours. By hand, giving each of those jobs 20 products takes about 11 seconds and 1 GB.
 - That another project can add the library, run the example above, and do all that the command does, and that a program from before `--owned` still builds.
 
-As a second check on the claims, generated districts with up to six products are compared with a plain model, down to each person, machine and amount. So are their net quotes, with a model that hands out owned licenses one at a time. Generated rosters, sound and doubtful, go through `make_quote`, and each refusal is compared with the faults that the roster has.
+As a second check on the claims, generated districts with up to six products are compared with a plain model, down to each person, machine and amount. So are their net quotes, with a model that hands out owned licenses one at a time, and the schools' shares of both. Generated rosters, sound and doubtful, go through `make_quote`, and each refusal is compared with the faults that the roster has.
 
 ## What's checked at run time
 The ranges of the numbers in the input, that names aren't blank, that dates are real, and that a product's terms make sense, including that cores don't share a pricing with another unit, are checked as the files are read. A program that builds such a value itself, out of range, panics there.

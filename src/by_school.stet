@@ -244,6 +244,7 @@ fn share_out(product: Name, cost: Price, count: StaffCount, posts: [Post]) -> Ma
   shares
 }
 
+// A weight is at most the number of people, and that fits in 56 bits.
 fn to_weight(pieces: Nat, per_license: Nat) -> Weight {
   proved require per_license.value() > 0, pieces.value() <= (1 << 56) * per_license.value()
 
