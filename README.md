@@ -108,46 +108,53 @@ To use what you own, pass a `Holdings` too, to `make_net_quote`. It returns a `N
 `make_quote_by_school` and `make_net_quote_by_school` take the same arguments as those two, and fail in the same ways. Each returns a pair: the quote, and a `BySchool` for `explain_by_school`.
 
 ## What's proved
-`make_quote` is proved to give the same quote or refusal as `quote.make`, which the next two lists are about. These hold for every quote that it returns.
+The proofs cover the library's four `make_` functions, from the inventory, terms and owned licenses that go in, to the quote, shares or refusal that comes out. They don't cover reading the files or printing. They rely on what Stet's own libraries claim, and on the run-time checks below.
+
+Deciding when two ids, or two schools, are the same is only tested, and the rules below take that as given. So two people who share an id count as one, and someone whose id is spelled two ways can count as two.
+
+**Every quote**
 - It has one line for each product in the terms, in their order, with that product's vendor.
 - Every listed installation is in its product's count, and the order supplies that count.
 - A per-device count is the number of machines that have the product, and names each of them.
 - Nobody's jobs add up to more than 168 hours a week, and no two rows have the same id, school and hours.
-- Jobs with the same id make one person, with all of their hours, and each of their schools once. Each person is weighted as the terms say, and the sum is rounded up. It never comes to more licenses than people, or to none when someone has the product.
-- Each server takes a permitted method, with the count that its cores, the minimums and the limit on installations call for. No other method that could cover it is cheaper at list price, and a tie goes to the whole server. If the licenses that it takes are sold by the core, under either method, it never has fewer than the cores that are being licensed. So one never stands for a processor, a server or a whole virtual machine.
-- The working beside each server is right: its processors, cores and virtual machines, the count for each method that could cover it, the sets, each virtual machine's count, and the reason. Each method's list price is right to the nearest cent, and never makes the other method look cheaper.
+- Jobs with the same id make one person, with all of their hours, and each of their schools once.
+- Each person is weighted as the terms say, and the sum is rounded up. It never comes to more licenses than people, or to none when someone has the product.
+- Each server takes a permitted method, with the count that its cores, the minimums and the limit on installations call for.
+- No other method that could cover the server is cheaper at list price, and a tie goes to the whole server. That's before packs and discounts, so the total isn't always the lowest possible.
+- Where licenses are sold by the core, there's at least one for each core of the server or virtual machine that's being licensed.
+- The working beside each server is right: its hardware, the count for each method that could cover it, and the reason for the choice. Each method's list price is right to the nearest cent, and rounding never makes the other method look cheaper.
 - Packs are whole, supply at least the licenses required, and none could be left out.
-- The volume discount is the best that the order reaches, and the education discount comes off what's left. Each is right to the nearest cent. An order costs between zero and its list price, and the orders add up to the total.
+- The volume discount is the best that the order reaches, and the education discount comes off what's left. Each is right to the nearest cent.
+- An order costs between zero and its list price, and the orders add up to the total.
 
-These hold for every call of it.
-- It refuses exactly when a machine's id or a job is repeated, someone has more than 168 hours a week, an installation has no terms that can count it, or a count or an amount doesn't fit in 64 bits (NOTES.md says which). Every other district gets a quote.
+**Refusals**
+- A district is refused exactly when a machine's id or a job is repeated, someone has more than 168 hours a week, an installation has no terms that can count it, or a count or an amount doesn't fit in 64 bits (NOTES.md says which). Every other district gets a quote.
 - A refusal names a fault that's really there. If the total is too large, it's only proved to name one of the products.
-- It doesn't crash or hang, as long as there's enough memory.
 
-`make_net_quote` is likewise proved to match `net_quote.make`. These hold for every call of it.
-- Its quote has the same products, vendors, counts and methods as `make_quote`'s. Each owned entry is listed once, with its own product's order of the right kind.
+**With what you already own**
+- The products, vendors, counts and methods don't change. Each owned entry is listed once, under the order that it counts toward.
 - Every license that an order needs is either owned or bought. Packs and discounts are as above, for just what's left to buy, and the orders add up to the total.
-- No entry gives more licenses than it has, or any if it expires too soon. The entries that are tied to a machine never give more than its part of that order's count.
-- If an entry that's in date has licenses left, then tied entries cover all of its machine's part, or if it's untied, its order has nothing to buy. So no pack could be saved by using what's owned. Among untied entries, or those of one machine, the earlier are used up first.
-- An entry gives a reason just when some of it is unused, and that's the first one that applies, with the right dates.
-- It refuses whatever `make_quote` does, with the same reason, and any repeated or faulty entry. A refusal of an entry names a fault that it really has.
-- Otherwise it gives a quote, unless the full quote's list prices add up to more than 64 bits hold. Beyond that point, it's only tested that it refuses just the totals that don't fit.
-- It doesn't crash or hang, as long as there's enough memory.
+- No entry gives more licenses than it has, or any if it expires too soon. The entries that are tied to a machine never give more than that machine needs from their order.
+- An order never buys a pack that its own entries could have saved. But another method for a server might use more of what you own, and buying more to reach a volume tier might cost less.
+- Tied entries are used first. Among one machine's entries, and among the untied ones, the earlier are used up first.
+- An entry gives a reason just when some of it is unused. It's the first reason that applies, with the right dates.
+- A district that's refused without its owned licenses is refused with them, for the same reason. A repeated or faulty entry is refused too, and the refusal names a fault that it really has.
+- Otherwise there's a quote. That's only tested if the list prices, before what you own, add up to more cents than 64 bits hold.
 
-`make_quote_by_school` and `make_net_quote_by_school` are proved to match `by_school.make` and `by_school.make_net`. These hold for every call of them.
-- They give just the same quote, or the same refusal, as the call without the shares.
+**Each school's share**
+- Asking for the shares changes no quote, and no refusal.
 - Each school in the roster is listed once, in the order that they first appear, as it was first typed.
 - A school has a share of just the per-staff products that its own jobs list, in the terms' order, and its amount is the sum of those. So it never pays for a product that none of its staff have.
-- A school's weight has each person's weight in proportion to their hours there, among the jobs that list the product. The schools' exact weights add up to the district's. Each that's given is rounded up to two places, and says whether that changed it.
+- Each person's weight is divided by hours among their jobs that list the product, and a school's weight is the sum for its jobs. The schools' exact weights add up to the district's.
+- A weight is reported rounded up to two places, and says whether it's exact.
 - Each share is less than a cent from the school's exact part of the product's cost, and the shares add up to that cost. Which schools get the spare cents is only tested.
 - The last row is the cost of the per-device and per-server products, and with the schools it adds up to the quote's total.
-- They don't crash or hang, as long as there's enough memory, and enough stack for the recursion in Stet's big integers.
 
-The proofs start at an `Inventory`, `Terms` and any `Holdings`, and stop at the quote, the shares or the refusal. They take two ids, or two schools, to be the same when `inventory.match_key` says so, so two people who were given one id are covered as one, unless the roster is refused. They rely on what Stet's own libraries claim, and on the run-time checks below.
+**None of the four functions crashes or hangs,** as long as there's enough memory. Working out the shares also needs enough stack for Stet's big integers.
 
 ## What's only tested
 - Reading the files, the exit codes, and all that's printed, including that printing doesn't crash. For generated districts, each printed figure is compared with the quote's data, and the JSON is read back. The wording has fixed examples.
-- That ids or schools which differ only in case, surrounding spaces or invisible characters are the same, and that each is shown as it was first typed, in a quote or in a roster's refusal.
+- That ids or schools which differ only in case, surrounding spaces or invisible characters are the same, and that each is shown as it was first typed, in a quote or in a roster's refusal. Control characters, such as NUL, aren't yet ignored (see REVIEWS.md).
 - Time and memory. A script quotes 100,000 people, 500,000 devices and 2,000 servers, and checks the counts. Measured by hand, that takes the command about a second and 600 MB. Another checks that thousands of products take about as long as a few. One server's virtual machines are still searched once for each product on that server. A third quotes 100,000 devices with a tied entry each, which takes under a second. By hand, the large district with 500,000 tied entries takes about 3 seconds and 1.1 GB. A fourth divides the cost of 100,000 people among 300 schools, and checks every share. That takes about a second, or 2 if everyone has two jobs with odd hours. By hand, giving each of those jobs 20 products takes about 11 seconds and 1 GB.
 - That another project can add the library, run the example above, and do all that the command does, and that a program from before `--owned` still builds.
 
