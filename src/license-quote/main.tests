@@ -533,8 +533,8 @@ fn entry(id: Str, product: Str, licenses: Int, more: Str = "") -> Text {
   "\{\"id\": \"{id}\", \"product\": \"{product}\", \"licenses\": {licenses}{rest}}"
 }
 
-fn holding(entries: [Text]) -> Text {
-  `{"needed_through": "2028-06-30", "owned": [` + entries.join(", ") + "]}"
+fn holding(entries: [Text], needed_through: Str = "2028-06-30") -> Text {
+  "\{\"needed_through\": \"{needed_through}\", \"owned\": [{entries.join(", ")}]}"
 }
 
 fn run_owned(inventory_json: Str, terms_json: Str, owned_json: Str) -> CommandResult {
@@ -604,6 +604,76 @@ test "an entry that expires before the last day isn't used" with scenarios {
       ["  PO-1: 1,000 licenses, {usage}", "Order: 1,240 needed, {order} (0 spare)"],
       total,
     )
+  })
+}
+
+const renewed: List<Text> = [
+  entry("PO-1", "Antivirus", 100, `"expires": "2027-06-30"`),
+  entry("PO-2", "Antivirus", 100, `"starts": "2027-07-01", "expires": "2028-06-30"`),
+]
+
+test "a prepaid renewal doesn't count beside the licenses that it renews" with scenarios {
+  (needed_through, first, renewal) = each(
+    (
+      "2027-06-30",
+      "100 used",
+      "0 used, since it starts too late (on 2027-07-01, but needed through 2027-06-30)",
+    ),
+    (
+      "2027-07-01",
+      "0 used, since it expires too soon (on 2027-06-30, but needed through 2027-07-01)",
+      "100 used",
+    ),
+  )
+  with_tool(() => {
+    expect_rows(
+      run_owned(protected_devices(200), antivirus_terms, holding(renewed, needed_through)),
+      [
+        "  PO-1: 100 licenses, {first}",
+        "  PO-2: 100 licenses, {renewal}",
+        "Order: 200 needed, 100 owned, 100 to buy, 20 packs of 5 = 100 licenses (0 spare)",
+      ],
+      "$3,000.00",
+    )
+  })
+}
+
+test "as JSON, an entry that starts too late has both dates" with scenarios {
+  reason = `"why_unused":{"starts_too_late":{"starts":"2027-07-01","needed_through":"2027-06-30"}}`
+  with_tool(() => {
+    _ = run_owned(protected_devices(200), antivirus_terms, holding(renewed, "2027-06-30"))
+    output = run_command("--json --owned owned.json inventory.json terms.json").stdout
+    expect output.words().list().join("").contains(reason)
+  })
+}
+
+// Quotes one device through 2027-06-30, with one license that has these `fields`.
+fn run_one_license(fields: Str) -> CommandResult {
+  holdings = holding([entry("A", "Antivirus", 1, fields)], "2027-06-30")
+  run_owned(protected_devices(1), antivirus_terms, holdings)
+}
+
+test "an entry may be valid for just the last day" with scenarios {
+  with_tool(() => {
+    outcome = run_one_license(`"starts": "2027-06-30", "expires": "2027-06-30"`)
+    expect_rows(outcome, ["  A: 1 license, 1 used"], "$0.00")
+  })
+}
+
+test "starting too late is given before a missing machine" with scenarios {
+  row = "  A: 1 license tied to gone, 0 used, "
+    + "since it starts too late (on 2027-07-01, but needed through 2027-06-30)"
+  with_tool(() => {
+    expect_rows(run_one_license(`"starts": "2027-07-01", "machine": "gone"`), [row], "$150.00")
+  })
+}
+
+test "an entry that starts after it expires, or on no real day, exits with 2" with scenarios {
+  with_tool(() => {
+    expect run_one_license(`"starts": "2027-07-01", "expires": "2027-06-30"`)
+      == stopped(2, "owned.json: owned[0]: can't start after it expires")
+    expect run_one_license(`"starts": "2027-02-29"`)
+      == stopped(2, "owned.json: owned[0].starts: must be a date, such as 2026-01-02")
   })
 }
 
