@@ -135,6 +135,7 @@ pub type NetLine = net_quote.NetLine
 pub type Coverage = owned.Coverage
 pub type EntryUse = owned.EntryUse
 pub type Unused = owned.Unused
+pub type LateStart = owned.LateStart
 pub type Lapse = owned.Lapse
 pub type NetRefusal = net_quote.NetRefusal
 pub type EntryFault = net_quote.EntryFault

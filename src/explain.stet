@@ -127,6 +127,8 @@ fn entry_row(it: EntryUse) -> Text {
   unused = it.entry.licenses - it.used
   row + match it.why_unused {
     none => ""
+    some(:starts_too_late(dates)) =>
+      ", since it starts too late (on {dates.starts}, but needed through {dates.needed_through})"
     some(:expires_too_soon(dates)) =>
       ", since it expires too soon (on {dates.expires}, but needed through {dates.needed_through})"
     some(:machine_not_in_inventory) => ", since its machine isn't in the inventory"

@@ -6,7 +6,7 @@ import ./by_school { BySchool, School, Share, Weight }
 import ./devices { DeviceCount }
 import ./inventory { Device, Inventory, Job, Name, Server, VirtualMachine }
 import ./net_quote
-import ./owned { Coverage, Entry, EntryUse, Holdings, Lapse, Unused }
+import ./owned { Coverage, Entry, EntryUse, Holdings, Lapse, LateStart, Unused }
 import ./pricing { Hundredths, Order, Percent, Pricing, VolumeTier }
 import ./quote { Line }
 import ./servers {
@@ -461,11 +461,22 @@ test "among several products, each matches the model as if it were alone" (distr
 type Tie = untied | laptop(Few) | host(Few) | gone
 
 // One owned entry. It's for the product at `deal`, which also wraps around.
-pub data Purchase { deal: Some, licenses: Some, days_left: DaysLeft?, tie: Tie, for_guests: Bool }
-type DaysLeft = Int where -2 <= it <= 2
+pub data Purchase {
+  deal: Some,
+  licenses: Some,
+  starts: Day?,
+  expires: Day?,
+  tie: Tie,
+  for_guests: Bool,
+}
+
+// It's counted from `last_day`.
+type Day = Int where -2 <= it <= 2
 
 // The days around it are in two different years.
 fn last_day() -> Date { Date.of(2028, 12, 31) else panic("that's a date") }
+
+fn date_of(day: Day) -> Date { last_day().plus_days(day) else panic("it's near") }
 
 fn Deal.guest_prices(self) -> Prices? {
   :per_server(:both(_, _, own)) = @selling else return none
@@ -491,7 +502,8 @@ pub fn District.holdings(self, purchases: [Purchase]) -> Holdings {
       id: "PO{at}",
       product: product_names[index],
       licenses: purchase.licenses,
-      expires: purchase.days_left.map(days => last_day().plus_days(days) else panic("it's near")),
+      starts: purchase.starts.map(day => date_of(min(day, purchase.expires else day))),
+      expires: purchase.expires.map(day => date_of(day)),
       machine,
       for_virtual_machines: purchase.for_guests and @deals[index].guest_prices() is not none,
     })
@@ -523,7 +535,9 @@ fn hand_out(entries: [Entry], take open: List<Text>, site: Site) -> Coverage {
     for edit it in uses {
       if (it.entry.machine is not none) != is_tied { continue }
       machine = it.entry.machine.map(id => id.trim().lower_ascii())
-      if it.entry.expires is some(expires) and expires.year == 2028 and expires.day < 31 {
+      if it.entry.starts is some(starts) and starts.year == 2029 {
+        it.why_unused = Unused.starts_too_late(LateStart { starts, needed_through: last_day() })
+      } else if it.entry.expires is some(expires) and expires.year == 2028 and expires.day < 31 {
         it.why_unused = Unused.expires_too_soon(Lapse { expires, needed_through: last_day() })
       } else if machine is some(id) and not machines.any(listed => listed == id) {
         it.why_unused = :machine_not_in_inventory

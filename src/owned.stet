@@ -11,20 +11,31 @@ pub data Entry {
   id: Name,
   product: Name,
   licenses: Positive,
+  starts: Date? = none,   // Their first valid day.
   expires: Date? = none,  // Their last valid day.
   machine: Name? = none,  // The device or server that they're tied to.
   // Whether they're the licenses that virtual machines have their own pricing for.
   for_virtual_machines: Bool = false,
+} where is_in_order(starts, expires), "can't start after it expires"
+
+fn is_in_order(starts: Date?, expires: Date?) -> Bool {
+  (some(first_day), some(last_day)) = (starts, expires) else return true
+  first_day <= last_day
 }
 
 // `needed_through` is the last day that's being budgeted for.
 pub data Holdings { needed_through: Date, owned: List<Entry> }
 pub Holdings is Json
 
+pub data LateStart { starts: Date, needed_through: Date }
 pub data Lapse { expires: Date, needed_through: Date }
 
 // Why some of an entry's licenses aren't used. It's the first of these that applies.
-pub type Unused = expires_too_soon(Lapse) | machine_not_in_inventory | not_needed
+pub type Unused =
+  | starts_too_late(LateStart)
+  | expires_too_soon(Lapse)
+  | machine_not_in_inventory
+  | not_needed
 
 // `why_unused` is none if all of the entry's licenses are used.
 pub data EntryUse { entry: Entry, used: Count, why_unused: Unused? }

@@ -24,7 +24,7 @@ spec fn lists_just(uses: [EntryUse], entries: [Entry]) -> Bool {
 }
 
 // Whether every license that's needed is either owned or to buy, and no owned one is used twice,
-// past its date or for another machine.
+// outside its dates or for another machine.
 spec fn is_honest(coverage: Coverage, needed_through: Date, parts: [Part]) -> Bool {
   coverage.owned == coverage.entries.sum(it => it.used)
     and coverage.owned + coverage.to_buy == coverage.needed
@@ -65,8 +65,11 @@ spec fn is_explained(it: EntryUse, needed_through: Date, machines: Set<Text>) ->
   is_gone = tie(it.entry) is some(key) and not machines.has(key)
   (it.why_unused is none) == (it.used == it.entry.licenses) and match it.why_unused {
     none => true
-    some(:expires_too_soon(dates)) => not is_in_date(it.entry, needed_through)
-      and it.entry.expires == dates.expires
+    some(:starts_too_late(dates)) => it.entry.starts == dates.starts
+      and dates.starts > needed_through
+      and needed_through == dates.needed_through
+    some(:expires_too_soon(dates)) => it.entry.expires == dates.expires
+      and dates.expires < needed_through
       and needed_through == dates.needed_through
     some(:machine_not_in_inventory) => is_in_date(it.entry, needed_through) and is_gone
     some(:not_needed) => is_in_date(it.entry, needed_through) and not is_gone
@@ -80,7 +83,8 @@ spec fn is_tied_use(it: EntryUse, needed_through: Date, machines: Set<Text>) -> 
     and (it.used == 0 or it.entry.machine is not none)
 }
 
-// Whether the entry gives no more licenses than it has, and none past its date.
+// Whether the entry gives no more licenses than it has, and none before its first day or past its
+// last.
 spec fn is_within(it: EntryUse, needed_through: Date) -> Bool {
   it.used <= it.entry.licenses and (it.used == 0 or is_in_date(it.entry, needed_through))
 }
@@ -90,7 +94,8 @@ spec fn has_spare(it: EntryUse, needed_through: Date) -> Bool {
 }
 
 spec fn is_in_date(entry: Entry, needed_through: Date) -> Bool {
-  if entry.expires is some(last_day) { last_day >= needed_through }
+  (if entry.starts is some(first_day) { first_day <= needed_through })
+    and if entry.expires is some(last_day) { last_day >= needed_through }
 }
 
 // The key of the machine that the entry is tied to.
