@@ -14,7 +14,7 @@
 8. No quoted district has two rows with the same id, school and hours, whatever software they list and wherever they are in the roster.
 9. A district is refused only for a repeated machine, a repeated job, someone over 168 hours, an installation that can't be covered, a number that's too large, or a faulty owned entry (rule 13), and the refusal names a fault that's really there. Every other district gets a quote.
 10. A license for one core never stands for a processor, a server or a whole virtual machine.
-11. No owned license is used twice, past its date, or for the wrong order or machine.
+11. No owned license is used twice, before its first day or past its last, or for the wrong order or machine.
 12. What we own changes no count, and no server's method.
 13. There's no quote if two owned entries have the same id, or if one has a product with no terms, is tied to a virtual machine, is tied while its product is per staff, or is for virtual machines that have no pricing of their own. That holds even if it has expired.
 14. Without `--owned`, what we own plays no part, and a program that uses only `make_quote` needs no change.

@@ -54,9 +54,12 @@ With `--owned FILE`, the quote buys only what's still short. The file has `neede
 | An entry has | Meaning |
 |-|-|
 | `id`, `product`, `licenses` | Its own id, a product in the terms, and at least 1 license. |
+| `starts`? | Its first valid day. It's used only if that's on or before `needed_through`. An entry that starts after it expires makes a bad file. |
 | `expires`? | Its last valid day. It's used only if that's on or after `needed_through`. |
 | `machine`? | The device or server that it's tied to. It covers only that machine's part of the order: 1 if the machine itself has a per-device product, or the server's count for a per-server one. |
 | `for_virtual_machines`? | If true, it counts only toward the order that virtual machines have their own `pricing` for. Any other entry counts only toward the product's main order. |
+
+**Only the day `needed_through` is checked.** So give a prepaid renewal its `starts`. A renewal with no `starts`, or one that overlaps the old entry on that day, still counts beside it.
 
 Tied entries are used first, and then the others, each in the order listed. What's left is ordered in packs, and only that order counts toward a volume tier. So owning a few licenses can raise the cost, if the smaller order misses a tier.
 
@@ -69,7 +72,7 @@ Tied entries are used first, and then the others, each in the order listed. What
 
 The quote is refused if two entries have the same id, or if an entry's product has no terms, it's tied to a virtual machine, it's tied and its product is per staff, or it's for virtual machines that have no pricing of their own. That holds even if it has expired.
 
-With `--json`, the quote also has `needed_through`. Each line also has `owned` for its main order, and `guest_owned` if it has a `guest_order`. Those have `needed`, `owned`, `to_buy` and `entries`, each with the `entry`, how many are `used`, and `why_unused` unless all are. An order's `required` is what's left to buy.
+With `--json`, the quote also has `needed_through`. Each line also has `owned` for its main order, and `guest_owned` if it has a `guest_order`. Those have `needed`, `owned`, `to_buy` and `entries`, each with the `entry`, how many are `used`, and `why_unused` unless all are. That's the first that applies of `starts_too_late` (with `starts` and `needed_through`), `expires_too_soon` (with `expires` and `needed_through`), `machine_not_in_inventory` and `not_needed`. An order's `required` is what's left to buy.
 
 ## Each school's share
 `--by-school` adds this after the totals, with or without `--owned`:
@@ -134,7 +137,7 @@ Deciding when two ids, or two schools, are the same is only tested, and the rule
 **With what you already own**
 - The products, vendors, counts and methods don't change. Each owned entry is listed once, under the order that it counts toward.
 - Every license that an order needs is either owned or bought. Packs and discounts are as above, for just what's left to buy, and the orders add up to the total.
-- No entry gives more licenses than it has, or any if it expires too soon. The entries that are tied to a machine never give more than that machine needs from their order.
+- No entry gives more licenses than it has, or any if it starts after `needed_through` or expires before it. The entries that are tied to a machine never give more than that machine needs from their order.
 - An order never buys a pack that its own entries could have saved. But another method for a server might use more of what you own, and buying more to reach a volume tier might cost less.
 - Tied entries are used first. Among one machine's entries, and among the untied ones, the earlier are used up first.
 - An entry gives a reason just when some of it is unused. It's the first reason that applies, with the right dates.
@@ -156,9 +159,9 @@ Deciding when two ids, or two schools, are the same is only tested, and the rule
 - Reading the files, the exit codes, and all that's printed, including that printing doesn't crash. For generated districts, each printed figure is compared with the quote's data, and the JSON is read back. The wording has fixed examples.
 - That ids or schools which differ only in case, surrounding spaces or invisible characters are the same, and that each is shown as it was first typed, in a quote or in a roster's refusal. Control characters, such as NUL, aren't yet ignored (see REVIEWS.md).
 - Time and memory. A script quotes 100,000 people, 500,000 devices and 2,000 servers, and checks the counts. Measured by hand, that takes the command about a second and 600 MB. Another checks that thousands of products take about as long as a few. One server's virtual machines are still searched once for each product on that server. A third quotes 100,000 devices with a tied entry each, which takes under a second. By hand, the large district with 500,000 tied entries takes about 3 seconds and 1.1 GB. A fourth divides the cost of 100,000 people among 300 schools, and checks every share. That takes about a second, or 2 if everyone has two jobs with odd hours. By hand, giving each of those jobs 20 products takes about 11 seconds and 1 GB.
-- That another project can add the library, run the example above, and do all that the command does, and that a program from before `--owned` still builds.
+- That another project can add the library, run the example above, and do all that the command does, and that programs from before `--owned` and from before `starts` still work.
 
 As a second check on the claims, generated districts with up to six products are compared with a plain model, down to each person, machine and amount. So are their net quotes, with a model that hands out owned licenses one at a time, and the schools' shares of both. Generated rosters, sound and doubtful, go through `make_quote`, and each refusal is compared with the faults that the roster has.
 
 ## What's checked at run time
-The ranges of the numbers in the input, that names aren't blank, that dates are real, and that a product's terms make sense, including that cores don't share a pricing with another unit, are checked as the files are read. A program that builds such a value itself, out of range, panics there.
+The ranges of the numbers in the input, that names aren't blank, that dates are real, that no entry starts after it expires, and that a product's terms make sense, including that cores don't share a pricing with another unit, are checked as the files are read. A program that builds such a value itself, out of range, panics there.

@@ -85,7 +85,7 @@ pub fn cover(need: Need, entries: [Entry], needed_through: Date, machines: Set<T
       }
     }
 
-    if entry.machine is none and entry.lapse(needed_through) is none {
+    if entry.machine is none and entry.why_not_valid(needed_through) is none {
       used = min(entry.licenses, to_buy)
       to_buy -= used
       uses[at] = entry.using(used, needed_through, machines)
@@ -175,7 +175,7 @@ fn use_tied(
 
     var used: Count = 0
     if entry.machine is some(id)
-        and entry.lapse(needed_through) is none
+        and entry.why_not_valid(needed_through) is none
         and edit uncovered.get(match_key(id)) is some(part) {
       used = min(entry.licenses, part)
       part -= used
@@ -204,9 +204,15 @@ fn by_machine(parts: [Part]) -> Map<Text, Count> {
   totals
 }
 
-fn Entry.lapse(self, needed_through: Date) -> Lapse? {
-  expires = try @expires
-  if expires < needed_through { Lapse { expires, needed_through } } else { none }
+// Returns none if the entry is valid on the day `needed_through`. No other day is checked.
+fn Entry.why_not_valid(self, needed_through: Date) -> Unused? {
+  if @starts is some(starts) and starts > needed_through {
+    :starts_too_late(LateStart { starts, needed_through })
+  } else if @expires is some(expires) and expires < needed_through {
+    :expires_too_soon(Lapse { expires, needed_through })
+  } else {
+    none
+  }
 }
 
 fn Entry.using(self, used: Count, needed_through: Date, machines: Set<Text>) -> EntryUse {
@@ -215,8 +221,8 @@ fn Entry.using(self, used: Count, needed_through: Date, machines: Set<Text>) -> 
 
   why_unused: Unused? = if used == @licenses {
     none
-  } else if @lapse(needed_through) is some(dates) {
-    :expires_too_soon(dates)
+  } else if @why_not_valid(needed_through) is some(reason) {
+    reason
   } else if @machine is some(id) and not machines.has(match_key(id)) {
     :machine_not_in_inventory
   } else {

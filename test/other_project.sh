@@ -40,6 +40,27 @@ fn main() {
 END
 stet run src/main.stet
 
+# A program from before `starts`, which builds an entry, changes it and takes a reason apart.
+cat > src/main.stet <<'END'
+import district/license_quote { Entry, Holdings, Inventory, Lapse, Pricing, Product, Terms }
+import time { Date }
+
+fn main() {
+  app = Product { vendor: "Acme", measure: :device, pricing: Pricing { pack_price: 1 } }
+  var entry = Entry { id: "PO-1", product: "App", licenses: 1 }
+  entry.expires = Date.of(2027, 6, 29)
+  holdings = Holdings { needed_through: Date.of(2027, 6, 30) else return, owned: [entry] }
+  offered = Terms { products: Map.of_pairs([("App", app)]) }
+  quoted = license_quote.make_net_quote(Inventory {}, offered, holdings)
+  for it in quoted.lines["App"].owned.entries {
+    if it.why_unused is some(:expires_too_soon(Lapse { expires, needed_through })) {
+      Console.print("{expires} {needed_through}")
+    }
+  }
+}
+END
+stet run src/main.stet | grep -Fx '2027-06-29 2027-06-30'
+
 # The command's own source, to show that a user of the library can do all that the command does.
 sed 's|^import license_quote|import district/license_quote|' \
   "$library/src/license-quote/main.stet" > src/main.stet
