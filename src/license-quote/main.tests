@@ -845,6 +845,33 @@ test "an owned file that's missing or malformed exits with 2" with scenarios {
   })
 }
 
+// Keeping just one of the files would silently buy the other's licenses again.
+test "a second --owned exits with 2, however it's written" with scenarios {
+  arguments = each(
+    "--owned a.json --owned b.json inventory.json terms.json",
+    "--owned a.json --owned=b.json inventory.json terms.json",
+    "--owned a.json --owned a.json inventory.json terms.json",
+    "--owned=a.json inventory.json --json terms.json --owned=b.json",
+  )
+  with_tool(() => {
+    write_file("inventory.json", protected_devices(250))
+    write_file("terms.json", antivirus_terms)
+    write_file("a.json", holding([entry("PO-1", "Antivirus", 200)]))
+    write_file("b.json", holding([entry("PO-2", "Antivirus", 50)]))
+    expect run_command(arguments) == stopped(2, "--owned was given twice (see --help)")
+  })
+}
+
+test "a flag may be repeated, since that loses nothing" with scenarios {
+  flag = each("--json", "--by-school")
+  with_tool(() => {
+    write_elm_and_oak()
+    once = run_command("{flag} inventory.json terms.json")
+    expect once.exit_code == 0
+    expect run_command("{flag} {flag} inventory.json terms.json") == once
+  })
+}
+
 const example_owned: [u8] = embed "../../example/owned.json"
 
 test "the example's net quote as JSON says how each entry is used" with scenarios {
