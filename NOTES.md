@@ -41,6 +41,6 @@
 - The owned file must have its `owned` list, which may be empty.
 - An entry that's tied to a machine with no part in its order isn't needed. That includes a per-server entry that's tied to a device, and a per-device entry that's tied to a server which has the product only on its virtual machines.
 - All of a product's entries are shown before its first order, with those for virtual machines last. An order counts as having entries even if none of them is used.
-- There's one owned file. If `--owned` is repeated, the last one is read.
+- A repeated `--owned` is refused even if it names the same file. `--json` and `--by-school` may be repeated.
 - A school's share is its exact part of the cost, rounded down to a cent. The cents that are left go to the schools that lost the most by that, or to the one that's first in the roster if two lost the same. Each product is divided by itself.
 - Each school's weight is rounded up by itself to be shown, so those that are shown can add up to more than the district's.

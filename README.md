@@ -49,7 +49,7 @@ A district is refused if someone's jobs add up to more than 168 hours a week, or
 - `pricing` has `pack_price` in dollars, `pack_size`? (1 if it's left out), `education_percent`? and `volume_discounts`?, a list such as `[{"from_licenses": 20, "percent": 10}]`.
 
 ## What you already own
-With `--owned FILE`, the quote buys only what's still short. The file has `needed_through`, the last day that you're budgeting for, and `owned`, a list of entries. Dates are written YYYY-MM-DD.
+With `--owned FILE`, the quote buys only what's still short. The file has `needed_through`, the last day that you're budgeting for, and `owned`, a list of entries. Dates are written YYYY-MM-DD. Put all of your entries in one file, since a second `--owned` is a bad argument.
 
 | An entry has | Meaning |
 |-|-|

@@ -114,7 +114,11 @@ fn report_error(exit_code: u8, message: Str) -> u8 {
 }
 
 fn main() -> u8 {
-  options = cli.read<Options>("license-quote") catch e { return cli.report(e) }
+  // Otherwise a second `--owned` would silently replace the first.
+  options = cli.read<Options>("license-quote", reject_repeats: true) catch e {
+    return cli.report(e)
+  }
+
   run(options) catch failure {
     return match failure {
       :refused(message) => report_error(1, message)
