@@ -1055,3 +1055,41 @@ test "as JSON, the shares are one more field of the same quote" with scenarios {
       == "{plain.trim().trim_suffix("}")}, \"by_school\": {shares}}".words().list().join("")
   })
 }
+
+test "a school is listed once, however the spaces inside its name are typed" with scenarios {
+  table = """
+    By school:
+      Elm High: $216.00
+        Office: 3 of 4 weighted staff, $216.00
+      ElmHigh: $72.00
+        Office: 1 of 4 weighted staff, $72.00
+      Devices and servers: $0.00
+    """
+  with_tool(() => {
+    write_district([
+      job("E1", "Elm High", "40"),
+      job("E2", `Elm\u00a0High`, "40"),
+      job("E3", `elm \t high`, "40"),
+      job("E4", "ElmHigh", "40"),
+    ])
+    expect_shares("$288.00", table)
+  })
+}
+
+// Expects a half-time job at `school` to be refused if it's repeated at `retyped`.
+fn expect_same_school(school: Str, retyped: Str) {
+  expect run_roster([job("E1", school, "20"), job("E1", retyped, "20")])
+    == stopped(1, "person \"E1\" is listed more than once at \"{school}\" with 20 hours a week")
+}
+
+test "a job that's repeated with other spaces or apostrophes is refused" with scenarios {
+  with_tool(() => {
+    expect_same_school("Elm High", each(`Elm\u00a0High`, "Elm  High", `Elm\tHigh`, `Elm\r\nHigh`))
+    expect_same_school("St. Mary's", each("St. Mary’s", "St. Mary‘s"))
+  })
+}
+
+test "accents and leading zeros make different people" with scenarios {
+  jobs = ["José", "Jose", "00123", "123"].map(id => job(id, "Elm", "40"))
+  with_tool(() => { expect_order(run_roster(jobs), 4, "$288.00") })
+}
