@@ -1,45 +1,77 @@
 // The claims leave it to one function to say which ids are the same. These tests say what a reader
 // of the rosters would expect of it: nothing that they can't see changes a quote.
+import time { Date }
 import unicode
-import ./inventory { Device, Inventory, Job, Name, Server, VirtualMachine }
+import ./by_school
+import ./inventory { Device, Inventory, Job, Name, Server, VirtualMachine, match_key }
+import ./net_quote { NetQuote }
+import ./owned { Entry, Holdings }
 import ./pricing { Pricing }
 import ./quote
 import ./staff { StaffTerms }
-import ./terms { Product, Terms }
+import ./terms { Measure, Product, Terms }
 
-// One of the ranges of characters that Unicode calls invisible, and a place in it.
-data Invisible { range: u8, offset: u16 }
+// Chooses a character from a set: one of the set's ranges, and a place in it.
+data Pick { range: u8, offset: u16 }
 
-fn Invisible.text(self) -> Text {
-  ranges = unicode.property_ranges("Default_Ignorable_Code_Point") else panic("it's a property")
+// `property` is Unicode's name for the set.
+fn Pick.among(self, property: Str) -> Text {
+  ranges = unicode.property_ranges(property) else panic("it's a property")
   at = Int(@range) % (ranges.size / 2) * 2
   code = ranges[at] + Int(@offset) % (ranges[at + 1] - ranges[at] + 1)
   "{Char.of(u32(code)) else panic("it's a character")}"
 }
 
+fn Pick.invisible(self) -> Text { @among("Default_Ignorable_Code_Point") }
+
+fn Pick.space(self) -> Text { @among("White_Space") }
+
+table Apostrophe | mark: Str {
+  straight       | "'"
+  opening        | "‘"
+  closing        | "’"
+}
+
 type Word = Int where 0 <= it <= 3
 
 // These differ in ways that can be seen, so each is a different name.
-const words: List<Text> = ["e1", "e\u{301}1", "e 1", "e10"]
+const words: List<Text> = ["li's e1", "li's e\u{301}1", "li's e 1", "li's e10"]
 
 // A word as someone might have typed or pasted it, with invisible characters at any positions.
-data Spelling { word: Word, is_shouted: Bool, is_padded: Bool, hidden: List<(u8, Invisible)> }
+// `gap` has what stands for each of its spaces, unless it's empty.
+data Spelling {
+  word: Word,
+  is_shouted: Bool,
+  is_padded: Bool,
+  gap: List<Pick>,
+  apostrophe: Apostrophe,
+  hidden: List<(u8, Pick)>,
+}
 
 fn Spelling.name(self) -> Name {
-  word = if @is_shouted { unicode.upper(words[@word]) } else { words[@word] }
+  var word = if @is_shouted { unicode.upper(words[@word]) } else { words[@word] }
+  word = word.replace("'", @apostrophe.mark)
+  if not @gap.is_empty() {
+    word = word.replace(" ", @gap.map(it => it.space()).join(""))
+  }
+
   padded = if @is_padded { " {word}\u{a0}" } else { word }
   var pieces = padded.char_list().map(char => "{char}")
-  for (at, invisible) in @hidden { pieces.insert(Int(at) % (pieces.size + 1), invisible.text()) }
+  for (at, pick) in @hidden { pieces.insert(Int(at) % (pieces.size + 1), pick.invisible()) }
   pieces.join("")
 }
 
 fn distinct_words(spellings: [Spelling]) -> Int { Set.of(spellings.map(it => it.word)).size }
 
-fn counted(roster: List<Job>) -> staff.StaffCount {
-  measure = terms.Measure.staff(StaffTerms { full_time_hours: 40, part_time: :in_full })
+const per_staff = Measure.staff(StaffTerms { full_time_hours: 40, part_time: :in_full })
+
+fn terms_for(measure: Measure) -> Terms {
   product = Product { vendor: "Acme", measure, pricing: Pricing { pack_price: 1 } }
-  offered = Terms { products: Map.of_pairs([("app", product)]) }
-  :staff(it) = quote.make(Inventory { staff: roster }, offered).lines["app"].licensing
+  Terms { products: Map.of_pairs([("app", product)]) }
+}
+
+fn counted(roster: List<Job>) -> staff.StaffCount {
+  :staff(it) = quote.make(Inventory { staff: roster }, terms_for(per_staff)).lines["app"].licensing
     else panic("the line should count staff")
   it.count
 }
@@ -86,6 +118,53 @@ test "machines are repeated just when their ids read the same" (ids: [Spelling; 
   expect (district.repeated_machine_id() is none) == (distinct_words(ids) == 3)
 }
 
-test "a name with nothing to see is blank" (hidden: List<Invisible>) {
-  expect Name.of(hidden.map(it => it.text()).join(" ")) is none
+test "schools share a row just when they read the same" (schools: List<Spelling>) {
+  roster = List.filled_by(schools.size, at => job("p{at}", schools[at].name(), 1))
+  (_, divided) = by_school.make(Inventory { staff: roster }, terms_for(per_staff))
+  expect divided.schools.size == distinct_words(schools)
+}
+
+fn net_of(device_id: Name, owned: List<Entry>) -> NetQuote {
+  district = Inventory { devices: [Device { id: device_id, software: ["app"] }] }
+  needed_through = Date.of(2028, 6, 30) else panic("that's a date")
+  net_quote.make(district, terms_for(:device), Holdings { needed_through, owned })
+}
+
+test "an entry covers a machine just when their ids read the same" (ids: [Spelling; 2]) {
+  tied = Entry { id: "PO", product: "app", licenses: 1, machine: ids[0].name() }
+  expect net_of(ids[1].name(), [tied]).total == if distinct_words(ids) == 1 { 0 } else { 1 }
+}
+
+test "entries are repeated just when their ids read the same" (ids: [Spelling; 2]) {
+  entries = ids.map(id => Entry { id: id.name(), product: "app", licenses: 1 })
+  if distinct_words(ids) == 1 {
+    expect net_of("d1", entries) fails :repeated_entry(_, _)
+  } else {
+    expect net_of("d1", entries).total == 0
+  }
+}
+
+test "a name with nothing to see is blank" (hidden: List<Pick>) {
+  expect Name.of(hidden.map(it => it.invisible()).join(" ")) is none
+}
+
+test "other likenesses make different names" {
+  names = [
+    "St. Mary's", "St Mary's", "Saint Mary's", "St.Mary's", "St.-Mary's", "St.–Mary's", "St. Marys",
+    "St. Mary`s", "St. Mary´s", "St. Maryʼs", "St. Mary''s", "St. Mary' s", "St. Máry's",
+  ]
+  expect Set.of(names.map(name => match_key(name))).size == names.size
+}
+
+// These combine with each other, or change case, in unusual ways.
+const awkward = "iIıİíỊaαﬁ\u{301}\u{307}\u{323}\u{345} \u{a0}\u{0}’"
+
+// Every text of up to `most` of those characters.
+fn awkward_texts(most: Size) -> List<Text> {
+  if most == 0 { return [""] }
+  [Text("")] + awkward_texts(most - 1).flat_map(text => awkward.char_list().map(it => "{text}{it}"))
+}
+
+test "names that differ only in case, or in how an accent is typed, are always the same" {
+  for text in awkward_texts(4) { expect match_key(text) == match_key(unicode.name_key(text)) }
 }
