@@ -23,9 +23,8 @@
 17. The schools' shares of a product add up to its cost, and with the devices and servers they add up to the quote's total, to the cent. The schools' exact weights add up to the district's.
 
 ## Other rules
-- Ids, including an owned entry's id and machine, and schools are compared without regard to case, surrounding spaces or invisible characters, and a name with nothing visible is blank. Product names have to match the terms exactly.
+- Ids, including an owned entry's id and machine, and schools are all compared by the one rule that README.md gives. Any name with nothing visible is blank, even a product's or a vendor's.
 - A refused person's id and school are shown as they were first typed for that person. If a district has several faults, any one may be named.
-- Leading zeros in an id matter, so "00123" and "123" are two people.
 - Devices, servers and virtual machines share one set of ids, and a repeated id is refused. So a virtual machine belongs to one server, and moving among a cluster's hosts isn't priced.
 - A job has more than 0 hours a week, and at most 168. Hours, prices and percentages have at most two decimal places.
 - Staff weights are added up exactly, and rounded up once for each product. The quote shows them rounded up to two places, with "about" if that isn't exact.

@@ -14,14 +14,20 @@ fn is_visible(text: Str) -> Bool {
 }
 
 // Two ids, or two schools, are the same if they have the same key. It ignores case, surrounding
-// spaces, and the invisible characters that come with exported or pasted text.
+// spaces, and the invisible characters that come with exported or pasted text. Any run of spaces
+// inside a name is one space, and curly apostrophes are straight.
 pub fn match_key(name: Str) -> Text {
   var shown = ""
   for char in name.chars {
     if not unicode.is_default_ignorable(char) { shown.push_char(char) }
   }
 
-  unicode.name_key(shown)
+  key = unicode.name_key(shown)
+
+  // Most names need no more, and it saves time to stop here.
+  if key.bytes.all(byte => byte is ' '..='~') and not key.contains("  ") { return key }
+
+  unicode.words(key).join(" ").replace("‘", "'").replace("’", "'")
 }
 
 pub type Hours = Decimal(2)
