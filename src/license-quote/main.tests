@@ -1093,3 +1093,29 @@ test "accents and leading zeros make different people" with scenarios {
   jobs = ["José", "Jose", "00123", "123"].map(id => job(id, "Elm", "40"))
   with_tool(() => { expect_order(run_roster(jobs), 4, "$288.00") })
 }
+
+test "a control character in an id doesn't make a second person" with scenarios {
+  jobs = [job("E1", "Elm", "40"), job(each(`E1\u0000`, `E\u001a1 \u0000`), "Oak", "40")]
+  with_tool(() => {
+    expect_rows(run_roster(jobs), ["Per staff: 1 person = 1 license"], "$72.00")
+  })
+}
+
+test "a control character in an id doesn't make a second machine" with scenarios {
+  with_tool(() => {
+    expect run_quote(`{"devices": [{"id": "d1"}, {"id": "d1\u007f"}]}`, antivirus_terms)
+      == stopped(1, `more than one machine has the id "d1\x7f"`)
+    expect_rows(
+      run_one_license(`"machine": "d1\u0000"`),
+      ["  A: 1 license tied to d1\u{fffd}, 1 used"],
+      "$0.00",
+    )
+  })
+}
+
+test "an id that's just a control character is blank" with scenarios {
+  with_tool(() => {
+    expect run_quote(`{"devices": [{"id": "\u0000"}]}`, antivirus_terms)
+      == stopped(2, "inventory.json: devices[0].id: can't be blank")
+  })
+}
