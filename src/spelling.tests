@@ -22,9 +22,19 @@ fn Pick.among(self, property: Str) -> Text {
   "{Char.of(u32(code)) else panic("it's a character")}"
 }
 
-fn Pick.invisible(self) -> Text { @among("Default_Ignorable_Code_Point") }
-
 fn Pick.space(self) -> Text { @among("White_Space") }
+
+// The control characters are U+0000 to U+001F and U+007F to U+009F. Of those, U+0009 to U+000D and
+// U+0085 are tabs and line breaks, which can be seen as a gap.
+type Invisible = ignorable(Pick) | control(Control)
+type Control = u8 where it is 0x00..=0x08 | 0x0e..=0x1f | 0x7f..=0x84 | 0x86..=0x9f
+
+fn Invisible.text(self) -> Text {
+  match self {
+    :ignorable(pick) => pick.among("Default_Ignorable_Code_Point")
+    :control(code) => "{Char(code)}"
+  }
+}
 
 table Apostrophe | mark: Str {
   straight       | "'"
@@ -45,7 +55,7 @@ data Spelling {
   is_padded: Bool,
   gap: List<Pick>,
   apostrophe: Apostrophe,
-  hidden: List<(u8, Pick)>,
+  hidden: List<(u8, Invisible)>,
 }
 
 fn Spelling.name(self) -> Name {
@@ -57,7 +67,7 @@ fn Spelling.name(self) -> Name {
 
   padded = if @is_padded { " {word}\u{a0}" } else { word }
   var pieces = padded.char_list().map(char => "{char}")
-  for (at, pick) in @hidden { pieces.insert(Int(at) % (pieces.size + 1), pick.invisible()) }
+  for (at, invisible) in @hidden { pieces.insert(Int(at) % (pieces.size + 1), invisible.text()) }
   pieces.join("")
 }
 
@@ -144,8 +154,15 @@ test "entries are repeated just when their ids read the same" (ids: [Spelling; 2
   }
 }
 
-test "a name with nothing to see is blank" (hidden: List<Pick>) {
-  expect Name.of(hidden.map(it => it.invisible()).join(" ")) is none
+test "a name with nothing to see is blank" (hidden: List<Invisible>) {
+  expect Name.of(hidden.map(it => it.text()).join(" ")) is none
+}
+
+test "each of the first 256 characters is ignored just if it's invisible" {
+  for code in 0..256 {
+    is_invisible = Control.of(code) is not none or code == 0xad  // That's the soft hyphen.
+    expect (match_key("e{Char(u8(code))}1") == match_key("e1")) == is_invisible
+  }
 }
 
 test "other likenesses make different names" {
