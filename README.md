@@ -37,7 +37,7 @@ example/ has one of each file. A field marked ? may be left out, and an unknown 
 A district is refused if someone's jobs add up to more than 168 hours a week, or if two rows have the same id, school and hours, whatever software they list. Give someone who really has two equal jobs at one school a single row, with both jobs' hours. These rules can't catch every shared id or repeated row: a few people who share an id, and break neither rule, still count as one.
 
 **Ids and schools** are all compared by one rule, and each is shown as it was first typed.
-- Case, surrounding spaces and invisible characters are ignored, so a name with nothing else is blank.
+- Case, surrounding spaces and invisible characters are ignored, so a name with nothing else is blank. Control characters, such as NUL, count as invisible, except for tabs and line breaks.
 - Any run of spaces inside a name counts as one space. That's any kind of space, tab or line break.
 - The apostrophes ', ‘ and ’ are the same.
 - Other likenesses, such as abbreviations, accents, dashes and leading zeros, still make different names. So "José" and "Jose" are two people, and so are "00123" and "123".
@@ -165,7 +165,7 @@ Deciding when two ids, or two schools, are the same is only tested, and the rule
 
 ## What's only tested
 - Reading the files, the exit codes, and all that's printed, including that printing doesn't crash. For generated districts, each printed figure is compared with the quote's data, and the JSON is read back. The wording has fixed examples.
-- Which ids or schools are the same, with generated spellings for people, schools, machines and owned entries, and that each is shown as it was first typed, in a quote or in a roster's refusal. Control characters, such as NUL, aren't yet ignored (see REVIEWS.md).
+- Which ids or schools are the same, with generated spellings for people, schools, machines and owned entries, and that each is shown as it was first typed, in a quote or in a roster's refusal.
 - Time and memory. A script quotes 100,000 people, 500,000 devices and 2,000 servers, and checks the counts. Measured by hand, that takes the command about a second and 600 MB. Another checks that thousands of products take about as long as a few. One server's virtual machines are still searched once for each product on that server. A third quotes 100,000 devices with a tied entry each, which takes under a second. By hand, the large district with 500,000 tied entries takes about 3 seconds and 1.1 GB. A fourth divides the cost of 100,000 people among 300 schools, and checks every share. That takes about a second, or 2 if everyone has two jobs with odd hours. By hand, giving each of those jobs 20 products takes about 11 seconds and 1 GB.
 - That another project can add the library, run the example above, and do all that the command does, and that programs from before `--owned` and from before `starts` still work.
 

@@ -7,27 +7,40 @@ pub type Name = Text where is_visible(it), "can't be blank"
 
 fn is_visible(text: Str) -> Bool {
   for char in text.chars {
-    if not char.is_space() and not unicode.is_default_ignorable(char) { return true }
+    if not (char.is_space() or unicode.is_default_ignorable(char) or is_control(char)) {
+      return true
+    }
   }
 
   false
+}
+
+// Tabs and line breaks don't count, since they're spaces.
+fn is_control(char: Char) -> Bool {
+  char is '\u{0}'..='\u{1f}' | '\u{7f}'..='\u{9f}' and not char.is_space()
 }
 
 // Two ids, or two schools, are the same if they have the same key. It ignores case, surrounding
 // spaces, and the invisible characters that come with exported or pasted text. Any run of spaces
 // inside a name is one space, and curly apostrophes are straight.
 pub fn match_key(name: Str) -> Text {
-  var shown = ""
-  for char in name.chars {
-    if not unicode.is_default_ignorable(char) { shown.push_char(char) }
-  }
-
-  key = unicode.name_key(shown)
+  key = unicode.name_key(without(name, char => unicode.is_default_ignorable(char)))
 
   // Most names need no more, and it saves time to stop here.
   if key.bytes.all(byte => byte is ' '..='~') and not key.contains("  ") { return key }
 
-  unicode.words(key).join(" ").replace("‘", "'").replace("’", "'")
+  // These steps start from `key`, so they can't separate two names that it makes the same.
+  spaced = unicode.words(without(key, is_control)).join(" ")
+  unicode.nfc(spaced.replace("‘", "'").replace("’", "'"))
+}
+
+fn without(text: Str, is_ignored: fn(Char) -> Bool) -> Text {
+  var kept = ""
+  for char in text.chars {
+    if not is_ignored(char) { kept.push_char(char) }
+  }
+
+  kept
 }
 
 pub type Hours = Decimal(2)
