@@ -1119,3 +1119,16 @@ test "an id that's just a control character is blank" with scenarios {
       == stopped(2, "inventory.json: devices[0].id: can't be blank")
   })
 }
+
+test "a Turkish name in capitals is the same person or school" with scenarios {
+  jobs = [
+    job("Yıldız", "Elm", "40"),
+    job("YILDIZ", "Oak", "40"),
+    job("İpek", "Elm", "40"),
+    job("ipek", "Oak", "40"),
+  ]
+  with_tool(() => {
+    expect_rows(run_roster(jobs), ["Per staff: 2 people = 2 licenses"], "$144.00")
+    expect_same_school("Işık", "IŞIK")
+  })
+}
