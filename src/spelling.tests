@@ -42,6 +42,15 @@ table Apostrophe | mark: Str {
   closing        | "’"
 }
 
+// The last is İ, typed as two characters.
+table LetterI | letter: Str {
+  small       | "i"
+  capital     | "I"
+  dotless     | "ı"
+  dotted      | "İ"
+  with_dot    | "I\u{307}"
+}
+
 type Word = Int where 0 <= it <= 3
 
 // These differ in ways that can be seen, so each is a different name.
@@ -55,12 +64,13 @@ data Spelling {
   is_padded: Bool,
   gap: List<Pick>,
   apostrophe: Apostrophe,
+  i: LetterI,
   hidden: List<(u8, Invisible)>,
 }
 
 fn Spelling.name(self) -> Name {
   var word = if @is_shouted { unicode.upper(words[@word]) } else { words[@word] }
-  word = word.replace("'", @apostrophe.mark)
+  word = word.replace("'", @apostrophe.mark).replace(if @is_shouted { "I" } else { "i" }, @i.letter)
   if not @gap.is_empty() {
     word = word.replace(" ", @gap.map(it => it.space()).join(""))
   }
@@ -167,8 +177,28 @@ test "each of the first 256 characters is ignored just if it's invisible" {
 
 test "other likenesses make different names" {
   names = [
-    "St. Mary's", "St Mary's", "Saint Mary's", "St.Mary's", "St.-Mary's", "St.–Mary's", "St. Marys",
-    "St. Mary`s", "St. Mary´s", "St. Maryʼs", "St. Mary''s", "St. Mary' s", "St. Máry's",
+    "St. Mary's",
+    "St Mary's",
+    "Saint Mary's",
+    "St.Mary's",
+    "St.-Mary's",
+    "St.–Mary's",
+    "St. Marys",
+    "St. Mary`s",
+    "St. Mary´s",
+    "St. Maryʼs",
+    "St. Mary''s",
+    "St. Mary' s",
+    "St. Máry's",
+    "Liz",
+    "Líz",
+    "Lîz",
+    "Lïz",
+    "Lịz",
+    "Lí\u{307}z",
+    "Liż",
+    "Llz",
+    "L1z",
   ]
   expect Set.of(names.map(name => match_key(name))).size == names.size
 }
@@ -184,4 +214,24 @@ fn awkward_texts(most: Size) -> List<Text> {
 
 test "names that differ only in case, or in how an accent is typed, are always the same" {
   for text in awkward_texts(4) { expect match_key(text) == match_key(unicode.name_key(text)) }
+}
+
+test "every letter is the same as its capital and its small form" {
+  for range in (unicode.property_ranges("Cased") else panic("it's a property")).chunks(2) {
+    for code in range[0]..=range[1] {
+      char = Char.of(u32(code)) else panic("it's a character")
+      for other in [
+        unicode.upper("{char}"),
+        unicode.lower("{char}"),
+        "{unicode.lower_char(char)}",
+      ] {
+        expect match_key(other) == match_key("{char}")
+      }
+    }
+  }
+}
+
+test "i, I, ı and İ are one letter, whatever accents follow" {
+  letter = each(LetterI.all).letter
+  for rest in awkward_texts(3) { expect match_key("{letter}{rest}") == match_key("i{rest}") }
 }
