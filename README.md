@@ -40,6 +40,7 @@ A district is refused if someone's jobs add up to more than 168 hours a week, or
 - Case, surrounding spaces and invisible characters are ignored, so a name with nothing else is blank. Control characters, such as NUL, count as invisible, except for tabs and line breaks.
 - Any run of spaces inside a name counts as one space. That's any kind of space, tab or line break.
 - The apostrophes ', ‘ and ’ are the same.
+- The letters i, I, ı and İ are one letter, since a name's language isn't known. So "Yıldız" and "YILDIZ" are the same, and so is "Yildiz".
 - Other likenesses, such as abbreviations, accents, dashes and leading zeros, still make different names. So "José" and "Jose" are two people, and so are "00123" and "123".
 
 Product names have to match the terms exactly.
