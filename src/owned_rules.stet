@@ -62,6 +62,8 @@ spec fn are_explained(uses: [EntryUse], needed_through: Date, machines: Set<Text
 // Whether an entry with unused licenses gives the first reason that applies, and any other gives
 // none.
 spec fn is_explained(it: EntryUse, needed_through: Date, machines: Set<Text>) -> Bool {
+  opaque
+
   is_gone = tie(it.entry) is some(key) and not machines.has(key)
   (it.why_unused is none) == (it.used == it.entry.licenses) and match it.why_unused {
     none => true

@@ -41,6 +41,13 @@ pub fn people(roster: [Job]) -> Map<Text, Person> {
     invariant every _, person in merged { person.weekly_hours.units <= at * 168_00 }
 
     key = match_key(job.id)
+    spec before = merged
+    prove merged.has(key) or hours_worked(roster[..at], key) == 0
+    prove every other: Text {
+      hours_worked(roster[..at + 1], other)
+        == hours_worked(roster[..at], other) + if other == key { job.weekly_hours.units } else { 0 }
+    }
+
     if edit merged.get(key) is some(person) {
       person.add_job(job)
     } else {
@@ -50,6 +57,27 @@ pub fn people(roster: [Job]) -> Map<Text, Person> {
         weekly_hours: job.weekly_hours,
         software: job.software,
       }
+    }
+
+    prove merged.get(key) is some(it) and every name in job.software { it.software.has(name) }
+    prove every other, earlier in before {
+      merged.get(other) is some(it) and every name in earlier.software { it.software.has(name) }
+    }
+
+    prove every done in roster[..at] {
+      merged.get(match_key(done.id)) is some(it)
+        and every name in done.software { it.software.has(name) }
+    }
+
+    prove every other, it in merged {
+      every name in it.software {
+        (other == key and job.software.has(name))
+          or (before.get(other) is some(earlier) and earlier.software.has(name))
+      }
+    }
+
+    prove every other, it in merged {
+      it.weekly_hours.units == hours_worked(roster[..at + 1], other)
     }
   }
 
