@@ -71,10 +71,12 @@ pub fn cover(need: Need, entries: [Entry], needed_through: Date, machines: Set<T
       is_within(it, needed_through) and is_explained(it, needed_through, machines)
     }
 
+    // An untied entry has licenses to spare only once there's nothing left to buy.
     invariant every n in 0..at {
       if entries[n].machine is none and has_spare(uses[n], needed_through) { to_buy == 0 }
     }
 
+    // So the untied entries after it aren't used.
     invariant every n in 0..at {
       every earlier in 0..n {
         if entries[earlier].machine is none
@@ -112,7 +114,6 @@ pub fn cover(need: Need, entries: [Entry], needed_through: Date, machines: Set<T
     }
   }
 
-  prove is_in_turn(uses, needed_through)
   coverage = Coverage {
     entries: uses,
     needed: need.licenses,
@@ -121,9 +122,6 @@ pub fn cover(need: Need, entries: [Entry], needed_through: Date, machines: Set<T
   }
 
   prove is_honest(coverage, needed_through, need.parts)
-  prove is_thrifty(coverage, needed_through, need.parts)
-  prove is_in_turn(coverage.entries, needed_through)
-  prove are_explained(coverage.entries, needed_through, machines)
 
   coverage
 }

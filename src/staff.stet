@@ -42,6 +42,8 @@ pub fn people(roster: [Job]) -> Map<Text, Person> {
 
     key = match_key(job.id)
     spec before = merged
+
+    // A new person has no hours yet, and this job adds to nobody else's.
     prove merged.has(key) or hours_worked(roster[..at], key) == 0
     prove every other: Text {
       hours_worked(roster[..at + 1], other)
@@ -59,6 +61,7 @@ pub fn people(roster: [Job]) -> Map<Text, Person> {
       }
     }
 
+    // The person gains just this job's software and hours, and nobody loses any.
     prove merged.get(key) is some(it) and every name in job.software { it.software.has(name) }
     prove every other, earlier in before {
       merged.get(other) is some(it) and every name in earlier.software { it.software.has(name) }
