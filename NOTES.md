@@ -1,7 +1,7 @@
 # Notes
 
 ## Open questions about the spec
-**With `--by-school`, who pays for someone who works at two schools?** The ticket doesn't say. For now, their one weight is divided among the jobs that list the product, in proportion to those jobs' hours. So with 30 hours at Elm and 10 at Oak, both with Office, Elm has 0.75 and Oak has 0.25. If only the Elm job lists Office, Elm has the whole 1, though the hours at Oak helped to make it 1, and Oak pays nothing. Dividing it among all of their jobs would charge Oak for a product that none of its rows list, which could break rule 16.
+None.
 
 ## Rules that must always hold
 1. Every installation that we list is covered by the quote, or there's no quote. One that its product's terms can't count, such as a per-staff product on a laptop, refuses the whole quote, and the message names it.
@@ -21,6 +21,7 @@
 15. Asking for the schools' shares changes no count, order, total or refusal.
 16. A school never pays for a product that none of its staff have.
 17. The schools' shares of a product add up to its cost, and with the devices and servers they add up to the quote's total, to the cent. The schools' exact weights add up to the district's.
+18. Someone's one weight is divided by hours among their jobs that list the product.
 
 ## Other rules
 - Ids, including an owned entry's id and machine, and schools are all compared by the one rule that README.md gives. Any name with nothing visible is blank, even a product's or a vendor's.

@@ -979,6 +979,20 @@ test "a school lists just its own products, in the terms' order" with scenarios 
   })
 }
 
+test "a job that doesn't list the product pays nothing, though its hours count" with scenarios {
+  table = """
+    By school:
+      Elm: $72.00
+        Office: 1 of 1 weighted staff, $72.00
+      Oak: $0.00
+      Devices and servers: $0.00
+    """
+  with_tool(() => {
+    write_district([job("E1", "Elm", "2"), job("E1", "Oak", "38", has_office: false)])
+    expect_shares("$72.00", table)
+  })
+}
+
 test "schools share the cost of what's left to buy" with scenarios {
   (owned, elm, oak, total) =
     each((2, "$48.00", "$24.00", "$222.00"), (3, "$0.00", "$0.00", "$150.00"))
