@@ -22,9 +22,12 @@ None.
 16. A school never pays for a product that none of its staff have.
 17. The schools' shares of a product add up to its cost, and with the devices and servers they add up to the quote's total, to the cent. The schools' exact weights add up to the district's.
 18. Someone's one weight is divided by hours among their jobs that list the product.
+19. One rule, which README.md gives, compares every id and school, including an owned entry's id and machine. A change to it never separates two names that were the same.
 
 ## Other rules
-- Ids, including an owned entry's id and machine, and schools are all compared by the one rule that README.md gives. Any name with nothing visible is blank, even a product's or a vendor's.
+- Any name with nothing visible is blank, even a product's or a vendor's.
+- In a name, a vertical tab, a form feed and U+0085 are line breaks, and so count as spaces. A zero-width space is invisible, and doesn't. A combining dot above an i is ignored, since that's a way to type İ.
+- With `--json`, the keys of a count's `people` are their ids as they're compared, such as "yildiz" for "Yıldız". Each person's `id` is as it was first typed.
 - A refused person's id and school are shown as they were first typed for that person. If a district has several faults, any one may be named.
 - Devices, servers and virtual machines share one set of ids, and a repeated id is refused. So a virtual machine belongs to one server, and moving among a cluster's hosts isn't priced.
 - A job has more than 0 hours a week, and at most 168. Hours, prices and percentages have at most two decimal places.

@@ -36,7 +36,7 @@ example/ has one of each file. A field marked ? may be left out, and an unknown 
 
 A district is refused if someone's jobs add up to more than 168 hours a week, or if two rows have the same id, school and hours, whatever software they list. Give someone who really has two equal jobs at one school a single row, with both jobs' hours. These rules can't catch every shared id or repeated row: a few people who share an id, and break neither rule, still count as one.
 
-**Ids and schools** are all compared by one rule, and each is shown as it was first typed.
+**Ids and schools** are all compared by one rule, which doesn't change how they're shown.
 - Case, surrounding spaces and invisible characters are ignored, so a name with nothing else is blank. Control characters, such as NUL, count as invisible, except for tabs and line breaks.
 - Any run of spaces inside a name counts as one space. That's any kind of space, tab or line break.
 - The apostrophes ', ‘ and ’ are the same.
@@ -81,7 +81,7 @@ Tied entries are used first, and then the others, each in the order listed. What
 
 The quote is refused if two entries have the same id, or if an entry's product has no terms, it's tied to a virtual machine, it's tied and its product is per staff, or it's for virtual machines that have no pricing of their own. That holds even if it has expired.
 
-With `--json`, the quote also has `needed_through`. Each line also has `owned` for its main order, and `guest_owned` if it has a `guest_order`. Those have `needed`, `owned`, `to_buy` and `entries`, each with the `entry`, how many are `used`, and `why_unused` unless all are. That's the first that applies of `starts_too_late` (with `starts` and `needed_through`), `expires_too_soon` (with `expires` and `needed_through`), `machine_not_in_inventory` and `not_needed`. An order's `required` is what's left to buy.
+With `--json`, the quote also has `needed_through`. Each line also has `owned` for its main order, and `guest_owned` if it has a `guest_order`. Those have `needed`, `owned`, `to_buy` and `entries`, each with the `entry`, how many are `used`, and `why_unused` unless all are. The reason is the first of these that applies: `starts_too_late` (with `starts` and `needed_through`), `expires_too_soon` (with `expires` and `needed_through`), `machine_not_in_inventory` and `not_needed`. An order's `required` is what's left to buy.
 
 ## Each school's share
 `--by-school` adds this after the totals, with or without `--owned`:
@@ -115,7 +115,7 @@ fn main() {
 }
 ```
 
-To use what you own, pass a `Holdings` too, to `make_net_quote`. It returns a `NetQuote` for `explain_net_quote`, or fails with a `NetRefusal` for `explain_net_refusal`.
+To use what you own, pass a `Holdings` too, to `make_net_quote`. It returns a `NetQuote` for `explain_net_quote`, or fails with a `NetRefusal` for `explain_net_refusal`. An `Entry` has the same fields as in the file.
 
 `make_quote_by_school` and `make_net_quote_by_school` take the same arguments as those two, and fail in the same ways. Each returns a pair: the quote, and a `BySchool` for `explain_by_school`.
 
@@ -167,7 +167,7 @@ Deciding when two ids, or two schools, are the same is only tested, and the rule
 ## What's only tested
 - Reading the files, the exit codes, and all that's printed, including that printing doesn't crash. For generated districts, each printed figure is compared with the quote's data, and the JSON is read back. The wording has fixed examples.
 - Which ids or schools are the same, with generated spellings for people, schools, machines and owned entries, and that each is shown as it was first typed, in a quote or in a roster's refusal.
-- Time and memory. A script quotes 100,000 people, 500,000 devices and 2,000 servers, and checks the counts. Measured by hand, that takes the command about a second and 600 MB. Another checks that thousands of products take about as long as a few. One server's virtual machines are still searched once for each product on that server. A third quotes 100,000 devices with a tied entry each, which takes under a second. By hand, the large district with 500,000 tied entries takes about 3 seconds and 1.1 GB. A fourth divides the cost of 100,000 people among 300 schools, and checks every share. That takes about a second, or 2 if everyone has two jobs with odd hours. By hand, giving each of those jobs 20 products takes about 11 seconds and 1 GB.
+- Time and memory. A script quotes 100,000 people, 500,000 devices and 2,000 servers, and checks the counts. Measured by hand, that takes the command about a second and 600 MB. Another checks that thousands of products take about as long as a few. One server's virtual machines are still searched once for each product on that server. A third quotes 100,000 devices with a tied entry each, which takes under a second. By hand, the large district with 500,000 tied entries takes about 3 seconds and 1.2 GB. A fourth divides the cost of 100,000 people among 300 schools, and checks every share. That takes about a second, or 2 if everyone has two jobs with odd hours. By hand, giving each of those jobs 20 products takes about 11 seconds and 1 GB.
 - That another project can add the library, run the example above, and do all that the command does, and that programs from before `--owned` and from before `starts` still work.
 
 As a second check on the claims, generated districts with up to six products are compared with a plain model, down to each person, machine and amount. So are their net quotes, with a model that hands out owned licenses one at a time, and the schools' shares of both. Generated rosters, sound and doubtful, go through `make_quote`, and each refusal is compared with the faults that the roster has.
