@@ -4,25 +4,23 @@
 None.
 
 ## Rules that must always hold
-1. Every installation that we list is covered by the quote, or there's no quote. One that its product's terms can't count, such as a per-staff product on a laptop, refuses the whole quote, and the message names it.
+1. Every installation that we list is covered by the quote, or there's no quote.
 2. Someone who works at two schools is one person, and never needs more than one license. All of their hours in the district count, even at a job that doesn't list the product.
-3. A server or a virtual machine is never counted below its real cores or the vendor's minimums.
+3. A server or a virtual machine is never counted below its real cores or the vendor's minimums, and a license for one core never stands for a processor, a server or a whole virtual machine.
 4. Each server takes a method that the vendor permits, and no permitted method is cheaper at list price. Methods are compared before packs and discounts, with a license costing its share of a pack.
-5. We buy whole packs, every license that we need is either bought or owned, and we never buy a pack that we could do without, even by using what we own.
+5. We buy whole packs, and every license that we need is either bought or owned. Once each server's method is chosen, we never buy a pack that we could do without, even by using what we own.
 6. A discount never raises a price or takes it below zero, and the quote's amounts add up to the cent.
-7. Nobody in a quoted district has jobs that add up to more than 168 hours a week, whether or not they have any software.
-8. No quoted district has two rows with the same id, school and hours, whatever software they list and wherever they are in the roster.
-9. A district is refused only for a repeated machine, a repeated job, someone over 168 hours, an installation that can't be covered, a number that's too large, or a faulty owned entry (rule 13), and the refusal names a fault that's really there. Every other district gets a quote.
-10. A license for one core never stands for a processor, a server or a whole virtual machine.
-11. No owned license is used twice, before its first day or past its last, or for the wrong order or machine.
-12. What we own changes no count, and no server's method.
-13. There's no quote if two owned entries have the same id, or if one has a product with no terms, is tied to a virtual machine, is tied while its product is per staff, or is for virtual machines that have no pricing of their own. That holds even if it has expired.
-14. Without `--owned`, what we own plays no part, and a program that uses only `make_quote` needs no change.
-15. Asking for the schools' shares changes no count, order, total or refusal.
-16. A school never pays for a product that none of its staff have.
-17. The schools' shares of a product add up to its cost, and with the devices and servers they add up to the quote's total, to the cent. The schools' exact weights add up to the district's.
-18. Someone's one weight is divided by hours among their jobs that list the product.
-19. One rule, which README.md gives, compares every id and school, including an owned entry's id and machine. A change to it never separates two names that were the same.
+7. A district is refused exactly when it has one of these faults, and the refusal names one that's really there.
+   - Two machines have the same id.
+   - Two rows have the same id, school and hours, whatever software they list and wherever they are in the roster.
+   - Someone's jobs add up to more than 168 hours a week, whether or not they have any software.
+   - An installation has no terms that can count it, such as a per-staff product on a laptop.
+   - A number is too large.
+   - Two owned entries have the same id, or one has a product with no terms, is tied to a virtual machine, is tied while its product is per staff, or is for virtual machines that have no pricing of their own. That holds even if it has expired.
+8. No owned license is used twice, before its first day or past its last, or for the wrong order or machine. What we own changes no count, and no server's method.
+9. Someone's one weight is divided by hours among their jobs that list the product, so a school never pays for a product that none of its staff have.
+10. The schools' shares only divide a quote, and change no count, order, total or refusal. Their shares of a product add up to its cost, and with the devices and servers they add up to the quote's total, to the cent. Their exact weights add up to the district's.
+11. One rule, which README.md gives, compares every id and school, including an owned entry's id and machine. A change to it never separates two names that were the same.
 
 ## Other rules
 - Any name with nothing visible is blank, even a product's or a vendor's.
