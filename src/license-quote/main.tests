@@ -1,6 +1,11 @@
 // These tests run the real main on a simulated machine.
 import json
 import server/scenarios { CommandResult, run_command, write_file }
+import ./inputs {
+  antivirus, antivirus_terms, app_terms, device, district, entry, fraction, holding, in_full, job,
+  office, office_terms, per_device, per_host, per_server, per_staff, per_virtual_machine, priced_at,
+  pro_rata, product, protected_devices, server, terms, two_servers, virtual_machine,
+}
 
 fn with_tool(scene: fn()) { scenarios.run(main, autostart: false, scene) }
 
@@ -10,25 +15,14 @@ fn run_quote(inventory_json: Str, terms_json: Str) -> CommandResult {
   run_command("inventory.json terms.json")
 }
 
-// Terms for one product, named App.
-fn app_terms(measure: Str, pricing: Str = `{"pack_price": 10}`) -> Text {
-  `{"products": {"App": {"vendor": "Acme", "measure": `
-    + measure
-    + `, "pricing": `
-    + pricing
-    + "}}}"
-}
-
 fn printed(text: Str) -> CommandResult { CommandResult { stdout: "{text}\n" } }
 
 fn stopped(exit_code: u8, message: Str) -> CommandResult {
   CommandResult { exit_code, stderr: "license-quote: {message}\n" }
 }
 
-const per_device = `"device"`
-
 test "a quote shows its count, its packs and each discount" with scenarios {
-  district = `{"devices": [{"id": "a", "software": ["App"]}, {"id": "b", "software": ["App"]}]}`
+  laptops = district(devices: [device("a", ["App"]), device("b", ["App"])])
   pricing = `{"pack_size": 5, "pack_price": 1200, "education_percent": 12.5,`
     + `"volume_discounts": [{"from_licenses": 5, "percent": 10}]}`
   expected = """
@@ -44,22 +38,20 @@ test "a quote shows its count, its packs and each discount" with scenarios {
     Total  $945.00
     """
   with_tool(() => {
-    expect run_quote(district, app_terms(per_device, pricing)) == printed(expected)
+    expect run_quote(laptops, app_terms(per_device, pricing)) == printed(expected)
   })
 }
 
 test "a staff count shows how people were weighted" with scenarios {
-  district = """
-    \{"staff": [
-      \{"id": "a", "school": "Elm", "weekly_hours": 20, "software": ["App"]},
-      \{"id": "a", "school": "Oak", "weekly_hours": 20, "software": ["App"]},
-      \{"id": "b", "school": "Oak", "weekly_hours": 17.5, "software": ["App"]}
-    ]}
-    """
-  (part_time, row, together) = each(
-    (`"in_full"`, "counted in full = 1", "2"),
-    (`"pro_rata"`, "17.5 hours in all / 35 hours = 0.5", "1.5"),
-    (`{"fraction": {"numerator": 1, "denominator": 3}}`, "at 1/3 each = about 0.34", "about 1.34"),
+  jobs = [
+    job("a", "Elm", "20", ["App"]),
+    job("a", "Oak", "20", ["App"]),
+    job("b", "Oak", "17.5", ["App"]),
+  ]
+  (part_time, row, together): (Text, Str, Str) = each(
+    (in_full, "counted in full = 1", "2"),
+    (pro_rata, "17.5 hours in all / 35 hours = 0.5", "1.5"),
+    (fraction(1, 3), "at 1/3 each = about 0.34", "about 1.34"),
   )
   expected = """
     App (Acme)
@@ -75,24 +67,16 @@ test "a staff count shows how people were weighted" with scenarios {
     App    $20.00
     Total  $20.00
     """
-  offered = app_terms(`{"staff": {"full_time_hours": 35, "part_time": ` + part_time + "}}")
-  with_tool(() => { expect run_quote(district, offered) == printed(expected) })
+  offered = app_terms(per_staff(35, part_time))
+  with_tool(() => {
+    expect run_quote(district(jobs), offered) == printed(expected)
+  })
 }
 
-const two_servers = """
-  \{"servers": [
-    \{"id": "big", "processors": 2, "cores_per_processor": 6, "software": ["App"],
-      "virtual_machines": [\{"id": "a", "cores": 2, "software": ["App"]},
-        \{"id": "b", "cores": 2, "software": ["App"]}]},
-    \{"id": "small", "processors": 1, "cores_per_processor": 4,
-      "virtual_machines": [\{"id": "c", "cores": 2, "software": ["App"]}]}
-  ]}
-  """
-
 test "a server count shows each method, and why one was taken" with scenarios {
-  measure = `{"server": {"per_virtual_machine": {"unit": "core", "minimum_cores": 8}, `
-    + `"per_host": {"unit": "core", "minimum_cores_per_processor": 8, "minimum_cores": 16, `
-    + `"installations_covered": 2}}}`
+  host_rules = `"minimum_cores_per_processor": 8, "minimum_cores": 16, "installations_covered": 2`
+  measure =
+    per_server([per_virtual_machine("core", `"minimum_cores": 8`), per_host("core", host_rules)])
   expected = """
     App (Acme)
       Per server: 2 servers = 32 licenses for hosts + 8 for virtual machines
@@ -119,8 +103,8 @@ test "a server count shows each method, and why one was taken" with scenarios {
 }
 
 test "virtual machines with their own pricing get their own order" with scenarios {
-  measure = `{"server": {"per_host": {"unit": "processor"}, `
-    + `"per_virtual_machine": {"unit": "virtual_machine", "pricing": {"pack_price": 4}}}}`
+  measure =
+    per_server([per_host("processor"), per_virtual_machine("virtual_machine", own_price: 4)])
   expected = """
     App (Acme)
       Per server: 2 servers = 2 licenses for hosts + 1 for virtual machines
@@ -182,34 +166,20 @@ test "server terms that make no sense are refused" with scenarios {
   })
 }
 
-const one_large_guest = `{"servers": [{"id": "s", "processors": 2, "cores_per_processor": 8, `
-  + `"virtual_machines": [{"id": "v", "cores": 16, "software": ["Database"]}]}]}`
+const one_large_guest = district(servers: [server("s", 2, 8, [virtual_machine("v", 16)])])
 
 // Terms that permit both methods. `guest_price` is for the virtual machines' own pricing.
 fn database_terms(host_unit: Str, guest_unit: Str, guest_price: Int? = none) -> Text {
-  pricing = if guest_price is some(price) {
-    ", \"pricing\": \{\"pack_price\": {price}}"
-  } else {
-    ""
-  }
-
-  measure = `{"server": {"per_host": {"unit": "`
-    + host_unit
-    + `"}, `
-    + `"per_virtual_machine": {"unit": "`
-    + guest_unit
-    + `"`
-    + pricing
-    + "}}}"
-  app_terms(measure, `{"pack_price": 450}`).replace("App", "Database")
+  methods = [per_host(host_unit), per_virtual_machine(guest_unit, own_price: guest_price)]
+  terms([product("Database", per_server(methods), priced_at(450))])
 }
 
 test "cores can't share licenses with another unit, even if nobody has them" with scenarios {
   (host_unit, guest_unit) =
     each(("core", "virtual_machine"), ("server", "core"), ("processor", "core"))
-  district = each(one_large_guest, `{}`)
+  machines: Text = each(one_large_guest, `{}`)
   with_tool(() => {
-    expect run_quote(district, database_terms(host_unit, guest_unit)) == stopped(
+    expect run_quote(machines, database_terms(host_unit, guest_unit)) == stopped(
       2,
       "terms.json: products.Database.measure.server: "
         + "needs pricing in per_virtual_machine, since just one of its methods counts cores",
@@ -234,14 +204,15 @@ test "every other pair of units gets a quote" with scenarios {
 }
 
 test "a tie and a lone method are explained" with scenarios {
-  host = `"per_host": {"unit": "server"}`
-  guest = `"per_virtual_machine": {"unit": "virtual_machine"}`
-  (methods, reason) = each(
-    (host, "the only method that's permitted"),
-    (host + ", " + guest, "at the same list price as the other method"),
+  (methods, reason): (List<Text>, Str) = each(
+    ([per_host("server")], "the only method that's permitted"),
+    (
+      [per_host("server"), per_virtual_machine("virtual_machine")],
+      "at the same list price as the other method",
+    ),
   )
   with_tool(() => {
-    output = run_quote(two_servers, app_terms(`{"server": {` + methods + "}}")).stdout
+    output = run_quote(two_servers, app_terms(per_server(methods))).stdout
     expect output.contains("    small: licensed as a whole, {reason}\n")
   })
 }
@@ -255,7 +226,7 @@ test "a name can't add a row to the quote" with scenarios {
     App    $0.00
     Total  $0.00
     """
-  offered = app_terms(per_device).replace("Acme", `Ac\nme`)
+  offered = terms([product("App", per_device, priced_at(10), vendor: `Ac\nme`)])
   with_tool(() => { expect run_quote(`{}`, offered) == printed(expected) })
 }
 
@@ -263,10 +234,8 @@ test "an inventory that can't be quoted exits with 1" with scenarios {
   with_tool(() => {
     expect run_quote(`{"devices": [{"id": "a", "software": ["Ap"]}]}`, app_terms(per_device))
       == stopped(1, `device "a" has "Ap", which isn't in the terms`)
-    expect run_quote(
-      two_servers,
-      app_terms(`{"server": {"per_virtual_machine": {"unit": "core"}}}`),
-    ) == stopped(1, `server "big" has "App", whose terms can't cover a server`)
+    expect run_quote(two_servers, app_terms(per_server([per_virtual_machine("core")])))
+      == stopped(1, `server "big" has "App", whose terms can't cover a server`)
     expect run_quote(`{"devices": [{"id": "a"}, {"id": "A"}]}`, app_terms(per_device))
       == stopped(1, `more than one machine has the id "A"`)
   })
@@ -295,14 +264,12 @@ test "a file that's missing or malformed exits with 2" with scenarios {
 }
 
 test "each kind of refusal says what's wrong, on one line" with scenarios {
-  teacher = `{"staff": [{"id": "t", "school": "Elm", "weekly_hours": 1, "software": ["App"]}]}`
-  guest = `{"servers": [{"id": "s", "processors": 1, "cores_per_processor": 1, `
-    + `"virtual_machines": [{"id": "v", "cores": 1, "software": ["App"]}]}]}`
-  per_staff = `{"staff": {"full_time_hours": 35, "part_time": "in_full"}}`
+  teacher = district([job("t", "Elm", "1", ["App"])])
+  guest = district(servers: [server("s", 1, 1, [virtual_machine("v", 1, ["App"])])])
   with_tool(() => {
     expect run_quote(teacher, app_terms(per_device))
       == stopped(1, `person "t" has "App", whose terms can't cover a person`)
-    expect run_quote(guest, app_terms(per_staff))
+    expect run_quote(guest, app_terms(per_staff(35, in_full)))
       == stopped(1, `virtual machine "v" has "App", whose terms can't cover a virtual machine`)
     expect run_quote(two_servers, app_terms(per_device, `{"pack_price": 90000000000000000}`))
       == stopped(1, `the counts or amounts are too large to add up, at "App"`)
@@ -313,24 +280,13 @@ test "each kind of refusal says what's wrong, on one line" with scenarios {
 
 test "a job has more than 0 hours a week, and at most 168" with scenarios {
   (hours, exit_code) = each(("0", 2), ("0.01", 0), ("0.015", 2), ("168", 0), ("168.01", 2))
-  district = `{"staff": [{"id": "a", "school": "Elm", "weekly_hours": ` + hours + "}]}"
   with_tool(() => {
-    expect run_quote(district, app_terms(per_device)).exit_code == exit_code
+    expect run_quote(district([job("a", "Elm", hours, [])]), app_terms(per_device)).exit_code
+      == exit_code
   })
 }
 
-const office_terms = `{"products": {"Office": {"vendor": "Acme", "pricing": {"pack_price": 72}, `
-  + `"measure": {"staff": {"full_time_hours": 40, "part_time": "pro_rata"}}}}}`
-
-// One row of a roster, as JSON.
-fn job(id: Str, school: Str, hours: Str, has_office: Bool = true) -> Text {
-  software = if has_office { `["Office"]` } else { "[]" }
-  "\{\"id\": \"{id}\", \"school\": \"{school}\", \"weekly_hours\": {hours}, \"software\": {software}}"
-}
-
-fn run_roster(jobs: [Text]) -> CommandResult {
-  run_quote(`{"staff": [` + jobs.join(", ") + "]}", office_terms)
-}
+fn run_roster(jobs: [Text]) -> CommandResult { run_quote(district(jobs), office_terms) }
 
 fn expect_order(outcome: CommandResult, licenses: Int, total: Str) {
   expect (outcome.exit_code, outcome.stderr) == (0, "")
@@ -339,8 +295,8 @@ fn expect_order(outcome: CommandResult, licenses: Int, total: Str) {
 }
 
 test "fifty vacancies under one id are refused, with or without software" with scenarios {
-  has_office = each(true, false)
-  vacancies = List.filled_by(50, at => job("TBD", "School {at}", "40", has_office))
+  software: List<Str> = each(["Office"], [])
+  vacancies = List.filled_by(50, at => job("TBD", "School {at}", "40", software))
   with_tool(() => {
     expect run_roster(vacancies)
       == stopped(1, `person "TBD" has jobs adding up to 2,000 hours a week, which is more than 168`)
@@ -365,15 +321,15 @@ test "a roster that's included twice is refused" with scenarios {
 }
 
 test "a repeated job is refused wherever it is, and shown as first typed" with scenarios {
-  apart = [job("E1", "Elm", "20"), job("E2", "Elm", "20"), job("e1", "ELM", "20.00", false)]
+  apart = [job("E1", "Elm", "20"), job("E2", "Elm", "20"), job("e1", "ELM", "20.00", [])]
 
   // The person's first row isn't one of the pair, and someone else typed the school before that.
   later = [
     job("E2", "elm", "1"),
     job("E1", "Oak", "1"),
     job("e1", "Elm", "2"),
-    job("e1 ", "ELM", "1", false),
-    job(" e1", "ELM ", "1", false),
+    job("e1 ", "ELM", "1", []),
+    job(" e1", "ELM ", "1", []),
   ]
   with_tool(() => {
     expect run_roster(apart)
@@ -395,28 +351,25 @@ test "jobs that differ in their id, their school or their hours all count" with 
 }
 
 test "hours at a job with no software count in the command's quote" with scenarios {
-  jobs = [job("E1", "Elm", "20"), job("E1", "Oak", "20", false), job("E2", "Elm", "20")]
+  jobs = [job("E1", "Elm", "20"), job("E1", "Oak", "20", []), job("E2", "Elm", "20")]
   with_tool(() => { expect_order(run_roster(jobs), 2, "$144.00") })
 }
 
 test "a machine without processors or cores is refused" with scenarios {
-  (field, place) = each(
-    (`"processors": 2`, "processors"),
-    (`"cores_per_processor": 6`, "cores_per_processor"),
-    (`"cores": 2`, "virtual_machines[0].cores"),
+  (host, place) = each(
+    (server("s", 0, 6, []), "processors"),
+    (server("s", 2, 0, []), "cores_per_processor"),
+    (server("s", 2, 6, [virtual_machine("v", 0, ["App"])]), "virtual_machines[0].cores"),
   )
-  district = two_servers.replace(field, field[..field.size - 1] + "0")
   with_tool(() => {
-    expect run_quote(district, app_terms(per_device))
+    expect run_quote(district(servers: [host]), app_terms(per_device))
       == stopped(2, "inventory.json: servers[0].{place}: must be at least 1")
   })
 }
 
 test "a part-time weight can't be more than one license" with scenarios {
-  (numerator, exit_code) = each(("0", 2), ("1", 0), ("3", 0), ("4", 2))
-  measure = `{"staff": {"full_time_hours": 35, "part_time": {"fraction": {"numerator": `
-    + numerator
-    + `, "denominator": 3}}}}`
+  (numerator, exit_code) = each((0, 2), (1, 0), (3, 0), (4, 2))
+  measure = per_staff(35, fraction(numerator, 3))
   with_tool(() => {
     expect run_quote(`{}`, app_terms(measure)).exit_code == exit_code
   })
@@ -424,13 +377,13 @@ test "a part-time weight can't be more than one license" with scenarios {
 
 // Keeping just one of the two would silently lose installations or terms.
 test "a field or a product that's given twice is refused" with scenarios {
-  product = `"App": {"vendor": "Acme", "measure": "device", "pricing": {"pack_price": 1}}`
+  app = product("App", per_device, priced_at(1))
   with_tool(() => {
     expect run_quote(
       `{"devices": [{"id": "a", "software": ["App"], "software": []}]}`,
       app_terms(per_device),
     ) == stopped(2, "inventory.json: devices[0].software: appears twice")
-    expect run_quote(`{}`, `{"products": {` + product + ", " + product + "}}")
+    expect run_quote(`{}`, terms([app, app]))
       == stopped(2, "terms.json: products.App: appears twice")
   })
 }
@@ -517,8 +470,8 @@ test "an extreme number anywhere gives a quote or a message" with scenarios {
     for at in 2..source.size {
       if not (source[at].is_digit() and source[at - 1] == ' ') { continue }
       changed = source[..at] + extreme + source[source.skip(at, number_bytes)..]
-      (district, some(offered)) = changed.cut('|') else panic("the bar is still there")
-      outcome = run_quote(district, offered)
+      (inventory_json, some(terms_json)) = changed.cut('|') else panic("the bar is still there")
+      outcome = run_quote(inventory_json, terms_json)
       expect outcome.exit_code is 0 | 1 | 2
       expect outcome.stdout.is_empty() == (outcome.exit_code != 0)
     }
@@ -526,16 +479,6 @@ test "an extreme number anywhere gives a quote or a message" with scenarios {
 }
 
 const number_bytes = ascii_set("0123456789.")
-
-// One owned entry, as JSON. `more` has any other fields.
-fn entry(id: Str, product: Str, licenses: Int, more: Str = "") -> Text {
-  rest = if more.is_empty() { "" } else { ", {more}" }
-  "\{\"id\": \"{id}\", \"product\": \"{product}\", \"licenses\": {licenses}{rest}}"
-}
-
-fn holding(entries: [Text], needed_through: Str = "2028-06-30") -> Text {
-  "\{\"needed_through\": \"{needed_through}\", \"owned\": [{entries.join(", ")}]}"
-}
 
 fn run_owned(inventory_json: Str, terms_json: Str, owned_json: Str) -> CommandResult {
   write_file("inventory.json", inventory_json)
@@ -551,16 +494,6 @@ fn expect_rows(outcome: CommandResult, rows: [Str], total: Str) {
   expect outcome.stdout.lines().last()?.words().list() == ["Total", total]
 }
 
-const antivirus_terms = `{"products": {"Antivirus": {"vendor": "Acme", "measure": "device", `
-  + `"pricing": {"pack_size": 5, "pack_price": 150, `
-  + `"volume_discounts": [{"from_licenses": 250, "percent": 15}]}}}}`
-
-// Devices from "d1" on. All but the last have Antivirus.
-fn protected_devices(count: Size) -> Text {
-  devices = List.filled_by(count, at => "\{\"id\": \"d{at + 1}\", \"software\": [\"Antivirus\"]}")
-  `{"devices": [` + devices.join(", ") + ", \{\"id\": \"d{count + 1}\"}]}"
-}
-
 test "only what's short is bought, and only that counts toward a tier" with scenarios {
   (licenses, order, total) = each(
     (1000, "1,000 owned, 240 to buy, 48 packs of 5 = 240 licenses (0 spare)", "$7,200.00"),
@@ -568,14 +501,14 @@ test "only what's short is bought, and only that counts toward a tier" with scen
   )
   holdings = holding([entry("PO-1", "Antivirus", licenses)])
   with_tool(() => {
-    outcome = run_owned(protected_devices(1240), antivirus_terms, holdings)
+    outcome = run_owned(district(devices: protected_devices(1240)), antivirus_terms, holdings)
     expect_rows(outcome, ["Order: 1,240 needed, {order}"], total)
   })
 }
 
 test "owning nothing gives the same quote as no option" with scenarios {
   with_tool(() => {
-    outcome = run_owned(protected_devices(1240), antivirus_terms, holding([]))
+    outcome = run_owned(district(devices: protected_devices(1240)), antivirus_terms, holding([]))
     expect outcome == run_command("inventory.json terms.json")
     order = "Order: 1,240 needed, 248 packs of 5 = 1,240 licenses (0 spare)"
     expect_rows(outcome, [order], "$31,620.00")
@@ -600,7 +533,7 @@ test "an entry that expires before the last day isn't used" with scenarios {
   holdings = holding([entry("PO-1", "Antivirus", 1000, "\"expires\": \"{expires}\"")])
   with_tool(() => {
     expect_rows(
-      run_owned(protected_devices(1240), antivirus_terms, holdings),
+      run_owned(district(devices: protected_devices(1240)), antivirus_terms, holdings),
       ["  PO-1: 1,000 licenses, {usage}", "Order: 1,240 needed, {order} (0 spare)"],
       total,
     )
@@ -627,7 +560,11 @@ test "a prepaid renewal doesn't count beside the licenses that it renews" with s
   )
   with_tool(() => {
     expect_rows(
-      run_owned(protected_devices(200), antivirus_terms, holding(renewed, needed_through)),
+      run_owned(
+        district(devices: protected_devices(200)),
+        antivirus_terms,
+        holding(renewed, needed_through),
+      ),
       [
         "  PO-1: 100 licenses, {first}",
         "  PO-2: 100 licenses, {renewal}",
@@ -641,7 +578,11 @@ test "a prepaid renewal doesn't count beside the licenses that it renews" with s
 test "as JSON, an entry that starts too late has both dates" with scenarios {
   reason = `"why_unused":{"starts_too_late":{"starts":"2027-07-01","needed_through":"2027-06-30"}}`
   with_tool(() => {
-    _ = run_owned(protected_devices(200), antivirus_terms, holding(renewed, "2027-06-30"))
+    _ = run_owned(
+      district(devices: protected_devices(200)),
+      antivirus_terms,
+      holding(renewed, "2027-06-30"),
+    )
     output = run_command("--json --owned owned.json inventory.json terms.json").stdout
     expect output.words().list().join("").contains(reason)
   })
@@ -650,7 +591,7 @@ test "as JSON, an entry that starts too late has both dates" with scenarios {
 // Quotes one device through 2027-06-30, with one license that has these `fields`.
 fn run_one_license(fields: Str) -> CommandResult {
   holdings = holding([entry("A", "Antivirus", 1, fields)], "2027-06-30")
-  run_owned(protected_devices(1), antivirus_terms, holdings)
+  run_owned(district(devices: protected_devices(1)), antivirus_terms, holdings)
 }
 
 test "an entry may be valid for just the last day" with scenarios {
@@ -682,6 +623,7 @@ test "tied entries are used first, each for its own machine" with scenarios {
     (5, "5 used", "6 owned, 1 to buy, 1 pack of 5 = 5 licenses (4 spare)", "$150.00"),
     (9, "6 used, since 3 aren't needed", "7 owned, nothing to buy", "$0.00"),
   )
+  machines = district(devices: protected_devices(7) + [device("d8", [])])
   holdings = holding([
     entry("A", "Antivirus", licenses),
     entry("B", "Antivirus", 3, `"machine": "D1"`),
@@ -691,7 +633,7 @@ test "tied entries are used first, each for its own machine" with scenarios {
   ])
   with_tool(() => {
     expect_rows(
-      run_owned(protected_devices(7), antivirus_terms, holdings),
+      run_owned(machines, antivirus_terms, holdings),
       [
         "Already owned:",
         "  A: {licenses} licenses, {usage}",
@@ -713,10 +655,9 @@ test "staff licenses are rounded up before the owned ones come off" with scenari
     job("E2", "Elm", "20"),
     job("E3", "Elm", "10"),
   ]
-  district = `{"staff": [` + jobs.join(", ") + "]}"
   with_tool(() => {
     expect_rows(
-      run_owned(district, office_terms, holding([entry("PO-2", "Office", 1)])),
+      run_owned(district(jobs), office_terms, holding([entry("PO-2", "Office", 1)])),
       [
         "  PO-2: 1 license, 1 used",
         "Order: 2 needed, 1 owned, 1 to buy, 1 pack of 1 = 1 license (0 spare)",
@@ -726,21 +667,22 @@ test "staff licenses are rounded up before the owned ones come off" with scenari
   })
 }
 
-const database_servers = """
-  \{"servers": [
-    \{"id": "h1", "processors": 2, "cores_per_processor": 8, "virtual_machines": [
-      \{"id": "v1", "cores": 8, "software": ["Database"]},
-      \{"id": "v2", "cores": 8, "software": ["Database"]},
-      \{"id": "v3", "cores": 8, "software": ["Database"]}]},
-    \{"id": "h2", "processors": 2, "cores_per_processor": 8, "virtual_machines": [
-      \{"id": "v4", "cores": 5, "software": ["Database"]}]}
-  ]}
-  """
+const database_servers = district(servers: [
+  server("h1", 2, 8, ["v1", "v2", "v3"].map(id => virtual_machine(id, 8))),
+  server("h2", 2, 8, [virtual_machine("v4", 5)]),
+])
 
-const shared_core_terms = `{"products": {"Database": {"vendor": "Acme", "measure": {"server": {`
-  + `"per_host": {"unit": "core", "minimum_cores": 16}, `
-  + `"per_virtual_machine": {"unit": "core", "minimum_cores": 4}}}, `
-  + `"pricing": {"pack_size": 2, "pack_price": 900}}}}`
+// `guest_price` is for the virtual machines' own pricing.
+fn core_terms(guest_price: Int?) -> Text {
+  measure = per_server([
+    per_host("core", `"minimum_cores": 16`),
+    per_virtual_machine("core", `"minimum_cores": 4`, guest_price),
+  ])
+  terms([product("Database", measure, `{"pack_size": 2, "pack_price": 900}`)])
+}
+
+const shared_core_terms = core_terms(none)
+const separate_core_terms = core_terms(400)
 
 const oem_entry = entry("OEM", "Database", 16, `"machine": "h2"`)
 const guest_entry = entry("PO-4", "Database", 2, `"for_virtual_machines": true`)
@@ -759,11 +701,6 @@ test "where both methods share an order, a tied entry covers either" with scenar
     )
   })
 }
-
-const separate_core_terms = shared_core_terms.replace(
-  `"minimum_cores": 4`,
-  `"minimum_cores": 4, "pricing": {"pack_price": 400}`,
-)
 
 test "where virtual machines have their own order, it has its own entries" with scenarios {
   holdings = holding([oem_entry, entry("PO-3", "Database", 40), guest_entry])
@@ -794,7 +731,7 @@ test "an order with no entries reads as ever, though the product's other has som
 }
 
 test "a repeated or faulty entry exits with 1, and is named" with scenarios {
-  devices = protected_devices(1)
+  devices = district(devices: protected_devices(1))
   with_tool(() => {
     repeated = [entry("PO-1", "Antivirus", 1), entry("po-1", "Antivirus", 1)]
     expect run_owned(devices, antivirus_terms, holding(repeated))
@@ -828,7 +765,7 @@ test "an owned file that's missing or malformed exits with 2" with scenarios {
       holding([entry("A", "Antivirus", 1, `"expires": "2027-02-29"`)]),
       "owned[0].expires: must be a date, such as 2026-01-02",
     ),
-    (holding([]).replace("06-30", "6-30"), "needed_through: must be a date, such as 2026-01-02"),
+    (holding([], "2028-6-30"), "needed_through: must be a date, such as 2026-01-02"),
     (holding([entry("A", "Antivirus", 0)]), "owned[0].licenses: must be at least 1"),
     (holding([entry("A", "Antivirus", 1, `"machine": " "`)]), "owned[0].machine: can't be blank"),
     (`{"owned": []}`, "needed_through: is needed"),
@@ -854,7 +791,7 @@ test "a second --owned exits with 2, however it's written" with scenarios {
     "--owned=a.json inventory.json --json terms.json --owned=b.json",
   )
   with_tool(() => {
-    write_file("inventory.json", protected_devices(250))
+    write_file("inventory.json", district(devices: protected_devices(250)))
     write_file("terms.json", antivirus_terms)
     write_file("a.json", holding([entry("PO-1", "Antivirus", 200)]))
     write_file("b.json", holding([entry("PO-2", "Antivirus", 50)]))
@@ -893,25 +830,22 @@ test "the example's net quote as JSON says how each entry is used" with scenario
   })
 }
 
-const school_terms = `{"products": {`
-  + `"Office": {"vendor": "Acme", "pricing": {"pack_price": 72}, `
-  + `"measure": {"staff": {"full_time_hours": 40, "part_time": "pro_rata"}}}, `
-  + `"Reader": {"vendor": "Acme", `
-  + `"pricing": {"pack_size": 10, "pack_price": 100, "education_percent": 20}, `
-  + `"measure": {"staff": {"full_time_hours": 40, "part_time": "in_full"}}}, `
-  + `"Antivirus": {"vendor": "Acme", "measure": "device", `
-  + `"pricing": {"pack_size": 5, "pack_price": 150}}}}`
+const reader = product(
+  "Reader",
+  per_staff(40, in_full),
+  `{"pack_size": 10, "pack_price": 100, "education_percent": 20}`,
+)
 
-const protected_device = `{"id": "d1", "software": ["Antivirus"]}`
+const school_terms = terms([office, reader, antivirus])
 
-fn write_district(jobs: [Text], device: Str = "", terms_json: Str = school_terms) {
-  write_file("inventory.json", `{"staff": [` + jobs.join(", ") + `], "devices": [` + device + "]}")
+fn write_district(jobs: [Text], devices: [Text] = [], terms_json: Str = school_terms) {
+  write_file("inventory.json", district(jobs, devices))
   write_file("terms.json", terms_json)
 }
 
 fn write_elm_and_oak() {
   jobs = [job("E1", "Elm", "40"), job("E2", "Elm", "40"), job("E3", "Oak", "40")]
-  write_district(jobs, protected_device)
+  write_district(jobs, [device("d1")])
 }
 
 // Expects `--by-school` to add just a blank line and `table` to a quote with this total.
@@ -969,11 +903,11 @@ test "a school lists just its own products, in the terms' order" with scenarios 
     """
   with_tool(() => {
     write_district([
-      job("E1", "Elm", "10").replace("Office", "Reader"),
-      job("E2", "Oak", "40").replace(`"Office"`, `"Reader", "Office"`),
-      job("E3", "Oak", "40").replace("Office", "Reader"),
-      job("E4", "Oak", "40").replace("Office", "Reader"),
-      job("E5", "Ash", "40", has_office: false),
+      job("E1", "Elm", "10", ["Reader"]),
+      job("E2", "Oak", "40", ["Reader", "Office"]),
+      job("E3", "Oak", "40", ["Reader"]),
+      job("E4", "Oak", "40", ["Reader"]),
+      job("E5", "Ash", "40", []),
     ])
     expect_shares("$152.00", table)
   })
@@ -988,7 +922,7 @@ test "a job that doesn't list the product pays nothing, though its hours count" 
       Devices and servers: $0.00
     """
   with_tool(() => {
-    write_district([job("E1", "Elm", "2"), job("E1", "Oak", "38", has_office: false)])
+    write_district([job("E1", "Elm", "2"), job("E1", "Oak", "38", [])])
     expect_shares("$72.00", table)
   })
 }
@@ -1020,7 +954,7 @@ test "a school's weight is shown rounded up, but its share isn't" with scenarios
         Office: about 0.67 of 1 weighted staff, $48.00
       Devices and servers: $0.00
     """
-  offered = school_terms.replace(`40, "part_time": "pro_rata"`, `30, "part_time": "pro_rata"`)
+  offered = terms([product("Office", per_staff(30, pro_rata), priced_at(72)), reader, antivirus])
   with_tool(() => {
     write_district([job("E1", "Elm", "10"), job("E2", "Oak", "20")], terms_json: offered)
     expect_shares("$72.00", table)
@@ -1029,7 +963,7 @@ test "a school's weight is shown rounded up, but its share isn't" with scenarios
 
 test "with no staff, the machines have the only row" with scenarios {
   with_tool(() => {
-    write_district([], protected_device)
+    write_district([], [device("d1")])
     expect_shares("$150.00", "By school:\n  Devices and servers: $150.00")
   })
 }
@@ -1037,7 +971,7 @@ test "with no staff, the machines have the only row" with scenarios {
 test "asking for the shares changes no refusal" with scenarios {
   options = each("", "--json ", "--owned owned.json ")
   with_tool(() => {
-    write_district([], protected_device.replace("Antivirus", "Office"))
+    write_district([], [device("d1", ["Office"])])
     write_file("owned.json", holding([]))
     refusal = stopped(1, `device "d1" has "Office", whose terms can't cover a device`)
     expect run_command("{options}inventory.json terms.json") == refusal
