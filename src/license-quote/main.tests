@@ -9,16 +9,36 @@ import ./inputs {
 
 fn with_tool(scene: fn()) { scenarios.run(main, autostart: false, scene) }
 
-fn run_quote(inventory_json: Str, terms_json: Str) -> CommandResult {
-  write_file("inventory.json", inventory_json)
-  write_file("terms.json", terms_json)
-  run_command("inventory.json terms.json")
+// Writes the input files and runs the command on them, with `--owned` if there are `holdings`.
+fn run_quote(
+  inventory: Str,
+  offered: Str,
+  holdings: Str? = none,
+  options: Str = "",
+) -> CommandResult {
+  write_file("inventory.json", inventory)
+  write_file("terms.json", offered)
+  owned = holdings else return run_command("{options} inventory.json terms.json")
+  write_file("owned.json", owned)
+  run_command("{options} --owned owned.json inventory.json terms.json")
 }
 
 fn printed(text: Str) -> CommandResult { CommandResult { stdout: "{text}\n" } }
 
 fn stopped(exit_code: u8, message: Str) -> CommandResult {
   CommandResult { exit_code, stderr: "license-quote: {message}\n" }
+}
+
+// Expects a quote with this total, and no message.
+fn expect_total(outcome: CommandResult, total: Str) {
+  expect (outcome.exit_code, outcome.stderr) == (0, "")
+  expect outcome.stdout.lines().last()?.words().list() == ["Total", total]
+}
+
+// Expects a quote that has `rows` together, as they're indented under a product.
+fn expect_rows(outcome: CommandResult, rows: [Str], total: Str) {
+  expect_total(outcome, total)
+  expect outcome.stdout.contains("\n" + rows.map(row => "  {row}\n").join(""))
 }
 
 test "a quote shows its count, its packs and each discount" with scenarios {
@@ -286,27 +306,28 @@ test "a job has more than 0 hours a week, and at most 168" with scenarios {
   })
 }
 
-fn run_roster(jobs: [Text]) -> CommandResult { run_quote(district(jobs), office_terms) }
-
 fn expect_order(outcome: CommandResult, licenses: Int, total: Str) {
-  expect (outcome.exit_code, outcome.stderr) == (0, "")
+  expect_total(outcome, total)
   expect outcome.stdout.contains(": {licenses} needed, ")
-  expect outcome.stdout.lines().last()?.words().list() == ["Total", total]
 }
 
 test "fifty vacancies under one id are refused, with or without software" with scenarios {
   software: List<Str> = each(["Office"], [])
   vacancies = List.filled_by(50, at => job("TBD", "School {at}", "40", software))
   with_tool(() => {
-    expect run_roster(vacancies)
+    expect run_quote(district(vacancies), office_terms)
       == stopped(1, `person "TBD" has jobs adding up to 2,000 hours a week, which is more than 168`)
   })
 }
 
 test "someone's jobs may add up to 168 hours a week, and no more" with scenarios {
   with_tool(() => {
-    expect_order(run_roster([job("E1", "Elm", "84"), job("e1", "Oak", "84")]), 1, "$72.00")
-    expect run_roster([job("E1", "Elm", "84"), job("e1", "Oak", "84.01")])
+    expect_order(
+      run_quote(district([job("E1", "Elm", "84"), job("e1", "Oak", "84")]), office_terms),
+      1,
+      "$72.00",
+    )
+    expect run_quote(district([job("E1", "Elm", "84"), job("e1", "Oak", "84.01")]), office_terms)
       == stopped(1, `person "E1" has jobs adding up to 168.01 hours a week, which is more than 168`)
   })
 }
@@ -314,8 +335,8 @@ test "someone's jobs may add up to 168 hours a week, and no more" with scenarios
 test "a roster that's included twice is refused" with scenarios {
   half_timers = List.filled_by(10, at => job("E{at + 1}", "Elm", "20"))
   with_tool(() => {
-    expect_order(run_roster(half_timers), 5, "$360.00")
-    expect run_roster(half_timers + half_timers)
+    expect_order(run_quote(district(half_timers), office_terms), 5, "$360.00")
+    expect run_quote(district(half_timers + half_timers), office_terms)
       == stopped(1, `person "E1" is listed more than once at "Elm" with 20 hours a week`)
   })
 }
@@ -332,9 +353,9 @@ test "a repeated job is refused wherever it is, and shown as first typed" with s
     job(" e1", "ELM ", "1", []),
   ]
   with_tool(() => {
-    expect run_roster(apart)
+    expect run_quote(district(apart), office_terms)
       == stopped(1, `person "E1" is listed more than once at "Elm" with 20 hours a week`)
-    expect run_roster(later)
+    expect run_quote(district(later), office_terms)
       == stopped(1, `person "E1" is listed more than once at "Elm" with 1 hour a week`)
   })
 }
@@ -347,12 +368,16 @@ test "jobs that differ in their id, their school or their hours all count" with 
     job("E2", "Oak", "20"),
     job("E3", "Elm", "10"),
   ]
-  with_tool(() => { expect_order(run_roster(jobs), 2, "$144.00") })
+  with_tool(() => {
+    expect_order(run_quote(district(jobs), office_terms), 2, "$144.00")
+  })
 }
 
 test "hours at a job with no software count in the command's quote" with scenarios {
   jobs = [job("E1", "Elm", "20"), job("E1", "Oak", "20", []), job("E2", "Elm", "20")]
-  with_tool(() => { expect_order(run_roster(jobs), 2, "$144.00") })
+  with_tool(() => {
+    expect_order(run_quote(district(jobs), office_terms), 2, "$144.00")
+  })
 }
 
 test "a machine without processors or cores is refused" with scenarios {
@@ -388,8 +413,9 @@ test "a field or a product that's given twice is refused" with scenarios {
   })
 }
 
-const example_inventory: [u8] = embed "../../example/inventory.json"
-const example_terms: [u8] = embed "../../example/terms.json"
+const example_inventory: Str = embed "../../example/inventory.json"
+const example_terms: Str = embed "../../example/terms.json"
+const example_owned: Str = embed "../../example/owned.json"
 
 test "the example's quote explains each of its products" with scenarios {
   expected = """
@@ -438,18 +464,14 @@ test "the example's quote explains each of its products" with scenarios {
     Total         $6,912.05
     """
   with_tool(() => {
-    write_file("inventory.json", example_inventory)
-    write_file("terms.json", example_terms)
-    expect run_command("inventory.json terms.json") == printed(expected)
+    expect run_quote(example_inventory, example_terms) == printed(expected)
   })
 }
 
 test "the example's quote as JSON names who and what was counted" with scenarios {
   with_tool(() => {
-    write_file("inventory.json", example_inventory)
-    write_file("terms.json", example_terms)
     quoted = json.decode_strict<license_quote.Quote>(
-      run_command("--json inventory.json terms.json").stdout
+      run_quote(example_inventory, example_terms, options: "--json").stdout
     )
     expect quoted.lines.map((name, line) => (name, line.total))
       == [("Office Suite", 129.60), ("Antivirus", 99.95), ("Database", 6682.50)]
@@ -465,7 +487,7 @@ test "the example's quote as JSON names who and what was counted" with scenarios
 // Replaces one of the example's numbers. The command may refuse it, but mustn't crash.
 test "an extreme number anywhere gives a quote or a message" with scenarios {
   extreme = each("0", "-1", "0.01", "90000000000000000", "9223372036854775807")
-  source = concat([example_inventory, "|", example_terms]).into_text() else panic("it's UTF-8")
+  source = "{example_inventory}|{example_terms}"
   with_tool(() => {
     for at in 2..source.size {
       if not (source[at].is_digit() and source[at - 1] == ' ') { continue }
@@ -480,20 +502,6 @@ test "an extreme number anywhere gives a quote or a message" with scenarios {
 
 const number_bytes = ascii_set("0123456789.")
 
-fn run_owned(inventory_json: Str, terms_json: Str, owned_json: Str) -> CommandResult {
-  write_file("inventory.json", inventory_json)
-  write_file("terms.json", terms_json)
-  write_file("owned.json", owned_json)
-  run_command("--owned owned.json inventory.json terms.json")
-}
-
-// Expects a quote that has `rows` together, as they're indented under a product.
-fn expect_rows(outcome: CommandResult, rows: [Str], total: Str) {
-  expect (outcome.exit_code, outcome.stderr) == (0, "")
-  expect outcome.stdout.contains("\n" + rows.map(row => "  {row}\n").join(""))
-  expect outcome.stdout.lines().last()?.words().list() == ["Total", total]
-}
-
 test "only what's short is bought, and only that counts toward a tier" with scenarios {
   (licenses, order, total) = each(
     (1000, "1,000 owned, 240 to buy, 48 packs of 5 = 240 licenses (0 spare)", "$7,200.00"),
@@ -501,15 +509,16 @@ test "only what's short is bought, and only that counts toward a tier" with scen
   )
   holdings = holding([entry("PO-1", "Antivirus", licenses)])
   with_tool(() => {
-    outcome = run_owned(district(devices: protected_devices(1240)), antivirus_terms, holdings)
+    outcome = run_quote(district(devices: protected_devices(1240)), antivirus_terms, holdings)
     expect_rows(outcome, ["Order: 1,240 needed, {order}"], total)
   })
 }
 
 test "owning nothing gives the same quote as no option" with scenarios {
   with_tool(() => {
-    outcome = run_owned(district(devices: protected_devices(1240)), antivirus_terms, holding([]))
-    expect outcome == run_command("inventory.json terms.json")
+    machines = district(devices: protected_devices(1240))
+    outcome = run_quote(machines, antivirus_terms, holding([]))
+    expect outcome == run_quote(machines, antivirus_terms)
     order = "Order: 1,240 needed, 248 packs of 5 = 1,240 licenses (0 spare)"
     expect_rows(outcome, [order], "$31,620.00")
   })
@@ -533,7 +542,7 @@ test "an entry that expires before the last day isn't used" with scenarios {
   holdings = holding([entry("PO-1", "Antivirus", 1000, "\"expires\": \"{expires}\"")])
   with_tool(() => {
     expect_rows(
-      run_owned(district(devices: protected_devices(1240)), antivirus_terms, holdings),
+      run_quote(district(devices: protected_devices(1240)), antivirus_terms, holdings),
       ["  PO-1: 1,000 licenses, {usage}", "Order: 1,240 needed, {order} (0 spare)"],
       total,
     )
@@ -560,7 +569,7 @@ test "a prepaid renewal doesn't count beside the licenses that it renews" with s
   )
   with_tool(() => {
     expect_rows(
-      run_owned(
+      run_quote(
         district(devices: protected_devices(200)),
         antivirus_terms,
         holding(renewed, needed_through),
@@ -578,12 +587,8 @@ test "a prepaid renewal doesn't count beside the licenses that it renews" with s
 test "as JSON, an entry that starts too late has both dates" with scenarios {
   reason = `"why_unused":{"starts_too_late":{"starts":"2027-07-01","needed_through":"2027-06-30"}}`
   with_tool(() => {
-    _ = run_owned(
-      district(devices: protected_devices(200)),
-      antivirus_terms,
-      holding(renewed, "2027-06-30"),
-    )
-    output = run_command("--json --owned owned.json inventory.json terms.json").stdout
+    machines = district(devices: protected_devices(200))
+    output = run_quote(machines, antivirus_terms, holding(renewed, "2027-06-30"), "--json").stdout
     expect output.words().list().join("").contains(reason)
   })
 }
@@ -591,7 +596,7 @@ test "as JSON, an entry that starts too late has both dates" with scenarios {
 // Quotes one device through 2027-06-30, with one license that has these `fields`.
 fn run_one_license(fields: Str) -> CommandResult {
   holdings = holding([entry("A", "Antivirus", 1, fields)], "2027-06-30")
-  run_owned(district(devices: protected_devices(1)), antivirus_terms, holdings)
+  run_quote(district(devices: protected_devices(1)), antivirus_terms, holdings)
 }
 
 test "an entry may be valid for just the last day" with scenarios {
@@ -633,7 +638,7 @@ test "tied entries are used first, each for its own machine" with scenarios {
   ])
   with_tool(() => {
     expect_rows(
-      run_owned(machines, antivirus_terms, holdings),
+      run_quote(machines, antivirus_terms, holdings),
       [
         "Already owned:",
         "  A: {licenses} licenses, {usage}",
@@ -657,7 +662,7 @@ test "staff licenses are rounded up before the owned ones come off" with scenari
   ]
   with_tool(() => {
     expect_rows(
-      run_owned(district(jobs), office_terms, holding([entry("PO-2", "Office", 1)])),
+      run_quote(district(jobs), office_terms, holding([entry("PO-2", "Office", 1)])),
       [
         "  PO-2: 1 license, 1 used",
         "Order: 2 needed, 1 owned, 1 to buy, 1 pack of 1 = 1 license (0 spare)",
@@ -691,7 +696,7 @@ test "where both methods share an order, a tied entry covers either" with scenar
   holdings = holding([oem_entry, entry("PO-3", "Database", 3)])
   with_tool(() => {
     expect_rows(
-      run_owned(database_servers, shared_core_terms, holdings),
+      run_quote(database_servers, shared_core_terms, holdings),
       [
         "  OEM: 16 licenses tied to h2, 5 used, since 11 aren't needed",
         "  PO-3: 3 licenses, 3 used",
@@ -706,7 +711,7 @@ test "where virtual machines have their own order, it has its own entries" with 
   holdings = holding([oem_entry, entry("PO-3", "Database", 40), guest_entry])
   with_tool(() => {
     expect_rows(
-      run_owned(database_servers, separate_core_terms, holdings),
+      run_quote(database_servers, separate_core_terms, holdings),
       [
         "  OEM: 16 licenses tied to h2, 0 used, since 16 aren't needed",
         "  PO-3: 40 licenses, 16 used, since 24 aren't needed",
@@ -721,7 +726,7 @@ test "where virtual machines have their own order, it has its own entries" with 
 
 test "an order with no entries reads as ever, though the product's other has some" with scenarios {
   with_tool(() => {
-    outcome = run_owned(database_servers, separate_core_terms, holding([guest_entry]))
+    outcome = run_quote(database_servers, separate_core_terms, holding([guest_entry]))
     expect_rows(
       outcome,
       ["Order for hosts: 16 needed, 8 packs of 2 = 16 licenses (0 spare)"],
@@ -734,27 +739,27 @@ test "a repeated or faulty entry exits with 1, and is named" with scenarios {
   devices = district(devices: protected_devices(1))
   with_tool(() => {
     repeated = [entry("PO-1", "Antivirus", 1), entry("po-1", "Antivirus", 1)]
-    expect run_owned(devices, antivirus_terms, holding(repeated))
+    expect run_quote(devices, antivirus_terms, holding(repeated))
       == stopped(1, `owned entries "PO-1" and "po-1" have the same id`)
 
     misspelled = entry("PO-1", "Antivrus", 1, `"expires": "2020-01-01"`)
-    expect run_owned(devices, antivirus_terms, holding([misspelled]))
+    expect run_quote(devices, antivirus_terms, holding([misspelled]))
       == stopped(1, `owned entry "PO-1" is for "Antivrus", which isn't in the terms`)
 
     tied_staff = entry("PO-2", "Office", 1, `"machine": "d1"`)
-    expect run_owned(`{"devices": [{"id": "d1"}]}`, office_terms, holding([tied_staff]))
+    expect run_quote(`{"devices": [{"id": "d1"}]}`, office_terms, holding([tied_staff]))
       == stopped(1, `owned entry "PO-2" is tied to a machine, but "Office" is licensed per staff`)
 
     tied_guest = entry("OEM", "Database", 1, `"machine": "v4"`)
-    expect run_owned(database_servers, shared_core_terms, holding([tied_guest]))
+    expect run_quote(database_servers, shared_core_terms, holding([tied_guest]))
       == stopped(1, `owned entry "OEM" is tied to "v4", which is a virtual machine`)
 
-    expect run_owned(database_servers, shared_core_terms, holding([guest_entry])) == stopped(
+    expect run_quote(database_servers, shared_core_terms, holding([guest_entry])) == stopped(
       1,
       `owned entry "PO-4" is for virtual machines, which have no pricing of their own for "Database"`,
     )
 
-    expect run_owned(devices, office_terms, holding([]))
+    expect run_quote(devices, office_terms, holding([]))
       == stopped(1, `device "d1" has "Antivirus", which isn't in the terms`)
   })
 }
@@ -776,7 +781,7 @@ test "an owned file that's missing or malformed exits with 2" with scenarios {
     ),
   )
   with_tool(() => {
-    expect run_owned(`{}`, antivirus_terms, holdings) == stopped(2, "owned.json: {problem}")
+    expect run_quote(`{}`, antivirus_terms, holdings) == stopped(2, "owned.json: {problem}")
     expect run_command("--owned x inventory.json terms.json")
       == stopped(2, `"x": no such file or folder`)
   })
@@ -802,21 +807,15 @@ test "a second --owned exits with 2, however it's written" with scenarios {
 test "a flag may be repeated, since that loses nothing" with scenarios {
   flag = each("--json", "--by-school")
   with_tool(() => {
-    write_elm_and_oak()
-    once = run_command("{flag} inventory.json terms.json")
+    once = run_quote(elm_and_oak, school_terms, options: flag)
     expect once.exit_code == 0
-    expect run_command("{flag} {flag} inventory.json terms.json") == once
+    expect run_quote(elm_and_oak, school_terms, options: "{flag} {flag}") == once
   })
 }
 
-const example_owned: [u8] = embed "../../example/owned.json"
-
 test "the example's net quote as JSON says how each entry is used" with scenarios {
   with_tool(() => {
-    write_file("inventory.json", example_inventory)
-    write_file("terms.json", example_terms)
-    write_file("owned.json", example_owned)
-    output = run_command("--json --owned owned.json inventory.json terms.json").stdout
+    output = run_quote(example_inventory, example_terms, example_owned, "--json").stdout
     quoted = json.decode_strict<license_quote.NetQuote>(output)
     expect quoted.lines.map((_, it) => (it.owned.needed, it.owned.owned, it.owned.to_buy, it.total))
       == [(3, 2, 1, 43.20), (3, 0, 3, 99.95), (21, 8, 13, 4725)]
@@ -838,21 +837,15 @@ const reader = product(
 
 const school_terms = terms([office, reader, antivirus])
 
-fn write_district(jobs: [Text], devices: [Text] = [], terms_json: Str = school_terms) {
-  write_file("inventory.json", district(jobs, devices))
-  write_file("terms.json", terms_json)
-}
-
-fn write_elm_and_oak() {
-  jobs = [job("E1", "Elm", "40"), job("E2", "Elm", "40"), job("E3", "Oak", "40")]
-  write_district(jobs, [device("d1")])
-}
+const elm_and_oak =
+  district([job("E1", "Elm", "40"), job("E2", "Elm", "40"), job("E3", "Oak", "40")], [device("d1")])
 
 // Expects `--by-school` to add just a blank line and `table` to a quote with this total.
-fn expect_shares(total: Str, table: Str, arguments: Str = "inventory.json terms.json") {
-  plain = run_command(arguments).stdout
-  expect plain.lines().last()?.words().list() == ["Total", total]
-  expect run_command("--by-school {arguments}") == printed("{plain}\n{table}")
+fn expect_shares(inventory: Str, offered: Str, total: Str, table: Str, holdings: Str? = none) {
+  plain = run_quote(inventory, offered, holdings)
+  expect_total(plain, total)
+  expect run_quote(inventory, offered, holdings, "--by-school")
+    == printed("{plain.stdout}\n{table}")
 }
 
 test "each school's share follows the totals" with scenarios {
@@ -864,10 +857,7 @@ test "each school's share follows the totals" with scenarios {
         Office: 1 of 3 weighted staff, $72.00
       Devices and servers: $150.00
     """
-  with_tool(() => {
-    write_elm_and_oak()
-    expect_shares("$366.00", table)
-  })
+  with_tool(() => expect_shares(elm_and_oak, school_terms, "$366.00", table))
 }
 
 test "schools are listed as they first appear, and share by their exact weights" with scenarios {
@@ -879,15 +869,13 @@ test "schools are listed as they first appear, and share by their exact weights"
         Office: 1 of 2.5 weighted staff, $86.40
       Devices and servers: $0.00
     """
-  with_tool(() => {
-    write_district([
-      job("E1", "Oak", "40"),
-      job("E2", "Elm", "20"),
-      job("E3", "ELM", "20"),
-      job("E4", "Oak", "20"),
-    ])
-    expect_shares("$216.00", table)
-  })
+  jobs = [
+    job("E1", "Oak", "40"),
+    job("E2", "Elm", "20"),
+    job("E3", "ELM", "20"),
+    job("E4", "Oak", "20"),
+  ]
+  with_tool(() => expect_shares(district(jobs), school_terms, "$216.00", table))
 }
 
 test "a school lists just its own products, in the terms' order" with scenarios {
@@ -901,16 +889,14 @@ test "a school lists just its own products, in the terms' order" with scenarios 
       Ash: $0.00
       Devices and servers: $0.00
     """
-  with_tool(() => {
-    write_district([
-      job("E1", "Elm", "10", ["Reader"]),
-      job("E2", "Oak", "40", ["Reader", "Office"]),
-      job("E3", "Oak", "40", ["Reader"]),
-      job("E4", "Oak", "40", ["Reader"]),
-      job("E5", "Ash", "40", []),
-    ])
-    expect_shares("$152.00", table)
-  })
+  jobs = [
+    job("E1", "Elm", "10", ["Reader"]),
+    job("E2", "Oak", "40", ["Reader", "Office"]),
+    job("E3", "Oak", "40", ["Reader"]),
+    job("E4", "Oak", "40", ["Reader"]),
+    job("E5", "Ash", "40", []),
+  ]
+  with_tool(() => expect_shares(district(jobs), school_terms, "$152.00", table))
 }
 
 test "a job that doesn't list the product pays nothing, though its hours count" with scenarios {
@@ -921,10 +907,8 @@ test "a job that doesn't list the product pays nothing, though its hours count" 
       Oak: $0.00
       Devices and servers: $0.00
     """
-  with_tool(() => {
-    write_district([job("E1", "Elm", "2"), job("E1", "Oak", "38", [])])
-    expect_shares("$72.00", table)
-  })
+  jobs = [job("E1", "Elm", "2"), job("E1", "Oak", "38", [])]
+  with_tool(() => expect_shares(district(jobs), school_terms, "$72.00", table))
 }
 
 test "schools share the cost of what's left to buy" with scenarios {
@@ -938,11 +922,8 @@ test "schools share the cost of what's left to buy" with scenarios {
         Office: 1 of 3 weighted staff, {oak}
       Devices and servers: $150.00
     """
-  with_tool(() => {
-    write_elm_and_oak()
-    write_file("owned.json", holding([entry("PO-1", "Office", owned)]))
-    expect_shares(total, table, "--owned owned.json inventory.json terms.json")
-  })
+  holdings = holding([entry("PO-1", "Office", owned)])
+  with_tool(() => expect_shares(elm_and_oak, school_terms, total, table, holdings))
 }
 
 test "a school's weight is shown rounded up, but its share isn't" with scenarios {
@@ -955,32 +936,28 @@ test "a school's weight is shown rounded up, but its share isn't" with scenarios
       Devices and servers: $0.00
     """
   offered = terms([product("Office", per_staff(30, pro_rata), priced_at(72)), reader, antivirus])
-  with_tool(() => {
-    write_district([job("E1", "Elm", "10"), job("E2", "Oak", "20")], terms_json: offered)
-    expect_shares("$72.00", table)
-  })
+  jobs = [job("E1", "Elm", "10"), job("E2", "Oak", "20")]
+  with_tool(() => expect_shares(district(jobs), offered, "$72.00", table))
 }
 
 test "with no staff, the machines have the only row" with scenarios {
-  with_tool(() => {
-    write_district([], [device("d1")])
-    expect_shares("$150.00", "By school:\n  Devices and servers: $150.00")
-  })
+  table = "By school:\n  Devices and servers: $150.00"
+  with_tool(() => expect_shares(district(devices: [device("d1")]), school_terms, "$150.00", table))
 }
 
 test "asking for the shares changes no refusal" with scenarios {
-  options = each("", "--json ", "--owned owned.json ")
+  (holdings, options): (Text?, Str) = each((none, ""), (none, "--json"), (holding([]), ""))
+  machines = district(devices: [device("d1", ["Office"])])
+  refusal = stopped(1, `device "d1" has "Office", whose terms can't cover a device`)
   with_tool(() => {
-    write_district([], [device("d1", ["Office"])])
-    write_file("owned.json", holding([]))
-    refusal = stopped(1, `device "d1" has "Office", whose terms can't cover a device`)
-    expect run_command("{options}inventory.json terms.json") == refusal
-    expect run_command("--by-school {options}inventory.json terms.json") == refusal
+    expect run_quote(machines, school_terms, holdings, options) == refusal
+    expect run_quote(machines, school_terms, holdings, "--by-school {options}") == refusal
   })
 }
 
 test "as JSON, the shares are one more field of the same quote" with scenarios {
-  (options, elm, oak) = each(("", "144.00", "72.00"), ("--owned owned.json ", "48.00", "24.00"))
+  (holdings, elm, oak): (Text?, Str, Str) =
+    each((none, "144.00", "72.00"), (holding([entry("PO-1", "Office", 2)]), "48.00", "24.00"))
   shares = """
     \{"schools": [
       \{"name": "Elm", "shares": [\{"product": "Office",
@@ -994,10 +971,8 @@ test "as JSON, the shares are one more field of the same quote" with scenarios {
     ], "devices_and_servers": 150.00}
     """
   with_tool(() => {
-    write_elm_and_oak()
-    write_file("owned.json", holding([entry("PO-1", "Office", 2)]))
-    plain = run_command("--json {options}inventory.json terms.json").stdout
-    output = run_command("--by-school --json {options}inventory.json terms.json").stdout
+    plain = run_quote(elm_and_oak, school_terms, holdings, "--json").stdout
+    output = run_quote(elm_and_oak, school_terms, holdings, "--by-school --json").stdout
     expect not plain.contains("by_school")
     expect output.words().list().join("")
       == "{plain.trim().trim_suffix("}")}, \"by_school\": {shares}}".words().list().join("")
@@ -1013,20 +988,18 @@ test "a school is listed once, however the spaces inside its name are typed" wit
         Office: 1 of 4 weighted staff, $72.00
       Devices and servers: $0.00
     """
-  with_tool(() => {
-    write_district([
-      job("E1", "Elm High", "40"),
-      job("E2", `Elm\u00a0High`, "40"),
-      job("E3", `elm \t high`, "40"),
-      job("E4", "ElmHigh", "40"),
-    ])
-    expect_shares("$288.00", table)
-  })
+  jobs = [
+    job("E1", "Elm High", "40"),
+    job("E2", `Elm\u00a0High`, "40"),
+    job("E3", `elm \t high`, "40"),
+    job("E4", "ElmHigh", "40"),
+  ]
+  with_tool(() => expect_shares(district(jobs), school_terms, "$288.00", table))
 }
 
 // Expects a half-time job at `school` to be refused if it's repeated at `retyped`.
 fn expect_same_school(school: Str, retyped: Str) {
-  expect run_roster([job("E1", school, "20"), job("E1", retyped, "20")])
+  expect run_quote(district([job("E1", school, "20"), job("E1", retyped, "20")]), office_terms)
     == stopped(1, "person \"E1\" is listed more than once at \"{school}\" with 20 hours a week")
 }
 
@@ -1039,13 +1012,19 @@ test "a job that's repeated with other spaces or apostrophes is refused" with sc
 
 test "accents and leading zeros make different people" with scenarios {
   jobs = ["José", "Jose", "00123", "123"].map(id => job(id, "Elm", "40"))
-  with_tool(() => { expect_order(run_roster(jobs), 4, "$288.00") })
+  with_tool(() => {
+    expect_order(run_quote(district(jobs), office_terms), 4, "$288.00")
+  })
 }
 
 test "a control character in an id doesn't make a second person" with scenarios {
   jobs = [job("E1", "Elm", "40"), job(each(`E1\u0000`, `E\u001a1 \u0000`), "Oak", "40")]
   with_tool(() => {
-    expect_rows(run_roster(jobs), ["Per staff: 1 person = 1 license"], "$72.00")
+    expect_rows(
+      run_quote(district(jobs), office_terms),
+      ["Per staff: 1 person = 1 license"],
+      "$72.00",
+    )
   })
 }
 
@@ -1076,7 +1055,11 @@ test "a Turkish name in capitals is the same person or school" with scenarios {
     job("ipek", "Oak", "40"),
   ]
   with_tool(() => {
-    expect_rows(run_roster(jobs), ["Per staff: 2 people = 2 licenses"], "$144.00")
+    expect_rows(
+      run_quote(district(jobs), office_terms),
+      ["Per staff: 2 people = 2 licenses"],
+      "$144.00",
+    )
     expect_same_school("Işık", "IŞIK")
   })
 }
