@@ -2,15 +2,15 @@
 import json
 import server/scenarios { CommandResult, run_command, write_file }
 import ./inputs {
-  antivirus, antivirus_terms, app_terms, device, district, entry, fraction, holding, in_full, job,
-  office, office_terms, per_device, per_host, per_server, per_staff, per_virtual_machine, priced_at,
+  antivirus, antivirus_terms, app_terms, device, district, entry, holding, in_full, job, office,
+  office_terms, per_device, per_host, per_server, per_staff, per_virtual_machine, priced_at,
   pro_rata, product, protected_devices, server, terms, two_servers, virtual_machine,
 }
 
-fn with_tool(scene: fn()) { scenarios.run(main, autostart: false, scene) }
+pub fn with_tool(scene: fn()) { scenarios.run(main, autostart: false, scene) }
 
 // Writes the input files and runs the command on them, with `--owned` if there are `holdings`.
-fn run_quote(
+pub fn run_quote(
   inventory: Str,
   offered: Str,
   holdings: Str? = none,
@@ -23,218 +23,28 @@ fn run_quote(
   run_command("{options} --owned owned.json inventory.json terms.json")
 }
 
-fn printed(text: Str) -> CommandResult { CommandResult { stdout: "{text}\n" } }
+pub fn printed(text: Str) -> CommandResult { CommandResult { stdout: "{text}\n" } }
 
-fn stopped(exit_code: u8, message: Str) -> CommandResult {
+pub fn stopped(exit_code: u8, message: Str) -> CommandResult {
   CommandResult { exit_code, stderr: "license-quote: {message}\n" }
 }
 
 // Expects a quote with this total, and no message.
-fn expect_total(outcome: CommandResult, total: Str) {
+pub fn expect_total(outcome: CommandResult, total: Str) {
   expect (outcome.exit_code, outcome.stderr) == (0, "")
   expect outcome.stdout.lines().last()?.words().list() == ["Total", total]
 }
 
+// Expects a quote with an order that needs this many licenses.
+pub fn expect_order(outcome: CommandResult, licenses: Int, total: Str) {
+  expect_total(outcome, total)
+  expect outcome.stdout.contains(": {licenses} needed, ")
+}
+
 // Expects a quote that has `rows` together, as they're indented under a product.
-fn expect_rows(outcome: CommandResult, rows: [Str], total: Str) {
+pub fn expect_rows(outcome: CommandResult, rows: [Str], total: Str) {
   expect_total(outcome, total)
   expect outcome.stdout.contains("\n" + rows.map(row => "  {row}\n").join(""))
-}
-
-test "a quote shows its count, its packs and each discount" with scenarios {
-  laptops = district(devices: [device("a", ["App"]), device("b", ["App"])])
-  pricing = `{"pack_size": 5, "pack_price": 1200, "education_percent": 12.5,`
-    + `"volume_discounts": [{"from_licenses": 5, "percent": 10}]}`
-  expected = """
-    App (Acme)
-      Per device: 2 devices = 2 licenses
-      Order: 2 needed, 1 pack of 5 = 5 licenses (3 spare)
-        List price, at $1,200.00 a pack  $1,200.00
-        Volume discount, 10%              -$120.00
-        Education discount, 12.5%         -$135.00
-        Cost                               $945.00
-
-    App    $945.00
-    Total  $945.00
-    """
-  with_tool(() => {
-    expect run_quote(laptops, app_terms(per_device, pricing)) == printed(expected)
-  })
-}
-
-test "a staff count shows how people were weighted" with scenarios {
-  jobs = [
-    job("a", "Elm", "20", ["App"]),
-    job("a", "Oak", "20", ["App"]),
-    job("b", "Oak", "17.5", ["App"]),
-  ]
-  (part_time, row, together): (Text, Str, Str) = each(
-    (in_full, "counted in full = 1", "2"),
-    (pro_rata, "17.5 hours in all / 35 hours = 0.5", "1.5"),
-    (fraction(1, 3), "at 1/3 each = about 0.34", "about 1.34"),
-  )
-  expected = """
-    App (Acme)
-      Per staff: 2 people = 2 licenses
-        1 person at more than one school, counted once
-        1 full-time, at 35 hours a week or more = 1
-        1 part-time, {row}
-        Together {together}, rounded up to 2
-      Order: 2 needed, 2 packs of 1 = 2 licenses (0 spare)
-        List price, at $10.00 a pack  $20.00
-        Cost                          $20.00
-
-    App    $20.00
-    Total  $20.00
-    """
-  offered = app_terms(per_staff(35, part_time))
-  with_tool(() => {
-    expect run_quote(district(jobs), offered) == printed(expected)
-  })
-}
-
-test "a server count shows each method, and why one was taken" with scenarios {
-  host_rules = `"minimum_cores_per_processor": 8, "minimum_cores": 16, "installations_covered": 2`
-  measure =
-    per_server([per_virtual_machine("core", `"minimum_cores": 8`), per_host("core", host_rules)])
-  expected = """
-    App (Acme)
-      Per server: 2 servers = 32 licenses for hosts + 8 for virtual machines
-        big: licensed as a whole, since it's installed on the host itself
-          As a whole: 32 licenses, listed at $320.00
-            2 processors of 6 cores, at least 8 a processor, at least 16 a server = 16
-            3 installations, at 2 to a set = 2 sets of 16
-        small: licensed by virtual machine, which is cheaper at list price
-          As a whole: 16 licenses, listed at $160.00
-            1 processor of 4 cores, at least 8 a processor, at least 16 a server = 16
-            1 installation, at 2 to a set = 1 set of 16
-          By virtual machine: 8 licenses, listed at $80.00
-            c: 2 cores, at least 8 = 8
-      Order: 40 needed, 40 packs of 1 = 40 licenses (0 spare)
-        List price, at $10.00 a pack  $400.00
-        Cost                          $400.00
-
-    App    $400.00
-    Total  $400.00
-    """
-  with_tool(() => {
-    expect run_quote(two_servers, app_terms(measure)) == printed(expected)
-  })
-}
-
-test "virtual machines with their own pricing get their own order" with scenarios {
-  measure =
-    per_server([per_host("processor"), per_virtual_machine("virtual_machine", own_price: 4)])
-  expected = """
-    App (Acme)
-      Per server: 2 servers = 2 licenses for hosts + 1 for virtual machines
-        big: licensed as a whole, since it's installed on the host itself
-          As a whole: 2 licenses, listed at $20.00
-            2 processors = 2
-            3 installations, with no limit
-        small: licensed by virtual machine, which is cheaper at list price
-          As a whole: 1 license, listed at $10.00
-            1 processor = 1
-            1 installation, with no limit
-          By virtual machine: 1 license, listed at $4.00
-            c: 1 virtual machine = 1
-      Order for hosts: 2 needed, 2 packs of 1 = 2 licenses (0 spare)
-        List price, at $10.00 a pack  $20.00
-        Cost                          $20.00
-      Order for virtual machines: 1 needed, 1 pack of 1 = 1 license (0 spare)
-        List price, at $4.00 a pack  $4.00
-        Cost                         $4.00
-
-    App    $24.00
-    Total  $24.00
-    """
-  with_tool(() => {
-    expect run_quote(two_servers, app_terms(measure)) == printed(expected)
-  })
-}
-
-test "a device count names each kind of machine" with scenarios {
-  with_tool(() => {
-    output = run_quote(two_servers, app_terms(per_device)).stdout
-    expect output.contains("Per device: 0 devices + 1 server + 3 virtual machines = 4 licenses\n")
-  })
-}
-
-test "server terms that make no sense are refused" with scenarios {
-  (terms_json, problem) = each(
-    (`{}`, ": needs per_host, or else per_virtual_machine with no pricing of its own"),
-    (
-      `{"per_host": {"unit": "server", "minimum_cores": 4}}`,
-      ".per_host: can have minimum cores only if its unit is core",
-    ),
-    (
-      `{"per_host": {"unit": "processor", "minimum_cores_per_processor": 4}}`,
-      ".per_host: can have minimum cores only if its unit is core",
-    ),
-    (
-      `{"per_virtual_machine": {"unit": "virtual_machine", "minimum_cores": 4}}`,
-      ".per_virtual_machine: can have minimum cores only if its unit is core",
-    ),
-    (
-      `{"per_virtual_machine": {"unit": "core", "pricing": {"pack_price": 1}}}`,
-      ": needs per_host, or else per_virtual_machine with no pricing of its own",
-    ),
-  )
-  with_tool(() => {
-    expect run_quote("\{}", app_terms(`{"server": ` + terms_json + "}"))
-      == stopped(2, "terms.json: products.App.measure.server{problem}")
-  })
-}
-
-const one_large_guest = district(servers: [server("s", 2, 8, [virtual_machine("v", 16)])])
-
-// Terms that permit both methods. `guest_price` is for the virtual machines' own pricing.
-fn database_terms(host_unit: Str, guest_unit: Str, guest_price: Int? = none) -> Text {
-  methods = [per_host(host_unit), per_virtual_machine(guest_unit, own_price: guest_price)]
-  terms([product("Database", per_server(methods), priced_at(450))])
-}
-
-test "cores can't share licenses with another unit, even if nobody has them" with scenarios {
-  (host_unit, guest_unit) =
-    each(("core", "virtual_machine"), ("server", "core"), ("processor", "core"))
-  machines: Text = each(one_large_guest, `{}`)
-  with_tool(() => {
-    expect run_quote(machines, database_terms(host_unit, guest_unit)) == stopped(
-      2,
-      "terms.json: products.Database.measure.server: "
-        + "needs pricing in per_virtual_machine, since just one of its methods counts cores",
-    )
-  })
-}
-
-test "every other pair of units gets a quote" with scenarios {
-  (host_unit, guest_unit, guest_price, method, total): (Str, Str, Int?, Str, Str) = each(
-    ("core", "virtual_machine", 5000, "by virtual machine", "$5,000.00"),
-    ("server", "core", 10, "by virtual machine", "$160.00"),
-    ("processor", "core", 100, "as a whole", "$900.00"),
-    ("processor", "virtual_machine", none, "by virtual machine", "$450.00"),
-    ("server", "virtual_machine", none, "as a whole", "$450.00"),
-    ("core", "core", none, "as a whole", "$7,200.00"),
-  )
-  with_tool(() => {
-    output = run_quote(one_large_guest, database_terms(host_unit, guest_unit, guest_price)).stdout
-    expect output.contains("    s: licensed {method}, ")
-    expect output.ends_with(" {total}\n")
-  })
-}
-
-test "a tie and a lone method are explained" with scenarios {
-  (methods, reason): (List<Text>, Str) = each(
-    ([per_host("server")], "the only method that's permitted"),
-    (
-      [per_host("server"), per_virtual_machine("virtual_machine")],
-      "at the same list price as the other method",
-    ),
-  )
-  with_tool(() => {
-    output = run_quote(two_servers, app_terms(per_server(methods))).stdout
-    expect output.contains("    small: licensed as a whole, {reason}\n")
-  })
 }
 
 test "a name can't add a row to the quote" with scenarios {
@@ -295,108 +105,6 @@ test "each kind of refusal says what's wrong, on one line" with scenarios {
       == stopped(1, `the counts or amounts are too large to add up, at "App"`)
     expect run_quote(`{"devices": [{"id": "a\nb"}, {"id": "a\nb"}]}`, app_terms(per_device))
       == stopped(1, `more than one machine has the id "a\x0ab"`)
-  })
-}
-
-test "a job has more than 0 hours a week, and at most 168" with scenarios {
-  (hours, exit_code) = each(("0", 2), ("0.01", 0), ("0.015", 2), ("168", 0), ("168.01", 2))
-  with_tool(() => {
-    expect run_quote(district([job("a", "Elm", hours, [])]), app_terms(per_device)).exit_code
-      == exit_code
-  })
-}
-
-fn expect_order(outcome: CommandResult, licenses: Int, total: Str) {
-  expect_total(outcome, total)
-  expect outcome.stdout.contains(": {licenses} needed, ")
-}
-
-test "fifty vacancies under one id are refused, with or without software" with scenarios {
-  software: List<Str> = each(["Office"], [])
-  vacancies = List.filled_by(50, at => job("TBD", "School {at}", "40", software))
-  with_tool(() => {
-    expect run_quote(district(vacancies), office_terms)
-      == stopped(1, `person "TBD" has jobs adding up to 2,000 hours a week, which is more than 168`)
-  })
-}
-
-test "someone's jobs may add up to 168 hours a week, and no more" with scenarios {
-  with_tool(() => {
-    expect_order(
-      run_quote(district([job("E1", "Elm", "84"), job("e1", "Oak", "84")]), office_terms),
-      1,
-      "$72.00",
-    )
-    expect run_quote(district([job("E1", "Elm", "84"), job("e1", "Oak", "84.01")]), office_terms)
-      == stopped(1, `person "E1" has jobs adding up to 168.01 hours a week, which is more than 168`)
-  })
-}
-
-test "a roster that's included twice is refused" with scenarios {
-  half_timers = List.filled_by(10, at => job("E{at + 1}", "Elm", "20"))
-  with_tool(() => {
-    expect_order(run_quote(district(half_timers), office_terms), 5, "$360.00")
-    expect run_quote(district(half_timers + half_timers), office_terms)
-      == stopped(1, `person "E1" is listed more than once at "Elm" with 20 hours a week`)
-  })
-}
-
-test "a repeated job is refused wherever it is, and shown as first typed" with scenarios {
-  apart = [job("E1", "Elm", "20"), job("E2", "Elm", "20"), job("e1", "ELM", "20.00", [])]
-
-  // The person's first row isn't one of the pair, and someone else typed the school before that.
-  later = [
-    job("E2", "elm", "1"),
-    job("E1", "Oak", "1"),
-    job("e1", "Elm", "2"),
-    job("e1 ", "ELM", "1", []),
-    job(" e1", "ELM ", "1", []),
-  ]
-  with_tool(() => {
-    expect run_quote(district(apart), office_terms)
-      == stopped(1, `person "E1" is listed more than once at "Elm" with 20 hours a week`)
-    expect run_quote(district(later), office_terms)
-      == stopped(1, `person "E1" is listed more than once at "Elm" with 1 hour a week`)
-  })
-}
-
-test "jobs that differ in their id, their school or their hours all count" with scenarios {
-  jobs = [
-    job("E1", "Elm", "20"),
-    job("E1", "Elm", "10"),
-    job("E2", "Elm", "20"),
-    job("E2", "Oak", "20"),
-    job("E3", "Elm", "10"),
-  ]
-  with_tool(() => {
-    expect_order(run_quote(district(jobs), office_terms), 2, "$144.00")
-  })
-}
-
-test "hours at a job with no software count in the command's quote" with scenarios {
-  jobs = [job("E1", "Elm", "20"), job("E1", "Oak", "20", []), job("E2", "Elm", "20")]
-  with_tool(() => {
-    expect_order(run_quote(district(jobs), office_terms), 2, "$144.00")
-  })
-}
-
-test "a machine without processors or cores is refused" with scenarios {
-  (host, place) = each(
-    (server("s", 0, 6, []), "processors"),
-    (server("s", 2, 0, []), "cores_per_processor"),
-    (server("s", 2, 6, [virtual_machine("v", 0, ["App"])]), "virtual_machines[0].cores"),
-  )
-  with_tool(() => {
-    expect run_quote(district(servers: [host]), app_terms(per_device))
-      == stopped(2, "inventory.json: servers[0].{place}: must be at least 1")
-  })
-}
-
-test "a part-time weight can't be more than one license" with scenarios {
-  (numerator, exit_code) = each((0, 2), (1, 0), (3, 0), (4, 2))
-  measure = per_staff(35, fraction(numerator, 3))
-  with_tool(() => {
-    expect run_quote(`{}`, app_terms(measure)).exit_code == exit_code
   })
 }
 
