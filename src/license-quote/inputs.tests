@@ -44,6 +44,9 @@ pub fn virtual_machine(id: Str, cores: Int, software: [Str] = ["Database"]) -> T
     """
 }
 
+pub const elm_and_oak =
+  district([job("E1", "Elm", "40"), job("E2", "Elm", "40"), job("E3", "Oak", "40")], [device("d1")])
+
 // "big" has App itself, and "small" has it only on a virtual machine.
 pub const two_servers = """
   \{"servers": [
@@ -114,6 +117,14 @@ pub const antivirus = product(
 )
 
 pub const antivirus_terms = terms([antivirus])
+
+pub const reader = product(
+  "Reader",
+  per_staff(40, in_full),
+  `{"pack_size": 10, "pack_price": 100, "education_percent": 20}`,
+)
+
+pub const school_terms = terms([office, reader, antivirus])
 
 // What's owned.
 
