@@ -4,7 +4,7 @@ import ./inputs {
   antivirus, device, district, elm_and_oak, entry, holding, job, per_staff, priced_at, pro_rata,
   product, reader, school_terms, terms,
 }
-import ./main { expect_shares, run_quote, stopped, with_tool }
+import ./main { expect_shares, printed, run_quote, stopped, with_tool }
 
 test "each school's share follows the totals" with scenarios {
   table = """
@@ -86,6 +86,13 @@ test "a school's weight is shown rounded up, but its share isn't" with scenarios
 test "with no staff, the machines have the only row" with scenarios {
   table = "By school:\n  Devices and servers: $150.00"
   with_tool(() => expect_shares(district(devices: [device("d1")]), school_terms, "$150.00", table))
+}
+
+test "with no inventory and no products, there's still a total and a row" with scenarios {
+  with_tool(() => {
+    expect run_quote(`{}`, terms([]), options: "--by-school")
+      == printed("Total  $0.00\n\nBy school:\n  Devices and servers: $0.00")
+  })
 }
 
 test "schools share the cost of what's left to buy" with scenarios {

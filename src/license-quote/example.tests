@@ -2,7 +2,7 @@
 import json
 import license_quote
 import server/scenarios
-import ./main { printed, run_quote, with_tool }
+import ./main { expect_shares, printed, run_quote, with_tool }
 
 const example_inventory: Str = embed "../../example/inventory.json"
 const example_terms: Str = embed "../../example/terms.json"
@@ -91,6 +91,20 @@ test "the example's net quote as JSON says how each entry is used" with scenario
     // Whatever reads a quote's JSON finds the same fields in a net quote's.
     expect json.decode<license_quote.Quote>(output).total == 4868.15
   })
+}
+
+test "the example's schools share the cost of what's left to buy" with scenarios {
+  table = """
+    By school:
+      Elm: $27.49
+        Office Suite: 1.5 of about 2.36 weighted staff, $27.49
+      Oak: $15.71
+        Office Suite: about 0.86 of about 2.36 weighted staff, $15.71
+      Devices and servers: $4,824.95
+    """
+  with_tool(
+    () => expect_shares(example_inventory, example_terms, "$4,868.15", table, example_owned)
+  )
 }
 
 // Replaces one of the example's numbers. The command may refuse it, but mustn't crash.

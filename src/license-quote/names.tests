@@ -1,8 +1,10 @@
 // Which ids and schools the command takes to be the same, and how it shows a name.
+import json
+import license_quote
 import server/scenarios
 import ./inputs {
-  antivirus_terms, device, district, entry, holding, job, office_terms, per_device, priced_at,
-  product, school_terms, terms,
+  antivirus_terms, device, district, entry, holding, job, office_terms, per_device, per_staff,
+  priced_at, pro_rata, product, school_terms, terms,
 }
 import ./main { expect_order, expect_rows, expect_shares, printed, run_quote, stopped, with_tool }
 
@@ -89,6 +91,25 @@ test "an id that's just a control character is blank" with scenarios {
   with_tool(() => {
     expect run_quote(`{"devices": [{"id": "\u0000"}]}`, antivirus_terms)
       == stopped(2, "inventory.json: devices[0].id: can't be blank")
+  })
+}
+
+test "a vendor that's just a control character is blank" with scenarios {
+  offered = terms([product("Office", per_staff(40, pro_rata), priced_at(72), vendor: `\u0000`)])
+  with_tool(() => {
+    expect run_quote(`{}`, offered)
+      == stopped(2, "terms.json: products.Office.vendor: can't be blank")
+  })
+}
+
+test "as JSON, people are listed by their keys, with each id as it was typed" with scenarios {
+  jobs = [job("Yıldız", "Elm", "40"), job("O’Neil  JR", "Elm", "40")]
+  with_tool(() => {
+    output = run_quote(district(jobs), office_terms, options: "--json").stdout
+    quoted = json.decode_strict<license_quote.Quote>(output)
+    expect quoted.lines["Office"].licensing is :staff(it)
+      and it.count.people.map((key, person) => (key, person.id))
+        == [("yildiz", "Yıldız"), ("o'neil jr", "O’Neil  JR")]
   })
 }
 

@@ -2,7 +2,7 @@
 import server/scenarios { CommandResult, run_command }
 import ./inputs {
   antivirus_terms, device, district, entry, holding, job, office_terms, per_host, per_server,
-  per_virtual_machine, product, protected_devices, server, terms, virtual_machine,
+  per_virtual_machine, priced_at, product, protected_devices, server, terms, virtual_machine,
 }
 import ./main { expect_rows, run_quote, stopped, with_tool }
 
@@ -133,6 +133,18 @@ test "a prepaid renewal doesn't count beside the licenses that it renews" with s
   })
 }
 
+test "a renewal that overlaps the old entry on the last day counts beside it" with scenarios {
+  overlapping = [
+    entry("PO-1", "Antivirus", 100, `"expires": "2027-06-30"`),
+    entry("PO-2", "Antivirus", 100, `"starts": "2027-06-30"`),
+  ]
+  machines = district(devices: protected_devices(200))
+  with_tool(() => {
+    outcome = run_quote(machines, antivirus_terms, holding(overlapping, "2027-06-30"))
+    expect_rows(outcome, ["Order: 200 needed, 200 owned, nothing to buy"], "$0.00")
+  })
+}
+
 test "as JSON, an entry that starts too late has both dates" with scenarios {
   reason = `"why_unused":{"starts_too_late":{"starts":"2027-07-01","needed_through":"2027-06-30"}}`
   with_tool(() => {
@@ -187,6 +199,24 @@ test "tied entries are used first, each for its own machine" with scenarios {
   })
 }
 
+test "a tied entry that starts too late leaves its machine to the next" with scenarios {
+  tied = [
+    entry("PO-1", "Antivirus", 1, `"machine": "d1", "starts": "2027-07-01"`),
+    entry("PO-2", "Antivirus", 1, `"machine": "D1"`),
+  ]
+  with_tool(() => {
+    expect_rows(
+      run_quote(district(devices: [device("d1")]), antivirus_terms, holding(tied, "2027-06-30")),
+      [
+        "  PO-1: 1 license tied to d1, 0 used, "
+          + "since it starts too late (on 2027-07-01, but needed through 2027-06-30)",
+        "  PO-2: 1 license tied to D1, 1 used",
+      ],
+      "$0.00",
+    )
+  })
+}
+
 test "where both methods share an order, a tied entry covers either" with scenarios {
   holdings = holding([oem_entry, entry("PO-3", "Database", 3)])
   with_tool(() => {
@@ -215,6 +245,24 @@ test "where virtual machines have their own order, it has its own entries" with 
         "Order for virtual machines: 5 needed, 2 owned, 3 to buy, 3 packs of 1 = 3 licenses (0 spare)",
       ],
       "$1,200.00",
+    )
+  })
+}
+
+test "an entry for virtual machines may be tied to their server" with scenarios {
+  machines = district(servers: [server("h2", 2, 8, [virtual_machine("v4", 5)])])
+  measure = per_server([per_host("core"), per_virtual_machine("core", own_price: 400)])
+  offered = terms([product("Database", measure, priced_at(450))])
+  tied = entry("PO-1", "Database", 8, `"for_virtual_machines": true, "machine": "h2"`)
+  with_tool(() => {
+    expect_rows(
+      run_quote(machines, offered, holding([tied], "2027-06-30")),
+      [
+        "  PO-1: 8 licenses for virtual machines tied to h2, 5 used, since 3 aren't needed",
+        "Order for hosts: nothing to buy",
+        "Order for virtual machines: 5 needed, 5 owned, nothing to buy",
+      ],
+      "$0.00",
     )
   })
 }
@@ -256,6 +304,15 @@ test "a repeated or faulty entry exits with 1, and is named" with scenarios {
 
     expect run_quote(devices, office_terms, holding([]))
       == stopped(1, `device "d1" has "Antivirus", which isn't in the terms`)
+  })
+}
+
+test "the district's fault is named before an entry's" with scenarios {
+  machines = district(devices: [device("d1"), device("D1")])
+  holdings = holding([entry("PO-1", "Antivrus", 1)], "2027-06-30")
+  with_tool(() => {
+    expect run_quote(machines, antivirus_terms, holdings)
+      == stopped(1, `more than one machine has the id "D1"`)
   })
 }
 
