@@ -9,6 +9,7 @@ import ./src/by_school
 import ./src/devices
 import ./src/explain
 import ./src/inventory
+import ./src/names
 import ./src/net_quote
 import ./src/owned
 import ./src/pricing
@@ -68,7 +69,7 @@ pub fn make_net_quote_by_school(
 pub fn explain_by_school(divided: BySchool) -> Text { explain.shares(divided) }
 
 // Names, counts and amounts.
-pub type Name = inventory.Name
+pub type Name = names.Name
 pub type Hours = inventory.Hours
 pub type WeeklyHours = inventory.WeeklyHours
 pub type TotalHours = staff.TotalHours

@@ -7,7 +7,8 @@ import json { Json }
 import ./amounts { Price }
 import ./apportion
 import ./holders { Holders }
-import ./inventory { Inventory, Job, Name, match_key }
+import ./inventory { Inventory, Job }
+import ./names { Name, match_key }
 import ./net_quote { NetQuote }
 import ./owned { Holdings }
 import ./pricing { Hundredths }

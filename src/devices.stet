@@ -2,7 +2,8 @@
 // it counts as a device too.
 import ./amounts { Count }
 import ./holders { Holders }
-import ./inventory { Inventory, Name }
+import ./inventory { Inventory }
+import ./names { Name }
 import ./servers { has_product }
 
 // The ids of the machines that have the product. Each needs one license.

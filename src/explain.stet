@@ -4,7 +4,8 @@ import unicode
 import ./amounts { Price }
 import ./by_school { BySchool, School, Share, Weight }
 import ./devices { DeviceCount }
-import ./inventory { Hours, Name, max_weekly_hours }
+import ./inventory { Hours, max_weekly_hours }
+import ./names { Name }
 import ./net_quote { EntryFault, NetQuote, NetRefusal }
 import ./owned { Coverage, Entry, EntryUse }
 import ./pricing { Hundredths, Order, Percent }

@@ -1,6 +1,6 @@
 // Finds the records that have a product. A district can have thousands of products, so its records
 // are read once, and not once for each.
-import ./inventory { Name }
+import ./names { Name }
 
 // For each product, the positions of the records that have it, in order.
 pub type Holders { positions: Map<Name, List<Size>> }

@@ -4,7 +4,8 @@ import time { Date }
 import ./amounts { Usd }
 import ./by_school { BySchool, School, Share, Weight }
 import ./devices { DeviceCount }
-import ./inventory { Device, Inventory, Job, Name, Server, VirtualMachine }
+import ./inventory { Device, Inventory, Job, Server, VirtualMachine }
+import ./names { Name }
 import ./net_quote
 import ./owned { Coverage, Entry, EntryUse, Holdings, Lapse, LateStart, Unused }
 import ./pricing { Hundredths, Order, Percent, Pricing, VolumeTier }

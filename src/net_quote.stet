@@ -5,7 +5,8 @@ part net_quote_rules
 import json { Json }
 import time { Date }
 import ./amounts { Count, Price }
-import ./inventory { Inventory, Name, match_key }
+import ./inventory { Inventory }
+import ./names { Name, match_key }
 import ./owned { Coverage, Entry, Holdings, Need, Part }
 import ./pricing { Order }
 import ./quote { DeviceLicensing, Licensing, Line, Quote, Refusal, ServerLicensing, StaffLicensing }

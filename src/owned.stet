@@ -4,7 +4,7 @@ part owned_rules
 import json { Json }
 import time { Date }
 import ./amounts { Count, Positive }
-import ./inventory { Name, match_key }
+import ./names { Name, match_key }
 
 // Some licenses for one product, such as those from one purchase.
 pub data Entry {

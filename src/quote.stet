@@ -5,7 +5,8 @@ import json { Json }
 import ./amounts { Price }
 import ./devices { DeviceCount }
 import ./holders { Holders }
-import ./inventory { Inventory, Name, Server, VirtualMachine, WeeklyHours, match_key }
+import ./inventory { Inventory, Server, VirtualMachine, WeeklyHours }
+import ./names { Name, match_key }
 import ./pricing { Order, Pricing }
 import ./servers { ServerCount }
 import ./staff { Person, StaffCount, TotalHours }

@@ -4,7 +4,8 @@ part server_rules
 
 import ./amounts { Count, Positive, Price }
 import ./holders { Holders, same_positions }
-import ./inventory { Name, Server, VirtualMachine }
+import ./inventory { Server, VirtualMachine }
+import ./names { Name }
 import ./pricing { Pricing }
 
 // What one license is for.

@@ -1,7 +1,8 @@
 // Counts the licenses for a product that's sold per member of staff.
 import ./amounts { Count, Positive }
 import ./holders { Holders }
-import ./inventory { Hours, Job, Name, WeeklyHours, match_key }
+import ./inventory { Hours, Job, WeeklyHours }
+import ./names { Name, match_key }
 
 pub data Fraction { numerator: Positive, denominator: Positive }
   where numerator <= denominator, "can't be more than one license"

@@ -1,6 +1,6 @@
 // The vendors' terms: what each product's licenses count, and what they cost.
 import json { Json }
-import ./inventory { Name }
+import ./names { Name }
 import ./pricing { Pricing }
 import ./servers { ServerTerms }
 import ./staff { StaffTerms }

@@ -1,9 +1,8 @@
 // The claims leave it to one function to say which ids are the same. These tests say what a reader
 // of the rosters would expect of it: nothing that they can't see changes a quote.
 import time { Date }
-import unicode
 import ./by_school
-import ./inventory { Device, Inventory, Job, Name, Server, VirtualMachine, match_key }
+import ./inventory { Device, Inventory, Job, Server, VirtualMachine }
 import ./net_quote { NetQuote }
 import ./owned { Entry, Holdings }
 import ./pricing { Pricing }
