@@ -1,50 +1,69 @@
 // The names in the input, and the one rule that says when two ids or two schools are the same.
 import unicode
 
-pub type Name = Text where is_visible(it), "can't be blank"
+pub type Name = Text where it.chars.any(char => look_of(char) is :visible), "can't be blank"
 
-fn is_visible(text: Str) -> Bool {
-  for char in text.chars {
-    if not (char.is_space() or unicode.is_default_ignorable(char) or is_control(char)) {
-      return true
-    }
+// The last two are the invisible characters that come with exported or pasted text.
+type Look = visible | space | ignorable | control
+
+inline fn look_of(char: Char) -> Look {
+  match char {
+    '!'..='~' => :visible
+    _ if char.is_space() => :space  // That includes tabs and line breaks.
+    '\u{0}'..='\u{1f}' | '\u{7f}'..='\u{9f}' => :control
+    _ if unicode.is_default_ignorable(char) => :ignorable
+    else => :visible
   }
-
-  false
 }
 
-// Tabs and line breaks don't count, since they're spaces.
-fn is_control(char: Char) -> Bool {
-  char is '\u{0}'..='\u{1f}' | '\u{7f}'..='\u{9f}' and not char.is_space()
-}
-
-// Two ids, or two schools, are the same if they have the same key. It ignores case, surrounding
-// spaces, and the invisible characters that come with exported or pasted text. Any run of spaces
-// inside a name is one space, curly apostrophes are straight, and i, I, ı and İ are one letter.
+// Two ids, or two schools, are the same if they have the same key. The rule, which README.md gives,
+// is to fold a name and then simplify it.
 pub fn match_key(name: Str) -> Text {
-  key = unicode.name_key(without(name, char => unicode.is_default_ignorable(char)))
+  key = folded(name)
 
-  // Most names need no more, and it saves time to stop here.
-  if is_plain(key) { return key }
-
-  // These steps start from `key`, so they can't separate two names that it makes the same.
-  spaced = unicode.words(without(key, is_control)).join(" ")
-  unicode.nfc(with_plain_i(spaced.replace("‘", "'").replace("’", "'")))
+  // This shortcut only saves time, and names.tests checks that it changes no key.
+  if is_simple(key) { key } else { simplified(key) }
 }
 
-// Whether `key` has just printable ASCII and letters other than ı, with no two spaces together.
-fn is_plain(key: Str) -> Bool {
-  for char in key.chars {
-    if not (char is ' '..='~' or (unicode.is_letter(char) and char != 'ı')) { return false }
+// Takes away the ignorable characters, case, surrounding spaces, and how an accent was typed.
+fn folded(name: Str) -> Text { unicode.name_key(without(name, :ignorable)) }
+
+// Put any new step just before the last one, where it can't separate two names that are the same
+// today. Have `is_simple` return false for the keys that it changes, or names.tests will fail.
+fn simplified(folded_name: Str) -> Text {
+  // Dropping these before folding would separate a few names that are the same today. Folding turns
+  // a Greek iota subscript into a letter, and a control character between the subscript and an
+  // accent decides which letter has that accent.
+  var key = without(folded_name, :control)
+
+  key = with_single_spaces(key)
+  key = with_straight_apostrophes(key)
+  key = with_plain_i(key)
+  unicode.nfc(key)
+}
+
+// Whether `simplified` is sure to leave this folded name as it is, as it does most.
+fn is_simple(key: Str) -> Bool {
+  key.chars.all(char => char is ' '..='~' or (unicode.is_letter(char) and char != 'ı'))
+    and not key.contains("  ")
+}
+
+inline fn without(text: Str, look: Look) -> Text {
+  var kept = ""
+  for char in text.chars {
+    if look_of(char) != look { kept.push_char(char) }
   }
 
-  not key.contains("  ")
+  kept
 }
+
+fn with_single_spaces(key: Str) -> Text { unicode.words(key).join(" ") }
+
+fn with_straight_apostrophes(key: Str) -> Text { key.replace("‘", "'").replace("’", "'") }
 
 const dot_above = '\u{307}'
 
-// Turns the small forms of ı and İ into i. That of İ is an i and then a dot, but a mark such as a
-// cedilla may come between them.
+// Makes i, I, ı and İ one letter. Folding has already turned I into i, and İ into i and a dot.
 fn with_plain_i(key: Str) -> Text {
   var plain = "", is_at_i = false
   for char in unicode.nfd(key).chars {
@@ -56,13 +75,7 @@ fn with_plain_i(key: Str) -> Text {
   plain
 }
 
+// Whether `char` is a mark, such as a cedilla, that `nfd` puts between a letter and its dot above.
+// That depends on the mark's combining class, which the unicode package doesn't give. So this puts
+// the mark after a dot, and sees whether `nfd` moves it.
 fn sorts_before_dot(char: Char) -> Bool { unicode.nfd("{dot_above}{char}") != "{dot_above}{char}" }
-
-fn without(text: Str, is_ignored: fn(Char) -> Bool) -> Text {
-  var kept = ""
-  for char in text.chars {
-    if not is_ignored(char) { kept.push_char(char) }
-  }
-
-  kept
-}

@@ -234,3 +234,23 @@ test "i, I, ı and İ are one letter, whatever accents follow" {
   letter = each(LetterI.all).letter
   for rest in awkward_texts(3) { expect match_key("{letter}{rest}") == match_key("i{rest}") }
 }
+
+// These three fail if `simplified` gets a step that `is_simple` doesn't know of.
+fn expect_shortcut_is_right(name: Str) { expect match_key(name) == simplified(folded(name)) }
+
+test "the shortcut is right for each single character" {
+  for code in 0..0x1_0000 {
+    if Char.of(u32(code)) is some(char) { expect_shortcut_is_right("a{char}b") }
+  }
+}
+
+test "the shortcut is right for each pair of ASCII characters" {
+  for first in u8(0)..128 {
+    for second in u8(0)..128 {
+      pair = "{Char(first)}{Char(second)}"
+      for name in [pair, "a{pair}b"] { expect_shortcut_is_right(name) }
+    }
+  }
+}
+
+test "the shortcut is right for any text" (name: Text) { expect_shortcut_is_right(name) }
