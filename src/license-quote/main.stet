@@ -46,48 +46,51 @@ fn read_json<T: Json + Owned>(file: cli.File) -> T {
   }
 }
 
-fn pretty_json<T: Json>(value: T) -> Text { "{json.pretty(json.encode(value))}\n" }
-
 // The inventory is read in a call of its own, so that it's freed before a large quote is written.
 fn read_and_quote(options: Options) -> Quoted {
   district = read_json<Inventory>(options.inventory)
   offered = read_json<Terms>(options.terms)
   if options.owned is some(file) {
     holdings = read_json<Holdings>(file)
-    :net(net_report(district, offered, holdings, options.by_school) catch reason {
-      fail Failure.refused(explain_net_refusal(reason))
-    })
-  } else {
-    :full(full_report(district, offered, options.by_school) catch reason {
-      fail Failure.refused(explain_refusal(reason))
-    })
+    return :net(
+      make_report(
+        options,
+        () => make_net_quote(district, offered, holdings),
+        () => make_net_quote_by_school(district, offered, holdings),
+        explain_net_refusal,
+      )
+    )
+  }
+
+  :full(
+    make_report(
+      options,
+      () => make_quote(district, offered),
+      () => make_quote_by_school(district, offered),
+      explain_refusal,
+    )
+  )
+}
+
+// Makes either kind of quote, alone or with the schools' shares.
+fn make_report<Q: Owned, R>(
+  options: Options,
+  alone: fn() -> Q fails R,
+  with_shares: fn() -> (Q, BySchool) fails R,
+  explain: fn(R) -> Text,
+) -> Report<Q> {
+  {
+    if not options.by_school { return Report { quoted: Flat(alone()), by_school: none } }
+    (quoted, by_school) = with_shares()
+    Report { quoted: Flat(quoted), by_school }
+  } catch reason {
+    fail Failure.refused(explain(reason))
   }
 }
 
-fn full_report(district: Inventory, offered: Terms, has_shares: Bool) -> Report<Quote> {
-  if not has_shares {
-    return Report { quoted: Flat(make_quote(district, offered)), by_school: none }
-  }
+fn Report.output<Q: Json>(self, options: Options, explain: fn(Q) -> Text) -> Text {
+  if options.as_json { return "{json.pretty(json.encode(self))}\n" }
 
-  (quoted, by_school) = make_quote_by_school(district, offered)
-  Report { quoted: Flat(quoted), by_school }
-}
-
-fn net_report(
-  district: Inventory,
-  offered: Terms,
-  holdings: Holdings,
-  has_shares: Bool,
-) -> Report<NetQuote> {
-  if not has_shares {
-    return Report { quoted: Flat(make_net_quote(district, offered, holdings)), by_school: none }
-  }
-
-  (quoted, by_school) = make_net_quote_by_school(district, offered, holdings)
-  Report { quoted: Flat(quoted), by_school }
-}
-
-fn Report.text(self, explain: fn(Q) -> Text) -> Text {
   var text = explain(@quoted.value)
   if @by_school is some(divided) { text.add("\n{explain_by_school(divided)}") }
   text
@@ -95,12 +98,8 @@ fn Report.text(self, explain: fn(Q) -> Text) -> Text {
 
 fn run(options: Options) {
   output = match read_and_quote(options) {
-    :full(report) => if options.as_json { pretty_json(report) } else { report.text(explain_quote) }
-    :net(report) => if options.as_json {
-      pretty_json(report)
-    } else {
-      report.text(explain_net_quote)
-    }
+    :full(report) => report.output(options, explain_quote)
+    :net(report) => report.output(options, explain_net_quote)
   }
 
   io.with_stdout(printer => printer(output)) catch e {
