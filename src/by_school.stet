@@ -12,7 +12,7 @@ import ./names { Name, match_key }
 import ./net_quote { NetQuote }
 import ./owned { Holdings }
 import ./pricing { Hundredths }
-import ./quote { Licensing, Quote }
+import ./quote { AnyLine, Licensing, Quote }
 import ./school_weights { Post, nat }
 import ./staff { Person, StaffCount }
 import ./terms { Terms }
@@ -44,21 +44,11 @@ pub fn make(district: Inventory, offered: Terms) -> (Quote, BySchool) {
 
   claim if succeeds { is_harmless(result.1, district.staff, result.0.total) }
   claim if succeeds {
-    is_divided(result.1, district.staff, find_staffing(district.staff), charges_in(result.0))
+    is_divided(result.1, district.staff, find_staffing(district.staff), charges_in(result.0.lines))
   }
 
   quoted = quote.make(district, offered)
-  charges = charges_in(quoted)
-  spec everyone = staff.people(district.staff)
-  prove every product, it in quoted.lines {
-    is_counted(it.licensing, product, everyone) and is_free_if_unused(it.licensing, it.total)
-  }
-
-  prove every it in charges { is_sound(it, district.staff) } by {
-    charge_is_sound(it, district.staff, everyone)
-  }
-
-  shares = divide(district.staff, charges)
+  shares = divide_lines(district.staff, quoted.lines)
   (quoted, shares)
 }
 
@@ -74,11 +64,10 @@ pub fn make_net(district: Inventory, offered: Terms, holdings: Holdings) -> (Net
 
   claim if succeeds { is_harmless(result.1, district.staff, result.0.total) }
   claim if succeeds {
-    is_divided(result.1, district.staff, find_staffing(district.staff), net_charges_in(result.0))
+    is_divided(result.1, district.staff, find_staffing(district.staff), charges_in(result.0.lines))
   }
 
   quoted = net_quote.make(district, offered, holdings)
-  charges = net_charges_in(quoted)
   spec full = quote.make(district, offered)
   spec everyone = staff.people(district.staff)
   prove every product, it in full.lines { is_counted(it.licensing, product, everyone) }
@@ -89,28 +78,33 @@ pub fn make_net(district: Inventory, offered: Terms, holdings: Holdings) -> (Net
   prove every product, _ in quoted.lines { full.lines.has(product) }
   prove every product, it in quoted.lines { is_counted(it.licensing, product, everyone) }
   prove every _, it in quoted.lines { is_free_if_unused(it.licensing, it.total) }
-  prove every it in charges { is_sound(it, district.staff) } by {
-    charge_is_sound(it, district.staff, everyone)
-  }
-
-  shares = divide(district.staff, charges)
+  shares = divide_lines(district.staff, quoted.lines)
   (quoted, shares)
 }
 
-fn charges_in(quoted: Quote) -> List<Charge> {
-  claim result.size == quoted.lines.size and every at, it in quoted.lines.entry_list() {
-    is_charge(result[at], it.key, it.value.licensing, it.value.total)
+fn divide_lines<L: AnyLine>(roster: [Job], lines: Map<Name, L>) -> BySchool {
+  proved require staff.people(roster) returns _
+  proved require every product, it in lines {
+    is_counted(it.working(), product, staff.people(roster))
+      and is_free_if_unused(it.working(), it.cost())
   }
 
-  quoted.lines.map((product, it) => Charge { product, licensing: it.licensing, total: it.total })
+  proved require amounts.fits(lines.entry_list().sum(it => it.value.cost().units))
+
+  charges = charges_in(lines)
+  prove every it in charges { is_sound(it, roster) } by {
+    charge_is_sound(it, roster, staff.people(roster))
+  }
+
+  divide(roster, charges)
 }
 
-fn net_charges_in(quoted: NetQuote) -> List<Charge> {
-  claim result.size == quoted.lines.size and every at, it in quoted.lines.entry_list() {
-    is_charge(result[at], it.key, it.value.licensing, it.value.total)
+fn charges_in<L: AnyLine>(lines: Map<Name, L>) -> List<Charge> {
+  claim result.size == lines.size and every at, it in lines.entry_list() {
+    is_charge(result[at], it.key, it.value.working(), it.value.cost())
   }
 
-  quoted.lines.map((product, it) => Charge { product, licensing: it.licensing, total: it.total })
+  lines.map((product, it) => Charge { product, licensing: it.working(), total: it.cost() })
 }
 
 fn divide(roster: [Job], charges: [Charge]) -> BySchool {

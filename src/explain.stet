@@ -9,24 +9,28 @@ import ./names { Name }
 import ./net_quote { EntryFault, NetQuote, NetRefusal }
 import ./owned { Coverage, Entry, EntryUse }
 import ./pricing { Hundredths, Order, Percent }
-import ./quote { Installation, Licensing, Quote, Refusal, ServerLicensing }
+import ./quote { AnyLine, Installation, Licensing, Quote, Refusal, ServerLicensing }
 import ./servers {
   GuestCount, GuestTerms, HostCount, HostTerms, ServerChoice, ServerCount, ServerTerms,
 }
 import ./staff { StaffCount, WeightedPerson }
 
 pub fn quote(quoted: Quote) -> Text {
-  working =
-    quoted.lines.map((name, line) => section(name, line.vendor, licensing_rows(line.licensing)))
-  working.join("") + summary(quoted.lines.map((name, line) => (name, line.total)), quoted.total)
+  any_quote(quoted.lines, quoted.total, line => licensing_rows(line.licensing))
 }
 
 pub fn net_quote(quoted: NetQuote) -> Text {
-  working = quoted.lines.map((name, line) => {
-    section(name, line.vendor, licensing_rows(line.licensing, line.owned, line.guest_owned))
-  })
+  any_quote(
+    quoted.lines,
+    quoted.total,
+    it => licensing_rows(it.licensing, it.owned, it.guest_owned),
+  )
+}
 
-  working.join("") + summary(quoted.lines.map((name, line) => (name, line.total)), quoted.total)
+// Writes a section for each line, and then the totals.
+fn any_quote<L: AnyLine>(lines: Map<Name, L>, total: Price, rows_for: fn(L) -> List<Text>) -> Text {
+  sections = lines.map((name, line) => section(name, line.sold_by(), rows_for(line)))
+  sections.join("") + summary(lines.map((name, line) => (name, line.cost())), total)
 }
 
 pub fn shares(divided: BySchool) -> Text {
@@ -43,7 +47,7 @@ fn share_row(it: Share) -> Text {
     + dollars(it.amount)
 }
 
-fn section(product: Name, vendor: Name, working: [Text]) -> Text {
+fn section(product: Name, vendor: Str, working: [Text]) -> Text {
   block("{product} ({vendor})", working) + "\n"
 }
 

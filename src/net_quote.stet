@@ -9,7 +9,9 @@ import ./inventory { Inventory }
 import ./names { Name, match_key }
 import ./owned { Coverage, Entry, Holdings, Need, Part }
 import ./pricing { Order }
-import ./quote { DeviceLicensing, Licensing, Line, Quote, Refusal, ServerLicensing, StaffLicensing }
+import ./quote {
+  AnyLine, DeviceLicensing, Licensing, Line, Quote, Refusal, ServerLicensing, StaffLicensing,
+}
 import ./servers { ServerChoice }
 import ./terms { Product, Terms }
 
@@ -24,6 +26,12 @@ pub data NetLine {
   owned: Coverage,
   guest_owned: Coverage?,
   total: Price,
+}
+
+pub NetLine is AnyLine {
+  fn sold_by(self) -> Str { @vendor }
+  fn working(self) -> read Licensing { @licensing }
+  fn cost(self) -> Price { @total }
 }
 
 pub data NetQuote { needed_through: Date, lines: Map<Name, NetLine>, total: Price }

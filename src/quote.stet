@@ -24,6 +24,19 @@ pub data ServerLicensing { count: ServerCount, order: Order, guest_order: Order?
 
 pub data Line { vendor: Name, licensing: Licensing, total: Price }
 
+// What a Line and a NetLine both have, so that the same code can explain or divide either.
+pub trait AnyLine {
+  sold_by(self) -> Str
+  working(self) -> read Licensing
+  cost(self) -> Price
+}
+
+pub Line is AnyLine {
+  fn sold_by(self) -> Str { @vendor }
+  fn working(self) -> read Licensing { @licensing }
+  fn cost(self) -> Price { @total }
+}
+
 // It has a line for every product in the terms, even one that nobody has installed.
 pub data Quote { lines: Map<Name, Line>, total: Price }
 pub Quote is Json
