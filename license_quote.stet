@@ -14,6 +14,7 @@ import ./src/net_quote
 import ./src/owned
 import ./src/pricing
 import ./src/quote
+import ./src/roster
 import ./src/servers
 import ./src/staff
 import ./src/terms
@@ -72,7 +73,7 @@ pub fn explain_by_school(divided: BySchool) -> Text { explain.shares(divided) }
 pub type Name = names.Name
 pub type Hours = inventory.Hours
 pub type WeeklyHours = inventory.WeeklyHours
-pub type TotalHours = staff.TotalHours
+pub type TotalHours = roster.TotalHours
 pub type Count = amounts.Count
 pub type Positive = amounts.Positive
 pub type Usd = amounts.Usd

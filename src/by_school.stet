@@ -13,8 +13,9 @@ import ./net_quote { NetQuote }
 import ./owned { Holdings }
 import ./pricing { Hundredths }
 import ./quote { AnyLine, Licensing, Quote }
+import ./roster { Person, is_merged, people }
 import ./school_weights { Post, nat }
-import ./staff { Person, StaffCount }
+import ./staff { StaffCount }
 import ./terms { Terms }
 
 // A number of weighted staff, to two places. The costs are divided by the exact weights.
@@ -69,7 +70,7 @@ pub fn make_net(district: Inventory, offered: Terms, holdings: Holdings) -> (Net
 
   quoted = net_quote.make(district, offered, holdings)
   spec full = quote.make(district, offered)
-  spec everyone = staff.people(district.staff)
+  spec everyone = people(district.staff)
   prove every product, it in full.lines { is_counted(it.licensing, product, everyone) }
   prove every _, it in full.lines {
     if it.licensing is :staff(line) { line.order.required == line.count.licenses }
@@ -83,17 +84,16 @@ pub fn make_net(district: Inventory, offered: Terms, holdings: Holdings) -> (Net
 }
 
 fn divide_lines<L: AnyLine>(roster: [Job], lines: Map<Name, L>) -> BySchool {
-  proved require staff.people(roster) returns _
+  proved require people(roster) returns _
   proved require every product, it in lines {
-    is_counted(it.working(), product, staff.people(roster))
-      and is_free_if_unused(it.working(), it.cost())
+    is_counted(it.working(), product, people(roster)) and is_free_if_unused(it.working(), it.cost())
   }
 
   proved require amounts.fits(lines.entry_list().sum(it => it.value.cost().units))
 
   charges = charges_in(lines)
   prove every it in charges { is_sound(it, roster) } by {
-    charge_is_sound(it, roster, staff.people(roster))
+    charge_is_sound(it, roster, people(roster))
   }
 
   divide(roster, charges)

@@ -261,7 +261,7 @@ spec fn is_free_if_unused(licensing: Licensing, total: Price) -> Bool {
 }
 
 proof fn charge_is_sound(charge: Charge, roster: [Job], everyone: Map<Text, Person>) {
-  require staff.is_merged(everyone, roster), is_counted(charge.licensing, charge.product, everyone)
+  require is_merged(everyone, roster), is_counted(charge.licensing, charge.product, everyone)
   require is_free_if_unused(charge.licensing, charge.total)
 
   claim is_sound(charge, roster)

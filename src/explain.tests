@@ -6,6 +6,7 @@ import ./inventory
 import ./model { District, Purchase }
 import ./net_quote as net_quoting
 import ./quote as quoting
+import ./roster
 import ./staff
 
 const around_a_figure = ascii_set("$,%-()")
@@ -145,7 +146,7 @@ test "a weight is rounded up to two places, and says so only if that changed it"
   )
   job = inventory.Job { id: "a", school: "Elm", weekly_hours: hours_worked, software: ["app"] }
   terms = staff.StaffTerms { full_time_hours: 40, part_time: :pro_rata }
-  everyone = staff.people([job])
+  everyone = roster.people([job])
   expect staff_rows(terms.count(everyone, staff.find_holders(everyone), "app")).last()
     == "  Together {shown}, rounded up to 1"
 }

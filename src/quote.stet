@@ -8,8 +8,9 @@ import ./holders { Holders }
 import ./inventory { Inventory, Server, VirtualMachine, WeeklyHours }
 import ./names { Name, match_key }
 import ./pricing { Order, Pricing }
+import ./roster { Person, TotalHours }
 import ./servers { ServerCount }
-import ./staff { Person, StaffCount, TotalHours }
+import ./staff { StaffCount }
 import ./terms { Place, Product, Terms }
 
 // How a product's licenses were counted, and the order that supplies them.
@@ -63,7 +64,7 @@ pub fn make(district: Inventory, offered: Terms) -> Quote {
   claim if succeeds {
     every name, product in offered.products {
       result.lines.get(name) is some(line)
-        and is_priced(line, district, staff.people(district.staff), name, product)
+        and is_priced(line, district, roster.people(district.staff), name, product)
     }
   }
 
@@ -72,35 +73,36 @@ pub fn make(district: Inventory, offered: Terms) -> Quote {
     result.total.units == result.lines.values().sum(line => line.total.units)
   }
 
-  // This lets a caller's proof use the claims about `staff.people` without making that call itself.
-  claim if succeeds { staff.people(district.staff) returns _ }
+  // This lets a caller's proof use the claims about `roster.people` without making that call
+  // itself.
+  claim if succeeds { roster.people(district.staff) returns _ }
 
   // No quote rests on a doubtful roster, whoever has the software.
-  claim if succeeds { staff.has_possible_hours(district.staff) }
-  claim if succeeds { staff.has_distinct_jobs(district.staff) }
+  claim if succeeds { roster.has_possible_hours(district.staff) }
+  claim if succeeds { roster.has_distinct_jobs(district.staff) }
 
   // Every sound district gets a quote, and a refusal names a fault that's really there.
   claim succeeds
     == (inventory.has_distinct_machines(district)
-      and staff.has_distinct_jobs(district.staff)
-      and staff.has_possible_hours(district.staff)
+      and roster.has_distinct_jobs(district.staff)
+      and roster.has_possible_hours(district.staff)
       and is_coverable(district, offered)
-      and quote_fits(district, staff.people(district.staff), offered))
+      and quote_fits(district, roster.people(district.staff), offered))
   claim if fails refusal {
-    is_true_refusal(refusal, district, staff.people(district.staff), offered)
+    is_true_refusal(refusal, district, roster.people(district.staff), offered)
   }
 
   if district.repeated_machine_id() is some(id) { fail Refusal.repeated_machine(id) }
   check_installations(district, offered)
 
-  people = staff.people(district.staff)
+  people = roster.people(district.staff)
 
   // This comes before the hours, since a repeated job may be why they're too many.
-  if staff.first_repeated(district.staff, people) is some(job) {
+  if roster.first_repeated(district.staff, people) is some(job) {
     fail Refusal.repeated_job(job.id, job.school, job.weekly_hours)
   }
 
-  if staff.first_overworked(people) is some(person) {
+  if roster.first_overworked(people) is some(person) {
     fail Refusal.too_many_hours(person.id, person.weekly_hours)
   }
 

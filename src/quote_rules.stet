@@ -230,8 +230,8 @@ spec fn is_true_refusal(
 ) -> Bool {
   match refusal {
     :repeated_machine(id) => inventory.is_repeated(district, id)
-    :repeated_job(id, school, hours) => staff.is_repeated(district.staff, id, school, hours)
-    :too_many_hours(id, total) => staff.is_overworked(district.staff, id, total)
+    :repeated_job(id, school, hours) => roster.is_repeated(district.staff, id, school, hours)
+    :too_many_hours(id, total) => roster.is_overworked(district.staff, id, total)
     :no_terms(_) | :wrong_measure(_) => names_uncoverable(refusal, district, terms)
     :too_large(name) => terms.products.get(name) is some(product)
       and not (line_fits(district, people, name, product) and total_fits(district, people, terms))
@@ -271,7 +271,7 @@ proof fn priced_lines_cover(
   people: Map<Text, Person>,
   terms: Terms,
 ) {
-  require is_coverable(district, terms), staff.is_merged(people, district.staff)
+  require is_coverable(district, terms), roster.is_merged(people, district.staff)
   require every name, product in terms.products {
     quoted.lines.get(name) is some(line) and is_priced(line, district, people, name, product)
   }

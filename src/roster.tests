@@ -1,6 +1,6 @@
 // Draws rosters that are often doubtful. Each has to be refused for a fault that it has, named as
 // it was first typed, or else get a quote.
-import license_quote { Inventory, Job, Pricing, Product, StaffTerms, Terms, WeeklyHours }
+import license_quote { Inventory, Pricing, Product, StaffTerms, Terms, WeeklyHours }
 
 // Some of these add up to just 168, and some to just over.
 table Shift | hours: WeeklyHours {
@@ -73,4 +73,12 @@ test "a roster is refused just when it has a fault, which is named" (rows: List<
   }
 
   _ = is_quoted(rows, offered)
+}
+
+test "two jobs at one school are one school" {
+  jobs = [
+    Job { id: "a", school: "Elm", weekly_hours: 10 },
+    Job { id: "a", school: "elm", weekly_hours: 5 },
+  ]
+  expect people(jobs)["a"].schools == ["Elm"]
 }

@@ -1,9 +1,10 @@
 import ./inventory { Hours, Job }
+import ./roster
 import ./staff { Fraction, PartTime, StaffTerms }
 
 // Each job is an id, a school and its hours, and lists the product.
 fn weigh_jobs(jobs: [(Text, Size, WeeklyHours)], part_time: PartTime = :in_full) -> Weights {
-  everyone = staff.people(jobs.map(((id, school, weekly_hours)) => {
+  everyone = roster.people(jobs.map(((id, school, weekly_hours)) => {
     Job { id, school: "School {school}", weekly_hours, software: ["app"] }
   }))
 

@@ -1,3 +1,6 @@
+import ./inventory { Job }
+import ./roster { people }
+
 const a_third = PartTime.fraction(Fraction { numerator: 1, denominator: 3 })
 
 fn job(id: Name, weekly_hours: WeeklyHours, school: Name = "Elm") -> Job {
@@ -36,10 +39,6 @@ test "hours at a school without the product still make someone full-time" {
   expect counted(a_third, [elsewhere, job("a", 20)]).parts == 3
   expect counted(a_third, [elsewhere, job("a", 19.99)]).parts == 1
   expect counted(a_third, [elsewhere]).licenses == 0
-}
-
-test "two jobs at one school are one school" {
-  expect people([job("a", 10), job("a", 5, "elm")])["a"].schools == ["Elm"]
 }
 
 test "someone who travels has all of their schools, in the roster's order" {
