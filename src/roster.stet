@@ -20,16 +20,8 @@ pub fn people(roster: [Job]) -> Map<Text, Person> {
     invariant are_schools_merged(merged, roster[..at])
     invariant every _, person in merged { person.weekly_hours.units <= at * 168_00 }
 
-    key = match_key(job.id)
     spec before = merged
-
-    // A new person has no hours yet, and this job adds to nobody else's.
-    prove merged.has(key) or hours_worked(roster[..at], key) == 0
-    prove every other: Text {
-      hours_worked(roster[..at + 1], other)
-        == hours_worked(roster[..at], other) + if other == key { job.weekly_hours.units } else { 0 }
-    }
-
+    key = match_key(job.id)
     if edit merged.get(key) is some(person) {
       person.add_job(job)
     } else {
@@ -41,27 +33,7 @@ pub fn people(roster: [Job]) -> Map<Text, Person> {
       }
     }
 
-    // The person gains just this job's software and hours, and nobody loses any.
-    prove merged.get(key) is some(it) and every name in job.software { it.software.has(name) }
-    prove every other, earlier in before {
-      merged.get(other) is some(it) and every name in earlier.software { it.software.has(name) }
-    }
-
-    prove every done in roster[..at] {
-      merged.get(match_key(done.id)) is some(it)
-        and every name in done.software { it.software.has(name) }
-    }
-
-    prove every other, it in merged {
-      every name in it.software {
-        (other == key and job.software.has(name))
-          or (before.get(other) is some(earlier) and earlier.software.has(name))
-      }
-    }
-
-    prove every other, it in merged {
-      it.weekly_hours.units == hours_worked(roster[..at + 1], other)
-    }
+    proof one_more_job(before, merged, roster, at)
   }
 
   merged

@@ -1,4 +1,4 @@
-// The rules that merging and checking a roster are proved against.
+// The rules that merging and checking a roster are proved against, and a lemma for those proofs.
 part of roster
 
 // Whether `everyone` has one person for each id in the roster, with the hours and the software of
@@ -73,4 +73,65 @@ spec fn is_job(job: Job, id: Name, school: Name, weekly_hours: Hours) -> Bool {
 
 spec fn is_only_job(roster: [Job], job: Job) -> Bool {
   job.weekly_hours.units == hours_worked(roster, match_key(job.id))
+}
+
+// The rest is only for the steps of the proof.
+
+// Whether `merged` is `before`, with the job's hours and software added to its own person.
+spec fn is_job_added(before: Map<Text, Person>, merged: Map<Text, Person>, job: Job) -> Bool {
+  key = match_key(job.id)
+  person = merged.get(key) else return false
+  (every other: Text { other == key or merged.get(other) == before.get(other) })
+    and match before.get(key) {
+      some(earlier) => person.id == earlier.id
+        and person.weekly_hours.units == earlier.weekly_hours.units + job.weekly_hours.units
+        and person.software == earlier.software + job.software
+      none => person.id == job.id
+        and person.weekly_hours == job.weekly_hours
+        and person.software == job.software
+    }
+}
+
+proof fn one_more_job(
+  before: Map<Text, Person>,
+  merged: Map<Text, Person>,
+  roster: [Job],
+  at: Int,
+) {
+  require 0 <= at < roster.size, match_key(roster[at].id) returns _
+  require is_merged(before, roster[..at]), is_job_added(before, merged, roster[at])
+
+  claim is_merged(merged, roster[..at + 1])
+
+  job = roster[at]
+  key = match_key(job.id)
+
+  // A new person has no hours yet, and this job adds to nobody else's.
+  prove before.has(key) or hours_worked(roster[..at], key) == 0
+  prove every other: Text {
+    hours_worked(roster[..at + 1], other)
+      == hours_worked(roster[..at], other) + if other == key { job.weekly_hours.units } else { 0 }
+  }
+
+  // The person gains just this job's software and hours, and nobody loses any.
+  prove merged.get(key) is some(it) and every name in job.software { it.software.has(name) }
+  prove every other, earlier in before {
+    merged.get(other) is some(it) and every name in earlier.software { it.software.has(name) }
+  }
+
+  prove every done in roster[..at] {
+    merged.get(match_key(done.id)) is some(it)
+      and every name in done.software { it.software.has(name) }
+  }
+
+  prove every other, it in merged {
+    every name in it.software {
+      (other == key and job.software.has(name))
+        or (before.get(other) is some(earlier) and earlier.software.has(name))
+    }
+  }
+
+  prove every other, it in merged {
+    it.weekly_hours.units == hours_worked(roster[..at + 1], other)
+  }
 }
