@@ -91,6 +91,10 @@ fn divide_lines<L: AnyLine>(roster: [Job], lines: Map<Name, L>) -> BySchool {
 
   proved require amounts.fits(lines.entry_list().sum(it => it.value.cost().units))
 
+  claim is_divided(result, roster, find_staffing(roster), charges_in(lines))
+  claim are_own_shares(result.schools, roster)
+  claim all_cents(result) == lines.entry_list().sum(it => it.value.cost().units)
+
   charges = charges_in(lines)
   prove every it in charges { is_sound(it, roster) } by {
     charge_is_sound(it, roster, people(roster))
@@ -113,70 +117,36 @@ fn divide(roster: [Job], charges: [Charge]) -> BySchool {
 
   claim is_divided(result, roster, find_staffing(roster), charges)
   claim are_own_shares(result.schools, roster)
-  claim result.schools.sum(it => it.total.units) + result.devices_and_servers.units
-    == charges.sum(it => it.total.units)
+  claim all_cents(result) == charges.sum(it => it.total.units)
 
   staffing = find_staffing(roster)
   holders = Holders(roster, job => job.software)
-  var schools = staffing.names.map(name => School { name, shares: [], total: 0 })
-  var devices_and_servers: Price = 0
+  schools = staffing.names.map(name => School { name, shares: [], total: 0 })
+  var divided = BySchool { schools, devices_and_servers: 0 }
   for done, charge in charges {
-    invariant schools.size == staffing.names.size and every at, school in schools {
-      school.name == staffing.names[at]
-        and has_shares(school, at, roster, staffing.posts, charges[..done])
-    }
+    invariant is_divided(divided, roster, staffing, charges[..done])
+    invariant all_cents(divided) == charges[..done].sum(it => it.total.units)
 
-    invariant every product: Name {
-      paid_for(schools, product) == staff_cents(charges[..done], product)
-    }
-
-    invariant devices_and_servers.units == machine_cents(charges[..done])
-    invariant schools.sum(it => it.total.units) + devices_and_servers.units
-      == charges[..done].sum(it => it.total.units)
-
-    prove charges[..done].sum(it => it.total.units) + charge.total.units
-      <= charges.sum(it => it.total.units)
-    spec before = schools
+    spec before = divided
+    proof next_charge_fits(charges, done)
     match charge.licensing {
       :staff(it) => {
         posts = holders.of(charge.product).map(at => staffing.posts[at])
         prove posts == posts_with(charge.product, roster, staffing.posts)
         proof posts_are_counted(charge.product, it.count, roster, staffing)
         shares = share_out(charge.product, charge.total, it.count, posts)
-        add_shares(edit schools, shares, charge.product)
-        prove every at, school in schools {
-          has_shares(school, at, roster, staffing.posts, charges[..done] + [charge])
-        } by {
-          one_more_charge(
-            before[at],
-            school,
-            at,
-            shares.get(at),
-            roster,
-            staffing.posts,
-            charges[..done],
-            charge,
-          )
-        }
+        add_shares(edit divided.schools, shares, charge.product)
+        proof all_are_charged(before, divided, shares, roster, staffing, charges, done)
       }
       :device(_) | :server(_) => {
-        devices_and_servers += charge.total
-        prove every at, school in schools {
-          has_shares(school, at, roster, staffing.posts, charges[..done] + [charge])
-        } by {
-          one_more_charge(school, school, at, none, roster, staffing.posts, charges[..done], charge)
-        }
+        divided.devices_and_servers += charge.total
+        proof all_are_charged(before, divided, Map(), roster, staffing, charges, done)
       }
     }
-
-    prove identical(charges[..done + 1], charges[..done] + [charge])
   }
 
-  prove every at, school in schools { has_own_shares(school, roster) } by {
-    shares_are_own(school, at, roster, staffing, charges)
-  }
-
-  BySchool { schools, devices_and_servers }
+  proof all_shares_are_own(divided, roster, staffing, charges)
+  divided
 }
 
 fn find_staffing(roster: [Job]) -> Staffing {

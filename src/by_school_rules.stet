@@ -4,8 +4,11 @@ part of by_school
 // Whether no school pays for a product that none of its jobs list, and all that's paid is just the
 // quote's total. This reads only the roster and the shares.
 spec fn is_harmless(divided: BySchool, roster: [Job], total: Price) -> Bool {
-  are_own_shares(divided.schools, roster)
-    and divided.schools.sum(it => it.total.units) + divided.devices_and_servers.units == total.units
+  are_own_shares(divided.schools, roster) and all_cents(divided) == total.units
+}
+
+spec fn all_cents(divided: BySchool) -> Int {
+  divided.schools.sum(it => it.total.units) + divided.devices_and_servers.units
 }
 
 spec fn are_own_shares(schools: [School], roster: [Job]) -> Bool {
@@ -215,6 +218,56 @@ proof fn finds_all(product: Name, roster: [Job]) {
   if roster.size > 0 { finds_all(product, roster[..roster.size - 1]) }
 }
 
+proof fn next_charge_fits(charges: [Charge], done: Int) {
+  require 0 <= done < charges.size
+
+  claim charges[..done].sum(it => it.total.units) + charges[done].total.units
+    <= charges.sum(it => it.total.units)
+}
+
+// `shares` are those of the next charge, by school. A charge for machines has none.
+proof fn all_are_charged(
+  before: BySchool,
+  divided: BySchool,
+  shares: Map<Size, Share>,
+  roster: [Job],
+  staffing: Staffing,
+  charges: [Charge],
+  done: Int,
+) {
+  require 0 <= done < charges.size, is_divided(before, roster, staffing, charges[..done])
+  require divided.schools.size == before.schools.size,
+    every at, school in divided.schools {
+      is_after(before.schools[at], school, shares.get(at))
+        and shares.has(at) == is_charged(at, charges[done], roster, staffing.posts)
+    }
+
+  require every at, share in shares {
+    is_share_of(share, at, charges[done], roster, staffing.posts)
+  }
+
+  claim every at, school in divided.schools {
+    has_shares(school, at, roster, staffing.posts, charges[..done + 1])
+  }
+
+  prove every at, school in divided.schools {
+    has_shares(school, at, roster, staffing.posts, charges[..done] + [charges[done]])
+  } by {
+    one_more_charge(
+      before.schools[at],
+      school,
+      at,
+      shares.get(at),
+      roster,
+      staffing.posts,
+      charges[..done],
+      charges[done],
+    )
+  }
+
+  prove identical(charges[..done + 1], charges[..done] + [charges[done]])
+}
+
 proof fn one_more_charge(
   before: School,
   school: School,
@@ -230,6 +283,21 @@ proof fn one_more_charge(
   require if added is some(share) { is_share_of(share, at, charge, roster, posts) }
 
   claim has_shares(school, at, roster, posts, charges + [charge])
+}
+
+proof fn all_shares_are_own(
+  divided: BySchool,
+  roster: [Job],
+  staffing: Staffing,
+  charges: [Charge],
+) {
+  require is_divided(divided, roster, staffing, charges)
+
+  claim are_own_shares(divided.schools, roster)
+
+  prove every at, school in divided.schools { has_own_shares(school, roster) } by {
+    shares_are_own(school, at, roster, staffing, charges)
+  }
 }
 
 proof fn shares_are_own(
