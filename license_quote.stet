@@ -18,6 +18,7 @@ import ./src/roster
 import ./src/servers
 import ./src/staff
 import ./src/terms
+import ./src/weight
 
 // Prices the district's inventory under the vendors' terms.
 pub fn make_quote(district: Inventory, offered: Terms) -> Quote fails Refusal {
@@ -146,4 +147,4 @@ pub type EntryFault = net_quote.EntryFault
 pub type BySchool = by_school.BySchool
 pub type School = by_school.School
 pub type Share = by_school.Share
-pub type Weight = by_school.Weight
+pub type Weight = weight.Weight

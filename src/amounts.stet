@@ -1,5 +1,6 @@
 // Counts and money. The input can hold any number, so these sums and products fail if they don't
 // fit.
+import big { Nat }
 
 pub type Count = Int where it >= 0
 pub type Positive = Int where it >= 1
@@ -23,6 +24,9 @@ pub fn sum(counts: [Count]) -> Count {
 }
 
 pub fn multiply(a: Count, b: Count) -> Count { a.checked_mul(b) else fail TooLarge {} }
+
+// For sums and products that may outgrow an Int.
+pub fn nat(count: Count) -> Nat { Nat.from_u64(u64(count)) }
 
 pub fn add_prices(a: Price, b: Price) -> Price { Usd.units(add(a.units, b.units)) }
 

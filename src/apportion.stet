@@ -1,7 +1,7 @@
 // Divides an amount of money in proportion to some weights, to the cent. Decimal's
 // `split_by_weights` does the same for Ints, but a school's exact weight can outgrow one.
 import big { Nat }
-import ./amounts { Count, Price, Usd }
+import ./amounts { Count, Price, Usd, nat }
 
 // An exact share, rounded down to a cent. `lost` is the rest of it, in cents times the whole
 // weight.
@@ -64,8 +64,7 @@ fn round_down(amount: Price, weight: Nat, whole: Nat) -> Rounded {
   claim result.lost.value() < whole.value()
   claim result.cents * whole.value() + result.lost.value() == amount.units * weight.value()
 
-  exact = weight.mul(Nat.from_u64(u64(amount.units))).div_rem(whole)
-    else panic("some weight is more than 0")
+  exact = weight.mul(nat(amount.units)).div_rem(whole) else panic("some weight is more than 0")
   prove exact.quotient.value() <= amount.units
   cents = exact.quotient.to_u64() else panic("a share is at most the amount")
   Rounded { cents: Int(cents), lost: exact.remainder }

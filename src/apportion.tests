@@ -1,4 +1,4 @@
-fn nats(weights: [Int]) -> List<Nat> { weights.map(weight => Nat.from_u64(u64(weight))) }
+fn nats(weights: [Int]) -> List<Nat> { weights.map(weight => nat(weight)) }
 
 test "the cents that are left go to those that lost the most, and then to the earlier" {
   expect split(1, nats([1, 1, 1])) == [0.34, 0.33, 0.33]
@@ -10,8 +10,8 @@ test "the cents that are left go to those that lost the most, and then to the ea
 }
 
 test "the least difference between two huge weights decides a cent" {
-  huge = Nat.from_u64(1).shl(300)
-  expect split(0.03, [huge, huge.add(Nat.from_u64(1))]) == [0.01, 0.02]
+  huge = nat(1).shl(300)
+  expect split(0.03, [huge, huge.add(nat(1))]) == [0.01, 0.02]
 }
 
 test "the largest amount can be split" {

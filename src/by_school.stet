@@ -4,22 +4,19 @@ part by_school_rules
 
 import big { Nat }
 import json { Json }
-import ./amounts { Price }
+import ./amounts { Price, nat }
 import ./apportion
 import ./holders { Holders }
 import ./inventory { Inventory, Job }
 import ./names { Name, match_key }
 import ./net_quote { NetQuote }
 import ./owned { Holdings }
-import ./pricing { Hundredths }
 import ./quote { AnyLine, Licensing, Quote }
 import ./roster { Person, is_merged, people }
-import ./school_weights { Post, nat }
+import ./school_weights { Post }
 import ./staff { StaffCount }
 import ./terms { Terms }
-
-// A number of weighted staff, to two places. The costs are divided by the exact weights.
-pub data Weight { rounded_up: Hundredths, is_exact: Bool }
+import ./weight { Weight, is_shown, round_weight, weight_fits }
 
 // What one school pays for one per-staff product.
 pub data Share { product: Name, weight: Weight, district_weight: Weight, amount: Price }
@@ -185,7 +182,9 @@ fn share_out(product: Name, cost: Price, count: StaffCount, posts: [Post]) -> Ma
   prove pieces.is_empty() == count.people.is_empty()
   owed = apportion.split(cost, pieces)
   per_license = weights.scale.mul(nat(count.parts_per_license))
-  district_weight = to_weight(nat(count.parts), nat(count.parts_per_license))
+  proof weight_fits(count.parts, count.parts_per_license, count.people.size)
+  district_weight = round_weight(nat(count.parts), nat(count.parts_per_license))
+    else panic("a weight is at most the number of people")
   var shares = Map<Size, Share>()
   for at, it in weights.schools {
     invariant shares.values().sum(share => share.amount.units)
@@ -200,26 +199,15 @@ fn share_out(product: Name, cost: Price, count: StaffCount, posts: [Post]) -> Ma
 
     prove it.pieces.value() <= count.parts * scale
     prove it.pieces.value() <= count.people.size * per_license.value()
-    weight = to_weight(it.pieces, per_license)
+    proof weight_fits(it.pieces.value(), per_license.value(), count.people.size)
+    weight =
+      round_weight(it.pieces, per_license) else panic("a weight is at most the number of people")
     share = Share { product, weight, district_weight, amount: owed[at] }
     proof share_at_scale(share, it.school, cost, count, posts, weights.scale)
     shares[it.school] = share
   }
 
   shares
-}
-
-// A weight is at most the number of people, and that fits in 56 bits.
-fn to_weight(pieces: Nat, per_license: Nat) -> Weight {
-  proved require per_license.value() > 0, pieces.value() <= (1 << 56) * per_license.value()
-
-  claim is_shown(result, pieces.value(), per_license.value())
-
-  exact = pieces.mul(nat(100)).div_rem(per_license) else panic("a license has some pieces")
-  prove exact.quotient.value() <= (1 << 56) * 100
-  hundredths = exact.quotient.to_u64() else panic("a weight is at most the number of people")
-  is_exact = exact.remainder.is_zero()
-  Weight { rounded_up: Hundredths.units(Int(hundredths) + Int(not is_exact)), is_exact }
 }
 
 fn add_shares(edit schools: List<School>, shares: Map<Size, Share>, product: Name) {

@@ -125,12 +125,6 @@ spec fn is_share_at(
     and is_shown(share.district_weight, count.parts, count.parts_per_license)
 }
 
-// Whether `weight` is `pieces / whole`, rounded up to two places.
-spec fn is_shown(weight: Weight, pieces: Int, whole: Int) -> Bool {
-  (weight.rounded_up.units - 1) * whole < pieces * 100 <= weight.rounded_up.units * whole
-    and weight.is_exact == (pieces * 100 == weight.rounded_up.units * whole)
-}
-
 spec fn paid_for(schools: [School], product: Name) -> Int {
   schools.sum(school => school.shares.sum(it => if it.product == product {
     it.amount.units

@@ -1,8 +1,8 @@
 // Writes a quote for people to read, with the working behind each count and each amount.
 import printf
 import unicode
-import ./amounts { Price }
-import ./by_school { BySchool, School, Share, Weight }
+import ./amounts { Price, nat }
+import ./by_school { BySchool, School, Share }
 import ./devices { DeviceCount }
 import ./inventory { Hours, max_weekly_hours }
 import ./names { Name }
@@ -14,6 +14,7 @@ import ./servers {
   GuestCount, GuestTerms, HostCount, HostTerms, ServerChoice, ServerCount, ServerTerms,
 }
 import ./staff { StaffCount, WeightedPerson }
+import ./weight { Weight, round_weight }
 
 pub fn quote(quoted: Quote) -> Text {
   any_quote(quoted.lines, quoted.total, line => licensing_rows(line.licensing))
@@ -155,8 +156,8 @@ fn staff_rows(count: StaffCount) -> List<Text> {
 
   var rows: List<Text> = [
     "{full_timers} full-time, at {full_week} a week or more = {full_timers}",
-    "{part_timers.size.with_commas()} part-time, {weighting} = {weight(part_timers, count)}",
-    "Together {weight(everyone, count)}, rounded up to {count.licenses.with_commas()}",
+    "{part_timers.size.with_commas()} part-time, {weighting} = {group_weight(part_timers, count)}",
+    "Together {group_weight(everyone, count)}, rounded up to {count.licenses.with_commas()}",
   ]
   shared = everyone.count(person => person.schools.size > 1)
   if shared > 0 {
@@ -166,14 +167,10 @@ fn staff_rows(count: StaffCount) -> List<Text> {
   ["Per staff: {people(everyone.size)} = {licenses(count.licenses)}"] + indented(rows)
 }
 
-// Writes the weight of a group to two places. It's rounded up, so that a weight just over a whole
-// number doesn't look like that number.
-fn weight(group: [WeightedPerson], count: StaffCount) -> Text {
-  parts = group.sum(person => person.parts)
-  shown = Hundredths.from_ratio(parts, count.parts_per_license, :up)
+fn group_weight(group: [WeightedPerson], count: StaffCount) -> Text {
+  shown = round_weight(nat(group.sum(person => person.parts)), nat(count.parts_per_license))
     else panic("a weight is at most the number of people")
-  is_exact = i128(shown.units) * count.parts_per_license == i128(parts) * 100
-  weight_text(Weight { rounded_up: shown, is_exact })
+  weight_text(shown)
 }
 
 fn weight_text(it: Weight) -> Text {

@@ -2,7 +2,7 @@
 // library's functions. The districts are small, so that people, minimums and tiers often overlap.
 import time { Date }
 import ./amounts { Usd }
-import ./by_school { BySchool, School, Share, Weight }
+import ./by_school { BySchool, School, Share }
 import ./devices { DeviceCount }
 import ./inventory { Device, Inventory, Job, Server, VirtualMachine }
 import ./names { Name }
@@ -16,6 +16,7 @@ import ./servers {
 }
 import ./staff { Fraction, PartTime, StaffTerms }
 import ./terms { Measure, Product, Terms }
+import ./weight { Weight }
 
 type Few = Int where 1 <= it <= 4
 type Some = Int where 1 <= it <= 20

@@ -2,7 +2,7 @@
 part school_weights_rules
 
 import big { Nat }
-import ./amounts { Count, Positive }
+import ./amounts { Count, Positive, nat }
 import ./inventory { WeeklyHours }
 import ./staff { StaffCount }
 
@@ -145,5 +145,3 @@ fn add_up(stakes: [Stake], steps: Map<Positive, Nat>, scale: Nat) -> Nat {
 fn divided(number: Nat, divisor: Positive) -> big.NatDivision {
   number.div_rem(nat(divisor)) else panic("the divisor is positive")
 }
-
-pub fn nat(number: Count) -> Nat { Nat.from_u64(u64(number)) }
