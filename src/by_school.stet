@@ -40,7 +40,11 @@ pub fn make(district: Inventory, offered: Terms) -> (Quote, BySchool) {
   claim if quote.make(district, offered) returns full { succeeds and identical(result.0, full) }
   claim if quote.make(district, offered) fails reason { fails it and it == reason }
 
-  claim if succeeds { is_harmless(result.1, district.staff, result.0.total) }
+  // No school pays for a product that none of its jobs list, and all that's paid is just the total.
+  claim if succeeds {
+    are_own_shares(result.1.schools, district.staff) and all_cents(result.1) == result.0.total.units
+  }
+
   claim if succeeds {
     is_divided(result.1, district.staff, find_staffing(district.staff), charges_in(result.0.lines))
   }
@@ -60,7 +64,10 @@ pub fn make_net(district: Inventory, offered: Terms, holdings: Holdings) -> (Net
 
   claim if net_quote.make(district, offered, holdings) fails reason { fails it and it == reason }
 
-  claim if succeeds { is_harmless(result.1, district.staff, result.0.total) }
+  claim if succeeds {
+    are_own_shares(result.1.schools, district.staff) and all_cents(result.1) == result.0.total.units
+  }
+
   claim if succeeds {
     is_divided(result.1, district.staff, find_staffing(district.staff), charges_in(result.0.lines))
   }
@@ -93,8 +100,8 @@ fn divide_lines<L: AnyLine>(roster: [Job], lines: Map<Name, L>) -> BySchool {
   claim all_cents(result) == lines.entry_list().sum(it => it.value.cost().units)
 
   charges = charges_in(lines)
-  prove every it in charges { is_sound(it, roster) } by {
-    charge_is_sound(it, roster, people(roster))
+  prove every it in charges { is_divisible(it, roster) } by {
+    charge_is_divisible(it, roster, people(roster))
   }
 
   divide(roster, charges)
@@ -109,7 +116,7 @@ fn charges_in<L: AnyLine>(lines: Map<Name, L>) -> List<Charge> {
 }
 
 fn divide(roster: [Job], charges: [Charge]) -> BySchool {
-  proved require every it in charges { is_sound(it, roster) }
+  proved require every it in charges { is_divisible(it, roster) }
   proved require amounts.fits(charges.sum(it => it.total.units))
 
   claim is_divided(result, roster, find_staffing(roster), charges)

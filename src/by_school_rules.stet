@@ -1,16 +1,12 @@
 // The rules that the schools' shares are proved against, and the lemmas for those proofs.
 part of by_school
 
-// Whether no school pays for a product that none of its jobs list, and all that's paid is just the
-// quote's total. This reads only the roster and the shares.
-spec fn is_harmless(divided: BySchool, roster: [Job], total: Price) -> Bool {
-  are_own_shares(divided.schools, roster) and all_cents(divided) == total.units
-}
-
 spec fn all_cents(divided: BySchool) -> Int {
   divided.schools.sum(it => it.total.units) + divided.devices_and_servers.units
 }
 
+// Whether each school pays just for products that its own jobs list. This reads only the roster and
+// the shares.
 spec fn are_own_shares(schools: [School], roster: [Job]) -> Bool {
   every school in schools { has_own_shares(school, roster) }
 }
@@ -152,7 +148,7 @@ spec fn is_charge(charge: Charge, product: Name, licensing: Licensing, total: Pr
 // The rest is only for the steps of the proof.
 
 // Whether a per-staff charge counts just the people whose jobs list its product.
-spec fn is_sound(charge: Charge, roster: [Job]) -> Bool {
+spec fn is_divisible(charge: Charge, roster: [Job]) -> Bool {
   if charge.licensing is :staff(it) {
     counts_just(it.count, charge.product, roster) and is_shareable(charge.total, it.count)
   }
@@ -322,11 +318,11 @@ spec fn is_free_if_unused(licensing: Licensing, total: Price) -> Bool {
   if licensing is :staff(it) and it.count.licenses == 0 { total == 0 }
 }
 
-proof fn charge_is_sound(charge: Charge, roster: [Job], everyone: Map<Text, Person>) {
+proof fn charge_is_divisible(charge: Charge, roster: [Job], everyone: Map<Text, Person>) {
   require is_merged(everyone, roster), is_counted(charge.licensing, charge.product, everyone)
   require is_free_if_unused(charge.licensing, charge.total)
 
-  claim is_sound(charge, roster)
+  claim is_divisible(charge, roster)
 
   if charge.licensing is :staff(it) {
     prove counts_just(it.count, charge.product, roster)

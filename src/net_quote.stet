@@ -58,12 +58,12 @@ pub fn make(district: Inventory, offered: Terms, holdings: Holdings) -> NetQuote
       and is_net_of(result, full, holdings, machine_keys(district))
   }
 
-  // Just the sound entries get a quote, and a refusal names a fault that's really there.
-  spec are_entries_sound = has_distinct_ids(holdings.owned)
-    and every entry in holdings.owned { is_sound(entry, district, offered) }
-  claim if succeeds { are_entries_sound }
+  // Just the faultless entries get a quote, and a refusal names a fault that's really there.
+  spec are_entries_faultless = has_distinct_ids(holdings.owned)
+    and every entry in holdings.owned { is_faultless(entry, district, offered) }
+  claim if succeeds { are_entries_faultless }
   claim if quote.make(district, offered) returns full
-      and are_entries_sound
+      and are_entries_faultless
       and list_prices_fit(full) {
     succeeds
   }
@@ -162,7 +162,7 @@ fn check_ids(entries: [Entry]) {
 
 // Fails at the first entry that makes no sense for this district, even if it has expired.
 fn check_entries(entries: [Entry], district: Inventory, offered: Terms) {
-  claim succeeds == every entry in entries { is_sound(entry, district, offered) }
+  claim succeeds == every entry in entries { is_faultless(entry, district, offered) }
   claim if fails refusal { names_bad_entry(refusal, entries, district, offered) }
 
   guests = keys_of(district.servers.flat_map(server => server.virtual_machines).map(it => it.id))
@@ -193,7 +193,7 @@ fn find_fault(entry: Entry, offered: Terms, guests: Set<Text>) -> EntryFault? {
 
 // The keys of the devices and servers, which are what an entry can be tied to.
 fn machine_keys(district: Inventory) -> Set<Text> {
-  claim every key: Text { result.has(key) == is_listed(district, key) }
+  claim every key: Text { result.has(key) == is_device_or_server(district, key) }
 
   keys_of(district.devices.map(it => it.id) + district.servers.map(it => it.id))
 }

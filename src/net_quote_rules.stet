@@ -138,7 +138,7 @@ spec fn has_all_parts(full: Licensing) -> Bool {
   }
 }
 
-spec fn is_listed(district: Inventory, key: Text) -> Bool {
+spec fn is_device_or_server(district: Inventory, key: Text) -> Bool {
   district.devices.any(it => match_key(it.id) == key)
     or district.servers.any(it => match_key(it.id) == key)
 }
@@ -158,7 +158,7 @@ spec fn is_repeated(entries: [Entry], first_id: Name, id: Name) -> Bool {
   }
 }
 
-spec fn is_sound(entry: Entry, district: Inventory, terms: Terms) -> Bool {
+spec fn is_faultless(entry: Entry, district: Inventory, terms: Terms) -> Bool {
   terms.products.get(entry.product) is some(product)
     and (if entry.machine is some(id) {
       not is_virtual_machine(district, match_key(id)) and product.measure is not :staff(_)

@@ -117,5 +117,7 @@ pub spec fn part_for(parts: [Part], key: Text) -> Int {
   parts.sum(part => if key_of(part.id) == key { part.licenses } else { 0 })
 }
 
-// A proof doesn't know that `match_key` returns. To a proof, this is none if it doesn't.
+// The rules call this in place of `match_key` inside a `sum` or a `count`. `match_key` builds text,
+// so a proof doesn't know that it returns, and there it could use nothing about the call. It takes
+// an optional result to be none if the call doesn't return (`stet doc PROVE-MORE.grows`).
 pub fn key_of(id: Name) -> Text? { match_key(id) }

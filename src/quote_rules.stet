@@ -241,15 +241,15 @@ spec fn is_true_refusal(
 // Whether `refusal` names one of the district's installations, and why its terms can't cover it.
 spec fn names_uncoverable(refusal: Refusal, district: Inventory, terms: Terms) -> Bool {
   match refusal {
-    :no_terms(it) => is_listed(it, district) and not terms.products.has(it.product)
-    :wrong_measure(it) => is_listed(it, district)
+    :no_terms(it) => is_installed(it, district) and not terms.products.has(it.product)
+    :wrong_measure(it) => is_installed(it, district)
       and terms.products.get(it.product) is some(product)
       and not counts_place(product, it.place)
     :repeated_machine(_) | :repeated_job(_, _, _) | :too_many_hours(_, _) | :too_large(_) => false
   }
 }
 
-spec fn is_listed(it: Installation, district: Inventory) -> Bool {
+spec fn is_installed(it: Installation, district: Inventory) -> Bool {
   match it.place {
     :person => any job in district.staff { job.id == it.id and job.software.has(it.product) }
     :device => any device in district.devices {
