@@ -89,7 +89,7 @@ pub type Device = inventory.Device
 pub type Server = inventory.Server
 pub type VirtualMachine = inventory.VirtualMachine
 
-// The vendors' terms.
+// The vendors' terms. Here and below, a "guest" is a virtual machine, and a "host" is its server.
 pub type Terms = terms.Terms
 pub type Product = terms.Product
 pub type Measure = terms.Measure

@@ -30,6 +30,7 @@ pub data Server {
 pub data Inventory { staff: List<Job> = [], devices: List<Device> = [], servers: List<Server> = [] }
 pub Inventory is Json
 
+// A "guest" is a virtual machine.
 internal fn Server.guests_with(self, product: Name) -> List<VirtualMachine> {
   @virtual_machines.filter(guest => guest.software.has(product))
 }

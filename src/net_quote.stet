@@ -7,7 +7,7 @@ import time { Date }
 import ./amounts { Count, Price }
 import ./inventory { Inventory }
 import ./names { Name, match_key }
-import ./owned { Coverage, Entry, Holdings, Need, Part }
+import ./owned { Coverage, Entry, Holdings, Need, MachineNeed }
 import ./pricing { Order }
 import ./quote {
   AnyLine, DeviceLicensing, Licensing, Line, Quote, Refusal, ServerLicensing, StaffLicensing,
@@ -81,7 +81,7 @@ pub fn make(district: Inventory, offered: Terms, holdings: Holdings) -> NetQuote
   check_entries(holdings.owned, district, offered)
 
   prove every name, line in full.lines {
-    has_all_parts(line.licensing)
+    includes_machine_needs(line.licensing)
       and offered.products.get(name) is some(product)
       and prices_guests_apart(product) == (guest_order(line.licensing) is not none)
   }
@@ -91,7 +91,7 @@ pub fn make(district: Inventory, offered: Terms, holdings: Holdings) -> NetQuote
 
 // Orders each line of `full` again, less what's owned.
 fn deduct(full: Quote, holdings: Holdings, machines: Set<Text>) -> NetQuote {
-  proved require every _, line in full.lines { has_all_parts(line.licensing) }
+  proved require every _, line in full.lines { includes_machine_needs(line.licensing) }
   proved require every entry in holdings.owned {
     if entry.for_virtual_machines and full.lines.get(entry.product) is some(line) {
       guest_order(line.licensing) is not none
@@ -206,7 +206,7 @@ fn keys_of(ids: [Name]) -> Set<Text> {
 
 // `entries` are those of the line's product.
 fn make_line(full: Line, entries: [Entry], needed_through: Date, machines: Set<Text>) -> NetLine {
-  proved require has_all_parts(full.licensing)
+  proved require includes_machine_needs(full.licensing)
   proved require guest_order(full.licensing) is not none
     or entries.all(it => not it.for_virtual_machines)
 
@@ -231,11 +231,11 @@ fn make_line(full: Line, entries: [Entry], needed_through: Date, machines: Set<T
     main,
     main_entries,
     needed_through,
-    main_need(full.licensing).parts,
+    main_need(full.licensing).machine_needs,
     machines,
   )
   prove if (guests, guest_need(full.licensing)) is (some(it), some(need)) {
-    owned.is_covered(it, guest_entries, needed_through, need.parts, machines)
+    owned.is_covered(it, guest_entries, needed_through, need.machine_needs, machines)
   }
 
   (licensing, total) = order_rest(full.licensing, main.to_buy, guests?.to_buy else 0)
@@ -243,43 +243,49 @@ fn make_line(full: Line, entries: [Entry], needed_through: Date, machines: Set<T
 }
 
 fn main_need(full: Licensing) -> Need {
-  proved require has_all_parts(full)
+  proved require includes_machine_needs(full)
 
-  claim result.parts.sum(part => part.licenses) <= result.licenses == main_order(full).required
-  claim every key: Text { owned.part_for(result.parts, key) == main_part(full, key) }
+  claim result.machine_needs.sum(it => it.licenses) <= result.licenses == main_order(full).required
+  claim every key: Text {
+    owned.needed_by(result.machine_needs, key) == main_need_for_machine(full, key)
+  }
 
   match full {
-    :staff(it) => Need { licenses: it.order.required, parts: [] }
+    :staff(it) => Need { licenses: it.order.required, machine_needs: [] }
     :device(it) => {
       machines = it.count.devices + it.count.servers
-      Need { licenses: it.order.required, parts: machines.map(id => Part { id, licenses: 1 }) }
+      Need {
+        licenses: it.order.required,
+        machine_needs: machines.map(id => MachineNeed { id, licenses: 1 }),
+      }
     }
     :server(it) => {
       served =
         it.count.servers.filter(server => it.guest_order is none or server.method is :per_host)
-      Need { licenses: it.order.required, parts: server_parts(served) }
+      Need { licenses: it.order.required, machine_needs: server_needs(served) }
     }
   }
 }
 
 // Returns none unless virtual machines have their own order.
 fn guest_need(full: Licensing) -> Need? {
-  proved require has_all_parts(full)
+  proved require includes_machine_needs(full)
 
   claim result?.licenses == guest_order(full)?.required
   claim if result is some(need) {
-    need.parts.sum(part => part.licenses) <= need.licenses
-      and every key: Text { owned.part_for(need.parts, key) == guest_part(full, key) }
+    need.machine_needs.sum(it => it.licenses) <= need.licenses and every key: Text {
+      owned.needed_by(need.machine_needs, key) == guest_need_for_machine(full, key)
+    }
   }
 
   :server(it) = full else return none
   order = try it.guest_order
   served = it.count.servers.filter(server => server.method is :per_virtual_machine)
-  Need { licenses: order.required, parts: server_parts(served) }
+  Need { licenses: order.required, machine_needs: server_needs(served) }
 }
 
-fn server_parts(servers: [ServerChoice]) -> List<Part> {
-  servers.map(server => Part { id: server.id, licenses: server.licenses })
+fn server_needs(servers: [ServerChoice]) -> List<MachineNeed> {
+  servers.map(server => MachineNeed { id: server.id, licenses: server.licenses })
 }
 
 // Returns the same count with orders for just what's left to buy, and what those cost.

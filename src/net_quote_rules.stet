@@ -1,5 +1,5 @@
 // The rules that a net quote is proved against. Of the code, they call only `main_need` and
-// `guest_need`, which are proved against `main_part` and `guest_part`.
+// `guest_need`, which are proved against `main_need_for_machine` and `guest_need_for_machine`.
 part of net_quote
 
 // Whether `net` has the lines of `full`, each less what's owned, and adds them up.
@@ -77,17 +77,17 @@ spec fn uses_entries(
 
   for_main = entries.filter(entry => not entry.for_virtual_machines)
   for_guests = entries.filter(entry => entry.for_virtual_machines)
-  owned.is_covered(line.owned, for_main, needed_through, main_need(full).parts, machines)
+  owned.is_covered(line.owned, for_main, needed_through, main_need(full).machine_needs, machines)
     and match (line.guest_owned, guest_need(full)) {
       (some(it), some(need)) =>
-        owned.is_covered(it, for_guests, needed_through, need.parts, machines)
+        owned.is_covered(it, for_guests, needed_through, need.machine_needs, machines)
       (none, none) => for_guests.size == 0
       else => false
     }
 }
 
 // The licenses in the main order that are for the device or server with this key.
-spec fn main_part(full: Licensing, key: Text) -> Int {
+spec fn main_need_for_machine(full: Licensing, key: Text) -> Int {
   match full {
     :staff(_) => 0
     :device(it) => (it.count.devices + it.count.servers).count(id => owned.key_of(id) == key)
@@ -99,7 +99,7 @@ spec fn main_part(full: Licensing, key: Text) -> Int {
 }
 
 // The licenses in the virtual machines' own order that are for the server with this key.
-spec fn guest_part(full: Licensing, key: Text) -> Int {
+spec fn guest_need_for_machine(full: Licensing, key: Text) -> Int {
   :server(it) = full else return 0
   it.count.servers.sum(server => {
     if owned.key_of(server.id) == key and server.method is :per_virtual_machine {
@@ -123,7 +123,7 @@ spec fn guest_order(licensing: Licensing) -> Order? {
 }
 
 // Whether each order has the licenses of all the machines that take from it.
-spec fn has_all_parts(full: Licensing) -> Bool {
+spec fn includes_machine_needs(full: Licensing) -> Bool {
   match full {
     :staff(_) => true
     :device(it) => it.count.devices.size + it.count.servers.size <= it.order.required

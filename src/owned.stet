@@ -43,20 +43,20 @@ pub data EntryUse { entry: Entry, used: Count, why_unused: Unused? }
 // One order's entries, as they were listed. `owned` counts just the licenses that are used.
 pub data Coverage { entries: List<EntryUse>, needed: Count, owned: Count, to_buy: Count }
 
-// The licenses that one order needs. `parts` has those that are for a device or a server.
-pub data Need { licenses: Count, parts: List<Part> }
-pub data Part { id: Name, licenses: Count }
+// The licenses that one order needs. `machine_needs` has those that are for a device or a server.
+pub data Need { licenses: Count, machine_needs: List<MachineNeed> }
+pub data MachineNeed { id: Name, licenses: Count }
 
 // Uses an order's entries toward its need. `machines` has the key of each device and server in the
 // inventory.
 pub fn cover(need: Need, entries: [Entry], needed_through: Date, machines: Set<Text>) -> Coverage {
-  proved require need.parts.sum(part => part.licenses) <= need.licenses
+  proved require need.machine_needs.sum(it => it.licenses) <= need.licenses
 
   claim result.needed == need.licenses
-  claim is_covered(result, entries, needed_through, need.parts, machines)
+  claim is_covered(result, entries, needed_through, need.machine_needs, machines)
 
   // Tied entries go first, since the others can be used anywhere.
-  var uses = use_tied(need.parts, entries, needed_through, machines)
+  var uses = use_tied(need.machine_needs, entries, needed_through, machines)
   var to_buy: Count = need.licenses - uses.sum(it => it.used)
   spec tied = uses
   for at, entry in entries {
@@ -100,7 +100,7 @@ pub fn cover(need: Need, entries: [Entry], needed_through: Date, machines: Set<T
 
   prove every it in uses {
     if tie(it.entry) is some(key) and has_spare(it, needed_through) {
-      used_on(uses, key) == part_for(need.parts, key)
+      used_on(uses, key) == needed_by(need.machine_needs, key)
     }
   }
 
@@ -121,27 +121,27 @@ pub fn cover(need: Need, entries: [Entry], needed_through: Date, machines: Set<T
     to_buy,
   }
 
-  prove is_honest(coverage, needed_through, need.parts)
+  prove is_honest(coverage, needed_through, need.machine_needs)
 
   coverage
 }
 
-// Uses each tied entry toward its own machine's part, and leaves the others unused.
+// Uses each tied entry toward its own machine's need, and leaves the others unused.
 fn use_tied(
-  parts: [Part],
+  machine_needs: [MachineNeed],
   entries: [Entry],
   needed_through: Date,
   machines: Set<Text>,
 ) -> List<EntryUse> {
-  proved require amounts.fits(parts.sum(part => part.licenses))
+  proved require amounts.fits(machine_needs.sum(it => it.licenses))
 
   claim lists_just(result, entries)
-  claim result.sum(it => it.used) <= parts.sum(part => part.licenses)
-  claim every key: Text { used_on(result, key) <= part_for(parts, key) }
+  claim result.sum(it => it.used) <= machine_needs.sum(it => it.licenses)
+  claim every key: Text { used_on(result, key) <= needed_by(machine_needs, key) }
   claim every it in result { is_tied_use(it, needed_through, machines) }
   claim every it in result {
     if tie(it.entry) is some(key) and has_spare(it, needed_through) {
-      used_on(result, key) == part_for(parts, key)
+      used_on(result, key) == needed_by(machine_needs, key)
     }
   }
 
@@ -149,14 +149,15 @@ fn use_tied(
 
   // Most orders have no tied entry, and it saves time to make no keys for their machines.
   has_ties = entries.any(entry => entry.machine is not none)
-  var uncovered = if has_ties { by_machine(parts) } else { Map<Text, Count>() }
+  var uncovered = if has_ties { by_machine(machine_needs) } else { Map<Text, Count>() }
   var uses = List<EntryUse>()
   for at, entry in entries {
     invariant lists_just(uses, entries[..at])
-    invariant uses.sum(it => it.used) + uncovered.values().sum() <= parts.sum(part => part.licenses)
+    invariant uses.sum(it => it.used) + uncovered.values().sum()
+      <= machine_needs.sum(it => it.licenses)
     invariant every key: Text {
       if has_ties {
-        used_on(uses, key) + (uncovered.get(key) else 0) == part_for(parts, key)
+        used_on(uses, key) + (uncovered.get(key) else 0) == needed_by(machine_needs, key)
       } else {
         used_on(uses, key) == 0
       }
@@ -174,9 +175,9 @@ fn use_tied(
     var used: Count = 0
     if entry.machine is some(id)
         and entry.why_not_valid(needed_through) is none
-        and edit uncovered.get(match_key(id)) is some(part) {
-      used = min(entry.licenses, part)
-      part -= used
+        and edit uncovered.get(match_key(id)) is some(left) {
+      used = min(entry.licenses, left)
+      left -= used
     }
 
     uses.push(entry.using(used, needed_through, machines))
@@ -185,18 +186,20 @@ fn use_tied(
   uses
 }
 
-fn by_machine(parts: [Part]) -> Map<Text, Count> {
-  proved require amounts.fits(parts.sum(part => part.licenses))
+fn by_machine(machine_needs: [MachineNeed]) -> Map<Text, Count> {
+  proved require amounts.fits(machine_needs.sum(it => it.licenses))
 
-  claim result.values().sum() == parts.sum(part => part.licenses)
-  claim every key: Text { (result.get(key) else 0) == part_for(parts, key) }
+  claim result.values().sum() == machine_needs.sum(it => it.licenses)
+  claim every key: Text { (result.get(key) else 0) == needed_by(machine_needs, key) }
 
   var totals = Map<Text, Count>()
-  for at, part in parts {
-    invariant totals.values().sum() == parts[..at].sum(it => it.licenses)
-    invariant every key: Text { (totals.get(key) else 0) == part_for(parts[..at], key) }
+  for at, machine in machine_needs {
+    invariant totals.values().sum() == machine_needs[..at].sum(it => it.licenses)
+    invariant every key: Text {
+      (totals.get(key) else 0) == needed_by(machine_needs[..at], key)
+    }
 
-    totals.get_or_insert(match_key(part.id), 0) += part.licenses
+    totals.get_or_insert(match_key(machine.id), 0) += machine.licenses
   }
 
   totals

@@ -6,8 +6,16 @@ fn entry(licenses: Positive, machine: Name? = none, expires: Str? = none) -> Ent
 
 // Covers an order for 10 licenses, of which "big" needs 6 and "small" needs 1. "idle" needs none.
 fn covered(entries: [Entry]) -> Coverage {
-  parts: List<Part> = [Part { id: "Big", licenses: 6 }, Part { id: "small", licenses: 1 }]
-  cover(Need { licenses: 10, parts }, entries, date("2028-06-30"), Set.of(["big", "small", "idle"]))
+  machine_needs: List<MachineNeed> = [
+    MachineNeed { id: "Big", licenses: 6 },
+    MachineNeed { id: "small", licenses: 1 },
+  ]
+  cover(
+    Need { licenses: 10, machine_needs },
+    entries,
+    date("2028-06-30"),
+    Set.of(["big", "small", "idle"]),
+  )
 }
 
 fn Coverage.used(self) -> List<Count> { @entries.map(it => it.used) }
@@ -22,7 +30,7 @@ test "entries are used in the order listed, and may be partly used" {
   expect coverage.entries.map(it => it.why_unused) == [none, :not_needed, :not_needed]
 }
 
-test "tied entries go first, and share their own machine's part" {
+test "tied entries go first, and share their own machine's need" {
   expect covered([entry(9), entry(4, "big"), entry(4, " BIG"), entry(1, "big")]).used()
     == [4, 4, 2, 0]
   expect covered([entry(5, "small"), entry(5, "idle")]).to_buy == 9
@@ -42,7 +50,7 @@ test "an entry is used only if it lasts through the last day" {
   expect covered([entry(1, machine, expires)]).used() == [used]
 }
 
-test "an expired entry leaves its machine's part to the next" {
+test "an expired entry leaves its machine's need to the next" {
   expect covered([entry(1, "small", "2020-01-01"), entry(1, "small")]).used() == [0, 1]
 }
 

@@ -7,14 +7,14 @@ pub spec fn is_covered(
   coverage: Coverage,
   entries: [Entry],
   needed_through: Date,
-  parts: [Part],
+  machine_needs: [MachineNeed],
   machines: Set<Text>,
 ) -> Bool {
   opaque
 
   lists_just(coverage.entries, entries)
-    and is_honest(coverage, needed_through, parts)
-    and is_thrifty(coverage, needed_through, parts)
+    and is_honest(coverage, needed_through, machine_needs)
+    and is_thrifty(coverage, needed_through, machine_needs)
     and is_in_turn(coverage.entries, needed_through)
     and are_explained(coverage.entries, needed_through, machines)
 }
@@ -25,20 +25,24 @@ spec fn lists_just(uses: [EntryUse], entries: [Entry]) -> Bool {
 
 // Whether every license that's needed is either owned or to buy, and no owned one is used twice,
 // outside its dates or for another machine.
-spec fn is_honest(coverage: Coverage, needed_through: Date, parts: [Part]) -> Bool {
+spec fn is_honest(coverage: Coverage, needed_through: Date, machine_needs: [MachineNeed]) -> Bool {
   coverage.owned == coverage.entries.sum(it => it.used)
     and coverage.owned + coverage.to_buy == coverage.needed
     and (every it in coverage.entries { is_within(it, needed_through) })
-    and every key: Text { used_on(coverage.entries, key) <= part_for(parts, key) }
+    and every key: Text {
+      used_on(coverage.entries, key) <= needed_by(machine_needs, key)
+    }
 }
 
 // Whether no license that's left over could take the place of one that's bought, or free an untied
 // one to do so.
-spec fn is_thrifty(coverage: Coverage, needed_through: Date, parts: [Part]) -> Bool {
+spec fn is_thrifty(coverage: Coverage, needed_through: Date, machine_needs: [MachineNeed]) -> Bool {
   every it in coverage.entries {
     if has_spare(it, needed_through) {
       (if it.entry.machine is none { coverage.to_buy == 0 })
-        and if tie(it.entry) is some(key) { used_on(coverage.entries, key) == part_for(parts, key) }
+        and if tie(it.entry) is some(key) {
+          used_on(coverage.entries, key) == needed_by(machine_needs, key)
+        }
     }
   }
 }
@@ -113,8 +117,8 @@ spec fn used_on(uses: [EntryUse], key: Text) -> Int {
   uses.sum(it => if tie(it.entry) == key { it.used } else { 0 })
 }
 
-pub spec fn part_for(parts: [Part], key: Text) -> Int {
-  parts.sum(part => if key_of(part.id) == key { part.licenses } else { 0 })
+pub spec fn needed_by(machine_needs: [MachineNeed], key: Text) -> Int {
+  machine_needs.sum(it => if key_of(it.id) == key { it.licenses } else { 0 })
 }
 
 // The rules call this in place of `match_key` inside a `sum` or a `count`. `match_key` builds text,

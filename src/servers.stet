@@ -1,5 +1,6 @@
 // Counts the licenses for a server product. Each server is licensed either as a whole host, or one
-// virtual machine at a time.
+// virtual machine at a time. Throughout the project, a "host" is a physical server, and a "guest"
+// is one of its virtual machines.
 part server_rules
 
 import ./amounts { Count, Positive, Price }

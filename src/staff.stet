@@ -16,7 +16,8 @@ pub type PartTime = in_full | pro_rata | fraction(Fraction)
 // Anyone who works at least `full_time_hours` a week needs one whole license.
 pub data StaffTerms { full_time_hours: WeeklyHours, part_time: PartTime }
 
-// Weights are in parts of a license, so that thirds add up exactly.
+// A "part" is a fraction of a license. Weights are whole numbers of parts, with `parts_per_license`
+// to one license, so that thirds add up exactly.
 pub data WeightedPerson { id: Name, schools: List<Name>, weekly_hours: TotalHours, parts: Positive }
 
 pub data StaffCount {
