@@ -1,4 +1,4 @@
-import time { Date }
+import ./src/samples { year_end }
 
 test "hours at a job with no software still count" {
   district = Inventory {
@@ -25,7 +25,7 @@ test "a net quote lists the entries, and then orders what's left" {
   app = Product { vendor: "Acme", measure: :device, pricing: Pricing { pack_price: 10 } }
   offered = Terms { products: Map.of_pairs([("App", app), ("Other", app)]) }
   holdings = Holdings {
-    needed_through: Date.of(2028, 6, 30) else panic("that's a date"),
+    needed_through: year_end,
     owned: [
       Entry { id: "PO\n1", product: "App", licenses: 1 },
       Entry { id: "OEM", product: "App", licenses: 2, machine: "a" },
@@ -81,7 +81,7 @@ test "the shares come with the same quote, and a name can't add a row to them" {
   expect explain_by_school(divided) == "{expected}\n"
 
   holdings = Holdings {
-    needed_through: Date.of(2028, 6, 30) else panic("that's a date"),
+    needed_through: year_end,
     owned: [Entry { id: "PO-1", product: "Off\nice", licenses: 1 }],
   }
 

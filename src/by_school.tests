@@ -1,33 +1,23 @@
-import ./inventory { Device, Hours, Server, WeeklyHours }
-import ./pricing { Pricing }
+import ./inventory { Device, Hours, Server }
+import ./samples { job, per_staff, sold_per }
 import ./servers { HostTerms, ServerTerms }
-import ./staff { StaffTerms }
-import ./terms { Measure, Product }
+import ./terms { Measure }
 
-fn product(measure: Measure, pack_price: Price) -> Product {
-  Product { vendor: "Acme", measure, pricing: Pricing { pack_price } }
-}
-
-fn offered(office_price: Price = 72) -> Terms {
-  per_staff = Measure.staff(StaffTerms { full_time_hours: 40, part_time: :pro_rata })
+fn offered(app_price: Price = 72) -> Terms {
   per_server = Measure.server(ServerTerms { per_host: HostTerms { unit: :server } })
   Terms {
     products: Map.of_pairs([
-      ("Office", product(per_staff, office_price)),
-      ("Antivirus", product(:device, 30)),
-      ("Mail", product(per_staff, 10)),
-      ("Database", product(per_server, 900)),
+      ("app", sold_per(per_staff(:pro_rata), app_price)),
+      ("Antivirus", sold_per(:device, 30)),
+      ("Mail", sold_per(per_staff(:pro_rata), 10)),
+      ("Database", sold_per(per_server, 900)),
     ]),
   }
 }
 
-fn job(id: Name, school: Name, weekly_hours: WeeklyHours, software: [Name] = ["Office"]) -> Job {
-  Job { id, school, weekly_hours, software }
-}
-
 // Each school's shares, as "school product weight amount".
-fn rows(jobs: [Job], office_price: Price = 72) -> List<Text> {
-  (_, divided) = make(Inventory { staff: jobs }, offered(office_price))
+fn rows(jobs: [Job], app_price: Price = 72) -> List<Text> {
+  (_, divided) = make(Inventory { staff: jobs }, offered(app_price))
   divided.schools.flat_map(school => school.shares.map(it => {
     "{school.name} {it.product} {it.weight.rounded_up} {it.amount}"
   }))
@@ -35,19 +25,19 @@ fn rows(jobs: [Job], office_price: Price = 72) -> List<Text> {
 
 test "someone at two schools is one weight, which those share by hours" {
   expect rows([job("E1", "Elm", 30), job("e1", "Oak", 10)])
-    == ["Elm Office 0.75 54.00", "Oak Office 0.25 18.00"]
+    == ["Elm app 0.75 54.00", "Oak app 0.25 18.00"]
   expect rows([job("E1", "Elm", 40), job("E1", "Oak", 40)])
-    == ["Elm Office 0.50 36.00", "Oak Office 0.50 36.00"]
+    == ["Elm app 0.50 36.00", "Oak app 0.50 36.00"]
 }
 
 test "a job that doesn't list a product adds its hours, but its school doesn't pay" {
   expect rows([job("E1", "Elm", 20), job("E1", "Oak", 20, ["Mail"]), job("E2", "Ash", 40)])
-    == ["Elm Office 1.00 72.00", "Oak Mail 1.00 10.00", "Ash Office 1.00 72.00"]
+    == ["Elm app 1.00 72.00", "Oak Mail 1.00 10.00", "Ash app 1.00 72.00"]
 }
 
 test "a product that a job lists twice counts once" {
-  expect rows([job("E1", "Elm", 20, ["Office", "Office"]), job("E1", "Oak", 20)])
-    == ["Elm Office 0.50 36.00", "Oak Office 0.50 36.00"]
+  expect rows([job("E1", "Elm", 20, ["app", "app"]), job("E1", "Oak", 20)])
+    == ["Elm app 0.50 36.00", "Oak app 0.50 36.00"]
 }
 
 test "a spare cent goes to the first school in the roster that has the product" {
@@ -58,8 +48,7 @@ test "a spare cent goes to the first school in the roster that has the product" 
     job("E3", "Ash", 10),
     job("E4", "OAK", 10),
   ]
-  expect rows(jobs, 100)
-    == ["Oak Office 0.25 33.34", "Elm Office 0.25 33.33", "Ash Office 0.25 33.33"]
+  expect rows(jobs, 100) == ["Oak app 0.25 33.34", "Elm app 0.25 33.33", "Ash app 0.25 33.33"]
 }
 
 test "thirds of three people make an exact weight" {

@@ -1,14 +1,12 @@
 // The claims leave it to one function to say which ids are the same. These tests say what a reader
 // of the rosters would expect of it: nothing that they can't see changes a quote.
-import time { Date }
 import ./by_school
-import ./inventory { Device, Inventory, Job, Server, VirtualMachine }
+import ./inventory { Device, Hours, Inventory, Job, Server, VirtualMachine }
 import ./net_quote { NetQuote }
 import ./owned { Entry, Holdings }
-import ./pricing { Pricing }
 import ./quote
-import ./staff { StaffTerms }
-import ./terms { Measure, Product, Terms }
+import ./samples { job, per_staff, terms_for, year_end }
+import ./staff
 
 // Chooses a character from a set: one of the set's ranges, and a place in it.
 data Pick { range: u8, offset: u16 }
@@ -82,32 +80,27 @@ fn Spelling.name(self) -> Name {
 
 fn distinct_words(spellings: [Spelling]) -> Int { Set.of(spellings.map(it => it.word)).size }
 
-const per_staff = Measure.staff(StaffTerms { full_time_hours: 40, part_time: :in_full })
-
-fn terms_for(measure: Measure) -> Terms {
-  product = Product { vendor: "Acme", measure, pricing: Pricing { pack_price: 1 } }
-  Terms { products: Map.of_pairs([("app", product)]) }
-}
-
 fn counted(roster: List<Job>) -> staff.StaffCount {
-  :staff(it) = quote.make(Inventory { staff: roster }, terms_for(per_staff)).lines["app"].licensing
-    else panic("the line should count staff")
+  quoted = quote.make(Inventory { staff: roster }, terms_for(per_staff(:in_full)))
+  :staff(it) = quoted.lines["app"].licensing else panic("the line should count staff")
   it.count
-}
-
-fn job(id: Name, school: Name, hundredths: Int) -> Job {
-  Job { id, school, weekly_hours: inventory.Hours.units(hundredths), software: ["app"] }
 }
 
 // In these two, each row has its own hours or its own place, so that none is a repeated job, and
 // the hours stay small enough for a long list to get a quote.
 test "ids are one person just when they read the same" (ids: List<Spelling>) {
-  roster = List.filled_by(ids.size, at => job(ids[at].name(), "School {at / 10}", at % 10 + 1))
+  roster = List.filled_by(
+    ids.size,
+    at => job(ids[at].name(), "School {at / 10}", Hours.units(at % 10 + 1)),
+  )
   expect counted(roster).licenses == distinct_words(ids)
 }
 
 test "schools are one school just when they read the same" (schools: List<Spelling>) {
-  roster = List.filled_by(schools.size, at => job("p{at / 100}", schools[at].name(), at % 100 + 1))
+  roster = List.filled_by(
+    schools.size,
+    at => job("p{at / 100}", schools[at].name(), Hours.units(at % 100 + 1)),
+  )
   expect counted(roster).people.values().map(it => Int(it.schools.size))
     == schools.chunks(100).map(own => distinct_words(own))
 }
@@ -116,7 +109,7 @@ test "a job is repeated just when its id and its school read the same" (
   ids: [Spelling; 2],
   schools: [Spelling; 2],
 ) {
-  roster = List.filled_by(2, at => job(ids[at].name(), schools[at].name(), 20_00))
+  roster = List.filled_by(2, at => job(ids[at].name(), schools[at].name(), 20))
   if distinct_words(ids) == 1 and distinct_words(schools) == 1 {
     expect counted(roster) fails :repeated_job(id, school, _)
       and (id, school) == (roster[0].id, roster[0].school)
@@ -138,20 +131,19 @@ test "machines are repeated just when their ids read the same" (ids: [Spelling; 
 }
 
 test "schools share a row just when they read the same" (schools: List<Spelling>) {
-  roster = List.filled_by(schools.size, at => job("p{at}", schools[at].name(), 1))
-  (_, divided) = by_school.make(Inventory { staff: roster }, terms_for(per_staff))
+  roster = List.filled_by(schools.size, at => job("p{at}", schools[at].name(), 0.01))
+  (_, divided) = by_school.make(Inventory { staff: roster }, terms_for(per_staff(:in_full)))
   expect divided.schools.size == distinct_words(schools)
 }
 
 fn net_of(device_id: Name, owned: List<Entry>) -> NetQuote {
   district = Inventory { devices: [Device { id: device_id, software: ["app"] }] }
-  needed_through = Date.of(2028, 6, 30) else panic("that's a date")
-  net_quote.make(district, terms_for(:device), Holdings { needed_through, owned })
+  net_quote.make(district, terms_for(:device), Holdings { needed_through: year_end, owned })
 }
 
 test "an entry covers a machine just when their ids read the same" (ids: [Spelling; 2]) {
   tied = Entry { id: "PO", product: "app", licenses: 1, machine: ids[0].name() }
-  expect net_of(ids[1].name(), [tied]).total == if distinct_words(ids) == 1 { 0 } else { 1 }
+  expect net_of(ids[1].name(), [tied]).total == if distinct_words(ids) == 1 { 0 } else { 10 }
 }
 
 test "entries are repeated just when their ids read the same" (ids: [Spelling; 2]) {

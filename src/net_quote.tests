@@ -1,32 +1,14 @@
 import ./amounts { Positive, Usd }
-import ./inventory { Device, Server, VirtualMachine }
+import ./inventory { Device }
 import ./pricing { Pricing, VolumeTier }
-import ./servers { GuestTerms, HostTerms, ServerTerms }
-import ./staff { StaffTerms }
+import ./samples { host, per_core, per_staff, terms_for, year_end }
 import ./terms { Measure, Product }
-
-fn terms_for(measure: Measure, pricing: Pricing = Pricing { pack_price: 10 }) -> Terms {
-  Terms { products: Map.of_pairs([("app", Product { vendor: "Acme", measure, pricing })]) }
-}
-
-fn per_core(guest_pricing: Pricing?) -> Measure {
-  :server(ServerTerms {
-    per_host: HostTerms { unit: :core },
-    per_virtual_machine: GuestTerms { unit: :core, pricing: guest_pricing },
-  })
-}
-
-// An 8-core server, with the product on a 2-core virtual machine.
-fn host(id: Name, software: List<Name>) -> Server {
-  guest = VirtualMachine { id: "{id}-guest", cores: 2, software: ["app"] }
-  Server { id, processors: 1, cores_per_processor: 8, software, virtual_machines: [guest] }
-}
 
 // "whole" has the product itself, and "split" has it only on its virtual machine.
 fn site() -> Inventory {
   Inventory {
     devices: [Device { id: "laptop" }],
-    servers: [host("whole", ["app"]), host("split", [])],
+    servers: [host("whole", ["whole-guest"], ["app"]), host("split", ["split-guest"])],
   }
 }
 
@@ -34,9 +16,7 @@ fn entry(id: Name, licenses: Positive, machine: Name? = none, for_guests: Bool =
   Entry { id, product: "app", licenses, machine, for_virtual_machines: for_guests }
 }
 
-fn holding(owned: List<Entry>) -> Holdings {
-  Holdings { needed_through: Date.of(2028, 6, 30) else panic("that's a date"), owned }
-}
+fn holding(owned: List<Entry>) -> Holdings { Holdings { needed_through: year_end, owned } }
 
 fn used(coverage: Coverage?) -> List<Count>? { coverage?.entries.map(it => it.used) }
 
@@ -98,20 +78,19 @@ test "an entry may have a machine's id" {
 }
 
 test "a faulty entry is refused, even if it has expired" {
-  per_staff = Measure.staff(StaffTerms { full_time_hours: 40, part_time: :in_full })
   for_guests = entry("a", 1, for_guests: true)
   (measure, faulty, fault): (Measure, Entry, EntryFault) = each(
     (:device, Entry { ..entry("a", 1), product: "App" }, :no_terms),
     (:device, entry("a", 1, "S-GUEST"), :tied_to_virtual_machine("S-GUEST")),
     (per_core(none), entry("a", 1, "s-guest"), :tied_to_virtual_machine("s-guest")),
-    (per_staff, entry("a", 1, "s"), :tied_but_per_staff),
-    (per_staff, entry("a", 1, "gone"), :tied_but_per_staff),
-    (per_staff, for_guests, :no_pricing_for_virtual_machines),
+    (per_staff(:in_full), entry("a", 1, "s"), :tied_but_per_staff),
+    (per_staff(:in_full), entry("a", 1, "gone"), :tied_but_per_staff),
+    (per_staff(:in_full), for_guests, :no_pricing_for_virtual_machines),
     (:device, for_guests, :no_pricing_for_virtual_machines),
     (per_core(none), for_guests, :no_pricing_for_virtual_machines),
   )
 
-  var server = host("s", [])
+  var server = host("s", ["s-guest"])
   server.virtual_machines[0].software.clear()
   dated = Entry { ..faulty, expires: each(none, Date.of(2020, 1, 1)) }
   holdings = holding([entry("sound", 1), dated])

@@ -1,4 +1,4 @@
-fn date(text: Str) -> Date { Date.read(text) else panic("that's a date") }
+import ./samples { date, year_end }
 
 fn entry(licenses: Positive, machine: Name? = none, expires: Str? = none) -> Entry {
   Entry { id: "PO", product: "app", licenses, machine, expires: expires.map(it => date(it)) }
@@ -10,12 +10,7 @@ fn covered(entries: [Entry]) -> Coverage {
     MachineNeed { id: "Big", licenses: 6 },
     MachineNeed { id: "small", licenses: 1 },
   ]
-  cover(
-    Need { licenses: 10, machine_needs },
-    entries,
-    date("2028-06-30"),
-    Set.of(["big", "small", "idle"]),
-  )
+  cover(Need { licenses: 10, machine_needs }, entries, year_end, Set.of(["big", "small", "idle"]))
 }
 
 fn Coverage.used(self) -> List<Count> { @entries.map(it => it.used) }
@@ -55,7 +50,7 @@ test "an expired entry leaves its machine's need to the next" {
 }
 
 test "the first reason that applies is given" {
-  lapse = Lapse { expires: date("2028-06-29"), needed_through: date("2028-06-30") }
+  lapse = Lapse { expires: date("2028-06-29"), needed_through: year_end }
   coverage =
     covered([entry(10), entry(1, "gone", "2028-06-29"), entry(1, "gone"), entry(1, "idle")])
   expect coverage.entries.map(it => it.why_unused)

@@ -1,30 +1,16 @@
-import ./inventory { Device, Job, Server, VirtualMachine }
-import ./servers { GuestTerms, HostTerms, ServerTerms }
-import ./staff { StaffTerms }
+import ./inventory { Device }
+import ./samples { host, job, per_core, per_staff, sold_per, terms_for }
+import ./servers { GuestTerms, ServerTerms }
 import ./terms { Measure }
 
-fn sold_per(measure: Measure, pack_price: Price = 10, pack_size: amounts.Positive = 1) -> Product {
-  Product { vendor: "Acme", measure, pricing: Pricing { pack_size, pack_price } }
-}
-
-fn terms_for(product: Product) -> Terms { Terms { products: Map.of_pairs([("app", product)]) } }
-
-const per_staff = Measure.staff(StaffTerms { full_time_hours: 40, part_time: :pro_rata })
-
 fn laptop(id: Name) -> Device { Device { id, software: ["app"] } }
-
-// An 8-core server, with a 2-core virtual machine for each id in `guests`.
-fn host(id: Name, guests: [Name], software: List<Name> = []) -> Server {
-  virtual_machines = guests.map(guest => VirtualMachine { id: guest, cores: 2, software: ["app"] })
-  Server { id, processors: 1, cores_per_processor: 8, software, virtual_machines }
-}
 
 test "each device with the product needs one license, however often it lists it" {
   district = Inventory {
     devices: [laptop("a"), Device { id: "b" }, Device { id: "c", software: ["app", "app"] }],
   }
 
-  quoted = make(district, terms_for(sold_per(:device, pack_size: 5)))
+  quoted = make(district, terms_for(:device, pack_size: 5))
   expect quoted.lines["app"].licensing is :device(licensing)
     and licensing.count.devices == ["a", "c"]
     and (licensing.order.required, licensing.order.supplied) == (2, 5)
@@ -37,29 +23,22 @@ test "servers and virtual machines count as devices" {
     servers: [host("s", ["v"], ["app"]), host("t", ["w"])],
   }
 
-  quoted = make(district, terms_for(sold_per(:device)))
+  quoted = make(district, terms_for(:device))
   expect quoted.lines["app"].licensing is :device(licensing)
     and licensing.count
       == DeviceCount { devices: ["a"], servers: ["s"], virtual_machines: ["v", "w"] }
   expect quoted.total == 40
 }
 
-fn per_core(guest_pricing: Pricing?) -> Measure {
-  :server(ServerTerms {
-    per_host: HostTerms { unit: :core },
-    per_virtual_machine: GuestTerms { unit: :core, pricing: guest_pricing },
-  })
-}
-
 test "hosts and virtual machines share packs, unless they're priced separately" {
   district = Inventory { servers: [host("s", ["u"], ["app"]), host("t", ["v"])] }
-  shared = make(district, terms_for(sold_per(per_core(none), pack_size: 10)))
+  shared = make(district, terms_for(per_core(none), pack_size: 10))
   expect shared.lines["app"].licensing is :server(it)
     and (it.order.required, it.order.packs) == (10, 1)
     and it.guest_order is none
   expect shared.total == 10
 
-  apart = make(district, terms_for(sold_per(per_core(Pricing { pack_price: 3 }), pack_size: 10)))
+  apart = make(district, terms_for(per_core(Pricing { pack_price: 3 }), pack_size: 10))
   expect apart.lines["app"].licensing is :server(it)
     and (it.order.required, it.guest_order?.required) == (8, 2)
   expect apart.total == 16
@@ -69,18 +48,18 @@ test "a host's installation is refused if only virtual machines can be licensed"
   guests_only = Measure.server(ServerTerms { per_virtual_machine: GuestTerms { unit: :core } })
   expect make(
     Inventory { servers: [host("s", ["v"], ["app"])] },
-    terms_for(sold_per(guests_only)),
+    terms_for(guests_only),
   ) fails :wrong_measure(Installation { product: "app", place: :server, id: "s" })
 }
 
 test "a product that nobody has costs nothing" {
-  quoted = make(Inventory {}, terms_for(sold_per(:device)))
+  quoted = make(Inventory {}, terms_for(:device))
   expect quoted.lines.keys() == ["app"] and quoted.total == 0
 }
 
 test "an installation with no terms is refused" {
   district = Inventory { devices: [Device { id: "a", software: ["app", "App"] }] }
-  expect make(district, terms_for(sold_per(:device))) fails :no_terms(Installation {
+  expect make(district, terms_for(:device)) fails :no_terms(Installation {
     product: "App",
     place: :device,
     id: "a",
@@ -90,24 +69,24 @@ test "an installation with no terms is refused" {
 test "an installation that its terms can't count is refused" {
   expect make(
     Inventory { devices: [laptop("a")] },
-    terms_for(sold_per(per_staff)),
+    terms_for(per_staff(:pro_rata)),
   ) fails :wrong_measure(Installation { product: "app", place: :device, id: "a" })
 
-  teacher = Job { id: "t", school: "Elm", weekly_hours: 40, software: ["app"] }
-  expect make(Inventory { staff: [teacher] }, terms_for(sold_per(:device))) fails :wrong_measure(
+  teacher = job("t", "Elm", 40)
+  expect make(Inventory { staff: [teacher] }, terms_for(:device)) fails :wrong_measure(
     Installation { product: "app", place: :person, id: "t" }
   )
 }
 
 test "a machine that's listed twice is refused" {
   moved = Inventory { servers: [host("s", ["v"]), host("t", ["v"])] }
-  expect make(moved, terms_for(sold_per(:device))) fails :repeated_machine("v")
+  expect make(moved, terms_for(:device)) fails :repeated_machine("v")
 
   both = Inventory { devices: [laptop("s")], servers: [host("s", [])] }
-  expect make(both, terms_for(sold_per(:device))) fails :repeated_machine("s")
+  expect make(both, terms_for(:device)) fails :repeated_machine("s")
 
   district = Inventory { devices: [laptop("lab-1"), laptop("LAB-1 ")] }
-  expect make(district, terms_for(sold_per(:device))) fails :repeated_machine("LAB-1 ")
+  expect make(district, terms_for(:device)) fails :repeated_machine("LAB-1 ")
 }
 
 test "a total of the largest amount is still quoted" {
@@ -120,9 +99,10 @@ test "a total of the largest amount is still quoted" {
 
 test "a line or a total that's too large is refused" {
   dear = sold_per(:device, pack_price: 90_000_000_000_000_000)
-  expect make(Inventory { devices: [laptop("a"), laptop("b")] }, terms_for(dear)) fails :too_large(
-    "app"
-  )
+  expect make(
+    Inventory { devices: [laptop("a"), laptop("b")] },
+    terms_for(:device, dear.pricing.pack_price),
+  ) fails :too_large("app")
 
   both = Inventory { devices: [Device { id: "a", software: ["app", "more"] }] }
   expect make(both, Terms {

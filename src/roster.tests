@@ -1,6 +1,7 @@
 // Draws rosters that are often doubtful. Each has to be refused for a fault that it has, named as
 // it was first typed, or else get a quote.
-import license_quote { Inventory, Pricing, Product, StaffTerms, Terms, WeeklyHours }
+import license_quote { Inventory, Terms, WeeklyHours }
+import ./samples { job, per_staff, terms_for }
 
 // Some of these add up to just 168, and some to just over.
 table Shift | hours: WeeklyHours {
@@ -58,13 +59,7 @@ fn is_quoted(rows: [Row], offered: Terms) -> Bool {
 }
 
 test "a roster is refused just when it has a fault, which is named" (rows: List<Row>) {
-  product = Product {
-    vendor: "Acme",
-    measure: :staff(StaffTerms { full_time_hours: 40, part_time: :pro_rata }),
-    pricing: Pricing { pack_price: 1 },
-  }
-
-  offered = Terms { products: Map.of_pairs([("app", product)]) }
+  offered = terms_for(per_staff(:pro_rata))
 
   // Each row is tried after the sound ones before it, and then they're all tried together.
   var sound = List<Row>()
@@ -76,9 +71,5 @@ test "a roster is refused just when it has a fault, which is named" (rows: List<
 }
 
 test "two jobs at one school are one school" {
-  jobs = [
-    Job { id: "a", school: "Elm", weekly_hours: 10 },
-    Job { id: "a", school: "elm", weekly_hours: 5 },
-  ]
-  expect people(jobs)["a"].schools == ["Elm"]
+  expect people([job("a", "Elm", 10), job("a", "elm", 5)])["a"].schools == ["Elm"]
 }
