@@ -1,13 +1,7 @@
 #!/usr/bin/env python3
 # Quotes a district the size of the largest real ones with the built program, $PROGRAM, and checks
 # every product's count.
-import json
-import os
-import subprocess
-import tempfile
-
-scratch = tempfile.TemporaryDirectory()
-os.chdir(scratch.name)
+from program import run_quote
 
 PEOPLE, DEVICES, SERVERS, PRODUCTS_OF_EACH_KIND = 100_000, 500_000, 2_000, 20
 
@@ -43,15 +37,7 @@ products = {
     f"{kind} {n}": {"vendor": "Acme", "measure": measure, "pricing": {"pack_price": 1}}
     for kind, measure in MEASURES.items() for n in range(PRODUCTS_OF_EACH_KIND)
 }
-with open("inventory.json", "w") as file:
-    file.write(json.dumps(inventory))
-with open("terms.json", "w") as file:
-    file.write(json.dumps({"products": products}))
-
-quote = subprocess.run(
-    [os.environ["PROGRAM"], "inventory.json", "terms.json"],
-    check=True, stdout=subprocess.PIPE, text=True,
-).stdout
+quote, _ = run_quote(inventory, products)
 
 # Each person is half-time, and each server is cheaper as a whole, at its minimum of 16 cores.
 needed = [PEOPLE // 4 // 2, DEVICES // 4, SERVERS // 4 * 16]

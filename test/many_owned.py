@@ -1,45 +1,25 @@
 #!/usr/bin/env python3
 # Checks that the built program, $PROGRAM, takes only seconds over 100,000 devices that each have a
 # tied entry, whether those are for one product or for thousands.
-import json
-import os
-import subprocess
-import tempfile
-
-scratch = tempfile.TemporaryDirectory()
-os.chdir(scratch.name)
+from program import run_quote
 
 DEVICES, MOST_CPU_SECONDS = 100_000, 10
-
-
-def write(name, value):
-    with open(name, "w") as file:
-        file.write(json.dumps(value))
-
 
 for product_count in (1, 10_000):
     names = [f"App {n}" for n in range(product_count)]
     product = {"vendor": "Acme", "measure": "device", "pricing": {"pack_price": 1}}
-    write("terms.json", {"products": {name: product for name in names}})
-    write("inventory.json", {"devices": [
+    inventory = {"devices": [
         {"id": f"d{n}", "software": [names[n % product_count]]} for n in range(DEVICES)
-    ]})
+    ]}
 
     # Each entry has a license to spare, and those of the first half of the devices have expired.
-    write("owned.json", {"needed_through": "2028-06-30", "owned": [
+    owned = {"needed_through": "2028-06-30", "owned": [
         {"id": f"PO-{n}", "product": names[n % product_count], "licenses": 2, "machine": f"D{n}",
          "expires": "2028-06-29" if n < DEVICES // 2 else "2028-06-30"}
         for n in reversed(range(DEVICES))
-    ]})
+    ]}
 
-    before = os.times()
-    quote = subprocess.run(
-        [os.environ["PROGRAM"], "--owned", "owned.json", "inventory.json", "terms.json"],
-        check=True, stdout=subprocess.PIPE, text=True,
-    ).stdout
-    after = os.times()
-    seconds = (after.children_user + after.children_system
-               - before.children_user - before.children_system)
+    quote, seconds = run_quote(inventory, {name: product for name in names}, owned)
     print(f"{seconds:.2f} s for {product_count} products")
 
     half = DEVICES // product_count // 2

@@ -2,13 +2,7 @@
 # Checks that the built program, $PROGRAM, takes about as long over the same number of
 # installations, whether they're of a few products or of thousands. It tries each measure in each
 # place that it can count.
-import json
-import os
-import subprocess
-import tempfile
-
-scratch = tempfile.TemporaryDirectory()
-os.chdir(scratch.name)
+from program import run_quote
 
 RECORDS, PRODUCTS_ON_EACH, FEW, MANY = 40_000, 5, 5, 8_000
 MOST_TIMES_SLOWER = 6
@@ -50,20 +44,9 @@ def cpu_seconds(field, record, measure, product_count):
         for n in range(RECORDS)
     ]
     product = {"vendor": "Acme", "measure": measure, "pricing": {"pack_price": 1}}
-    with open("inventory.json", "w") as file:
-        file.write(json.dumps({field: records}))
-    with open("terms.json", "w") as file:
-        file.write(json.dumps({"products": {name: product for name in names}}))
-
-    before = os.times()
-    quote = subprocess.run(
-        [os.environ["PROGRAM"], "inventory.json", "terms.json"],
-        check=True, stdout=subprocess.PIPE, text=True,
-    ).stdout
-    after = os.times()
+    quote, seconds = run_quote({field: records}, {name: product for name in names})
     assert quote.endswith(f"${RECORDS * PRODUCTS_ON_EACH:,}.00\n")
-    return (after.children_user + after.children_system
-            - before.children_user - before.children_system)
+    return seconds
 
 
 too_slow = []

@@ -1,16 +1,11 @@
 #!/usr/bin/env python3
 # Checks that the built program, $PROGRAM, takes only seconds to divide the cost of 100,000 people
 # among 300 schools, and that each share is what Python's exact arithmetic gives.
-import json
 import math
-import os
 import random
-import subprocess
-import tempfile
 from collections import Counter, defaultdict
 
-scratch = tempfile.TemporaryDirectory()
-os.chdir(scratch.name)
+from program import run_quote
 
 PEOPLE, SCHOOLS, PRODUCTS_ON_EACH, FULL_TIME, MOST_CPU_SECONDS = 100_000, 300, 3, 40_00, 15
 draw = random.Random(1)
@@ -68,19 +63,8 @@ for hours_of, product_count in ((one_job, 10_000), (two_jobs, PRODUCTS_ON_EACH))
 
     product = {"vendor": "Acme", "pricing": {"pack_price": 71.99},
                "measure": {"staff": {"full_time_hours": 40, "part_time": "pro_rata"}}}
-    with open("inventory.json", "w") as file:
-        file.write(json.dumps({"staff": staff}))
-    with open("terms.json", "w") as file:
-        file.write(json.dumps({"products": {name: product for name in names}}))
-
-    before = os.times()
-    output = subprocess.run(
-        [os.environ["PROGRAM"], "--by-school", "inventory.json", "terms.json"],
-        check=True, stdout=subprocess.PIPE, text=True,
-    ).stdout
-    after = os.times()
-    seconds = (after.children_user + after.children_system
-               - before.children_user - before.children_system)
+    products = {name: product for name in names}
+    output, seconds = run_quote({"staff": staff}, products, options=["--by-school"])
     print(f"{seconds:.2f} s for {hours_of.__name__} each, and {product_count} products")
 
     summary, table = (part.splitlines() for part in output.split("\n\n")[-2:])
