@@ -239,40 +239,6 @@ proof fn all_are_charged(
   claim every at, school in divided.schools {
     has_shares(school, at, roster, staffing.posts, charges[..done + 1])
   }
-
-  prove every at, school in divided.schools {
-    has_shares(school, at, roster, staffing.posts, charges[..done] + [charges[done]])
-  } by {
-    one_more_charge(
-      before.schools[at],
-      school,
-      at,
-      shares.get(at),
-      roster,
-      staffing.posts,
-      charges[..done],
-      charges[done],
-    )
-  }
-
-  prove identical(charges[..done + 1], charges[..done] + [charges[done]])
-}
-
-proof fn one_more_charge(
-  before: School,
-  school: School,
-  at: Int,
-  added: Share?,
-  roster: [Job],
-  posts: [Post],
-  charges: [Charge],
-  charge: Charge,
-) {
-  require has_shares(before, at, roster, posts, charges), is_after(before, school, added)
-  require (added is not none) == is_charged(at, charge, roster, posts)
-  require if added is some(share) { is_share_of(share, at, charge, roster, posts) }
-
-  claim has_shares(school, at, roster, posts, charges + [charge])
 }
 
 proof fn all_shares_are_own(

@@ -18,6 +18,8 @@ pub fn people(roster: [Job]) -> Map<Text, Person> {
   for at, job in roster {
     invariant is_merged(merged, roster[..at])
     invariant are_schools_merged(merged, roster[..at])
+
+    // So adding up someone's hours can't overflow.
     invariant every _, person in merged { person.weekly_hours.units <= at * 168_00 }
 
     spec before = merged
