@@ -1,30 +1,139 @@
 # School software license costs
 
-A Stet library that turns a district's staff, devices and servers into license counts and a quote that explains them, with a small command that drives it.
+This program tells a school district's technology office how many software licenses to buy, and what they'll cost. You give it your staff, devices and servers, and your vendors' terms. It counts the licenses for each product, rounds them up to packs, applies the discounts, and prints a quote that shows its working. It can also take off the licenses that you already own, and divide the cost among your schools.
 
-    stet build src/license-quote/main.stet -o tmp/license-quote
-    tmp/license-quote example/inventory.json example/terms.json
-    tmp/license-quote --json example/inventory.json example/terms.json
-    tmp/license-quote --owned example/owned.json example/inventory.json example/terms.json
-    tmp/license-quote --by-school example/inventory.json example/terms.json
+It's a Stet library, with a small command that drives it. Before you spend money on a quote, read [Limits that can cost you money](#limits-that-can-cost-you-money).
 
-The quote has the working for each product, and then the totals. Here's part of it:
+## Your first quote
+The district in example/inventory.json has four people, two devices and two servers:
 
-    Database (Rowhouse)
-      Per server: 2 servers = 16 licenses for hosts + 5 for virtual machines
-        district-1: licensed as a whole, which is cheaper at list price
-          As a whole: 16 licenses, listed at $7,200.00
-            2 processors of 6 cores, at least 8 a processor, at least 16 a server = 16
-            3 installations, with no limit
-          By virtual machine: 20 licenses, listed at $9,000.00
-            grades: 8 cores, at least 4 = 8
-            payroll: 8 cores, at least 4 = 8
-            meals: 2 cores, at least 4 = 4
+```json
+{
+  "staff": [
+    {"id": "E101", "school": "Elm", "weekly_hours": 40, "software": ["Office Suite"]},
+    {"id": "E102", "school": "Elm", "weekly_hours": 20, "software": ["Office Suite"]},
+    {"id": "E102", "school": "Oak", "weekly_hours": 20, "software": ["Office Suite"]},
+    {"id": "E103", "school": "Oak", "weekly_hours": 12.5, "software": ["Office Suite"]},
+    {"id": "E104", "school": "Oak", "weekly_hours": 30}
+  ],
+  "devices": [
+    {"id": "elm-lab-1", "software": ["Antivirus"]},
+    {"id": "oak-office", "software": ["Antivirus"]}
+  ],
+  "servers": [
+    {
+      "id": "district-1", "processors": 2, "cores_per_processor": 6,
+      "virtual_machines": [
+        {"id": "grades", "cores": 8, "software": ["Database", "Antivirus"]},
+        {"id": "payroll", "cores": 8, "software": ["Database"]},
+        {"id": "meals", "cores": 2, "software": ["Database"]}
+      ]
+    },
+    {
+      "id": "oak-1", "processors": 1, "cores_per_processor": 8,
+      "virtual_machines": [{"id": "library", "cores": 5, "software": ["Database"]}]
+    }
+  ]
+}
+```
 
-`--json` gives the same quote as data, and names each person and machine that was counted. The command exits with 1 if the district can't be quoted, 2 for a bad argument or file, and 3 if output was lost.
+Its vendors' terms, in example/terms.json, sell one product per member of staff, one per device, and one per server:
+
+```json
+{
+  "products": {
+    "Office Suite": {
+      "vendor": "Papermill",
+      "measure": {"staff": {"full_time_hours": 35, "part_time": "pro_rata"}},
+      "pricing": {"pack_price": 72, "education_percent": 40}
+    },
+    "Antivirus": {
+      "vendor": "Moat",
+      "measure": "device",
+      "pricing": {"pack_size": 5, "pack_price": 99.95}
+    },
+    "Database": {
+      "vendor": "Rowhouse",
+      "measure": {
+        "server": {
+          "per_host": {"unit": "core", "minimum_cores_per_processor": 8, "minimum_cores": 16},
+          "per_virtual_machine": {"unit": "core", "minimum_cores": 4}
+        }
+      },
+      "pricing": {
+        "pack_size": 2,
+        "pack_price": 900,
+        "volume_discounts": [{"from_licenses": 20, "percent": 10}],
+        "education_percent": 25
+      }
+    }
+  }
+}
+```
+
+From this folder, build the command and run it on those two files:
+
+```sh
+stet build src/license-quote/main.stet -o tmp/license-quote
+tmp/license-quote example/inventory.json example/terms.json
+```
+
+It prints the working for each product, in the terms' order, and then the totals:
+
+```text
+Office Suite (Papermill)
+  Per staff: 3 people = 3 licenses
+    1 person at more than one school, counted once
+    2 full-time, at 35 hours a week or more = 2
+    1 part-time, 12.5 hours in all / 35 hours = about 0.36
+    Together about 2.36, rounded up to 3
+  Order: 3 needed, 3 packs of 1 = 3 licenses (0 spare)
+    List price, at $72.00 a pack  $216.00
+    Education discount, 40%       -$86.40
+    Cost                          $129.60
+
+Antivirus (Moat)
+  Per device: 2 devices + 1 virtual machine = 3 licenses
+  Order: 3 needed, 1 pack of 5 = 5 licenses (2 spare)
+    List price, at $99.95 a pack  $99.95
+    Cost                          $99.95
+
+Database (Rowhouse)
+  Per server: 2 servers = 16 licenses for hosts + 5 for virtual machines
+    district-1: licensed as a whole, which is cheaper at list price
+      As a whole: 16 licenses, listed at $7,200.00
+        2 processors of 6 cores, at least 8 a processor, at least 16 a server = 16
+        3 installations, with no limit
+      By virtual machine: 20 licenses, listed at $9,000.00
+        grades: 8 cores, at least 4 = 8
+        payroll: 8 cores, at least 4 = 8
+        meals: 2 cores, at least 4 = 4
+    oak-1: licensed by virtual machine, which is cheaper at list price
+      As a whole: 16 licenses, listed at $7,200.00
+        1 processor of 8 cores, at least 8 a processor, at least 16 a server = 16
+        1 installation, with no limit
+      By virtual machine: 5 licenses, listed at $2,250.00
+        library: 5 cores, at least 4 = 5
+  Order: 21 needed, 11 packs of 2 = 22 licenses (1 spare)
+    List price, at $900.00 a pack   $9,900.00
+    Volume discount, 10%             -$990.00
+    Education discount, 25%        -$2,227.50
+    Cost                            $6,682.50
+
+Office Suite    $129.60
+Antivirus        $99.95
+Database      $6,682.50
+Total         $6,912.05
+```
+
+E102's two jobs make one full-time person, and E104 has no software, so Office Suite needs 3 licenses. Antivirus is on two devices and on the virtual machine "grades". Each server takes whichever way of licensing Database is cheaper at list price.
+
+You can add any of three options. `--owned FILE` and `--by-school` are described below. `--json` gives the same quote as data, and names each person and machine that was counted. In that data, a "guest" is a virtual machine, and "parts" are fractions of a license.
+
+The command exits with 1 if the district can't be quoted, 2 for a bad argument or file, and 3 if output was lost.
 
 ## The input
-example/ has one of each file. A field marked ? may be left out, and an unknown field is refused.
+In the formats below, a field marked ? may be left out, and an unknown field is refused.
 
 **The inventory** has three lists, each optional. Any record may have `software`, a list of product names.
 
@@ -34,7 +143,9 @@ example/ has one of each file. A field marked ? may be left out, and an unknown 
 | `devices` | `id` |
 | `servers` | `id`, `processors`, `cores_per_processor` and `virtual_machines`?, each with `id` and `cores` |
 
-A district is refused if someone's jobs add up to more than 168 hours a week, or if two rows have the same id, school and hours, whatever software they list. Give someone who really has two equal jobs at one school a single row, with both jobs' hours. These rules can't catch every shared id or repeated row: a few people who share an id, and break neither rule, still count as one.
+A district is refused if someone's jobs add up to more than 168 hours a week, or if two rows have the same id, school and hours, whatever software they list. Give someone who really has two equal jobs at one school a single row, with both jobs' hours.
+
+Devices, servers and virtual machines share one set of ids, and a repeated id is refused. So is an installation that has no terms that can count it, such as a per-staff product on a device.
 
 **Ids and schools** are all compared by one rule, which doesn't change how they're shown.
 - Case, surrounding spaces and invisible characters are ignored, so a name with nothing else is blank. Control characters, such as NUL, count as invisible, except for tabs and line breaks.
@@ -68,36 +179,71 @@ With `--owned FILE`, the quote buys only what's still short. The file has `neede
 | `machine`? | The device or server that it's tied to. It covers only that machine's part of the order: 1 if the machine itself has a per-device product, or the server's count for a per-server one. |
 | `for_virtual_machines`? | If true, it counts only toward the order that virtual machines have their own `pricing` for. Any other entry counts only toward the product's main order. |
 
-**Only the day `needed_through` is checked.** So give a prepaid renewal its `starts`. A renewal with no `starts`, or one that overlaps the old entry on that day, still counts beside it.
+Tied entries are used first, and then the others, each in the order listed. What's left is ordered in packs. This is example/owned.json:
 
-Tied entries are used first, and then the others, each in the order listed. What's left is ordered in packs, and only that order counts toward a volume tier. So owning a few licenses can raise the cost, if the smaller order misses a tier.
+```json
+{
+  "needed_through": "2028-06-30",
+  "owned": [
+    {"id": "PO-1", "product": "Office Suite", "licenses": 2, "expires": "2028-08-31"},
+    {"id": "PO-2", "product": "Antivirus", "licenses": 5, "expires": "2027-08-31"},
+    {"id": "PO-3", "product": "Database", "licenses": 3},
+    {"id": "OEM", "product": "Database", "licenses": 16, "machine": "oak-1"}
+  ]
+}
+```
 
-      Already owned:
-        PO-3: 3 licenses, 3 used
-        OEM: 16 licenses tied to oak-1, 5 used, since 11 aren't needed
-      Order: 21 needed, 8 owned, 13 to buy, 7 packs of 2 = 14 licenses (1 spare)
+```sh
+tmp/license-quote --owned example/owned.json example/inventory.json example/terms.json
+```
 
-**What you own changes no count, and no server's method.** Each server still takes the method that's cheaper at list price, even if you own licenses that would make the other one free.
+With those entries, Database's order begins like this. The server oak-1 needs only 5 of the 16 licenses that are tied to it.
+
+```text
+  Already owned:
+    PO-3: 3 licenses, 3 used
+    OEM: 16 licenses tied to oak-1, 5 used, since 11 aren't needed
+  Order: 21 needed, 8 owned, 13 to buy, 7 packs of 2 = 14 licenses (1 spare)
+```
 
 The quote is refused if two entries have the same id, or if an entry's product has no terms, it's tied to a virtual machine, it's tied and its product is per staff, or it's for virtual machines that have no pricing of their own. That holds even if it has expired.
 
 With `--json`, the quote also has `needed_through`. Each line also has `owned` for its main order, and `guest_owned` if it has a `guest_order`. Those have `needed`, `owned`, `to_buy` and `entries`, each with the `entry`, how many are `used`, and `why_unused` unless all are. The reason is the first of these that applies: `starts_too_late` (with `starts` and `needed_through`), `expires_too_soon` (with `expires` and `needed_through`), `machine_not_in_inventory` and `not_needed`. An order's `required` is what's left to buy.
 
 ## Each school's share
-`--by-school` adds this after the totals, with or without `--owned`:
+`--by-school` adds a table after the totals, with or without `--owned`:
 
-    By school:
-      Elm: $82.47
-        Office Suite: 1.5 of about 2.36 weighted staff, $82.47
-      Oak: $47.13
-        Office Suite: about 0.86 of about 2.36 weighted staff, $47.13
-      Devices and servers: $6,782.45
+```sh
+tmp/license-quote --by-school example/inventory.json example/terms.json
+```
 
-Every school in the roster is listed, with the per-staff products that its staff have. The schools share the cost of what's bought in proportion to their exact weights, and the shares add up to the cent. Machines belong to no school, so the last row has all the per-device and per-server products.
+```text
+By school:
+  Elm: $82.47
+    Office Suite: 1.5 of about 2.36 weighted staff, $82.47
+  Oak: $47.13
+    Office Suite: about 0.86 of about 2.36 weighted staff, $47.13
+  Devices and servers: $6,782.45
+```
 
-**Someone who works at two schools** has one weight, which is divided by hours among the jobs that list the product. A school whose job doesn't list it pays nothing for it, though those hours still count toward the weight.
+Every school in the roster is listed once, in the order that they first appear and as it was first typed. Under it are the per-staff products that its staff have, in the terms' order. The schools share the cost of what's bought in proportion to their exact weights, and the shares add up to the cent. Machines belong to no school, so the last row has all the per-device and per-server products.
+
+Someone who works at two schools has one weight, which is divided by hours among the jobs that list the product.
 
 With `--json`, the quote also has `by_school`, with `schools` and `devices_and_servers`. Each school has a `name`, a `total` and `shares`, each with its `product`, `weight`, `district_weight` and `amount`. A weight has `rounded_up`, to two places, and `is_exact`.
+
+## Limits that can cost you money
+A quote isn't always the cheapest way to buy, and it doesn't say when another way would cost less.
+- **A server's method is chosen at list price, before packs and discounts.** Two licenses at $9 beat four at $10, even if the first come only in a $900 pack of 100, or the second have a large education discount.
+- **A server's method ignores what you own.** It takes the method that's cheaper at list price, even if you own licenses that would make the other one free.
+- **No extra pack is bought to reach a volume tier,** and products aren't pooled. At $30 a license, with 15% off from 250, it costs $7,350.00 to buy 245 and $6,375.00 to buy 250. Licenses that you own don't count toward a tier, so owning a few can raise the cost.
+
+A quote can also buy too many licenses or too few, since it knows only what your files say.
+- **Only the day `needed_through` is checked.** An entry that expires one day earlier counts for nothing, and its licenses are bought again. A prepaid renewal with no `starts`, or one that overlaps the old entry on that day, counts beside it and leaves you short. So give each renewal its `starts`.
+- **People are known only by their ids.** Four vacancies at four schools that are all called "TBD" count as one person, as long as their hours fit in a week. Someone who's "00123" at one school and "123" at another counts as two. A row that's repeated under another name for its school counts as a second job.
+- **A virtual machine belongs to one server.** Moving it among a cluster's servers isn't priced.
+
+One school can pay for another's hours. If someone has a product for 2 hours at Elm, and works 38 at Oak without it, all 40 count toward their weight, and Elm pays for all of it.
 
 ## The library
 Add it to your project with `stet add DIR district/license_quote`, where DIR is this folder. license_quote.stet has all that you can use, and it reads and prints nothing itself.
@@ -119,58 +265,40 @@ To use what you own, pass a `Holdings` too, to `make_net_quote`. It returns a `N
 
 `make_quote_by_school` and `make_net_quote_by_school` take the same arguments as those two, and fail in the same ways. Each returns a pair: the quote, and a `BySchool` for `explain_by_school`.
 
+The `explain_` functions trust the quote that they're given. One that has been saved and edited may print wrong sums, or panic.
+
 ## What's proved
-The proofs cover the library's four `make_` functions, from the inventory, terms and owned licenses that go in, to the quote, shares or refusal that comes out. They don't cover reading the files or printing. They rely on what Stet's own libraries claim, and on the run-time checks below.
+The proofs cover the library's four `make_` functions, for every inventory, set of terms and list of owned licenses. They don't cover reading the files or printing. They take as given which ids and schools are the same, what Stet's own libraries claim, and the run-time checks below.
 
-Deciding when two ids, or two schools, are the same is only tested, and the rules below take that as given. So two people who share an id count as one, and someone whose id is spelled two ways can count as two.
+**The counts are right.** Every listed installation is in its product's count. Someone with several jobs is one person, is weighted as the terms say, and never needs more than one license. Each server takes a permitted method, with the count that its cores and the vendor's terms call for, and no other method that could cover it is cheaper at list price.
 
-**Every quote**
-- It has one line for each product in the terms, in their order, with that product's vendor.
-- Every listed installation is in its product's count, and the order supplies that count.
-- A per-device count is the number of machines that have the product, and names each of them.
-- Nobody's jobs add up to more than 168 hours a week, and no two rows have the same id, school and hours.
-- Jobs with the same id make one person, with all of their hours, and each of their schools once.
-- Each person is weighted as the terms say, and the sum is rounded up. It never comes to more licenses than people, or to none when someone has the product.
-- Each server takes a permitted method, with the count that its cores, the minimums and the limit on installations call for.
-- No other method that could cover the server is cheaper at list price, and a tie goes to the whole server. That's before packs and discounts, so the total isn't always the lowest possible.
-- Where licenses are sold by the core, there's at least one for each core of the server or virtual machine that's being licensed.
-- The working beside each server is right: its hardware, the count for each method that could cover it, and the reason for the choice. Each method's list price is right to the nearest cent, and rounding never makes the other method look cheaper.
-- Packs are whole, supply at least the licenses required, and none could be left out.
-- The volume discount is the best that the order reaches, and the education discount comes off what's left. Each is right to the nearest cent.
-- An order costs between zero and its list price, and the orders add up to the total.
+**The amounts are right.** An order has the fewest whole packs that supply its count. It gets the best volume discount that it reaches, and the education discount comes off what's left, each to the nearest cent. The orders add up to the total.
 
-**Refusals**
-- A district is refused exactly when a machine's id or a job is repeated, someone has more than 168 hours a week, an installation has no terms that can count it, or a count or an amount doesn't fit in 64 bits (NOTES.md says which). Every other district gets a quote.
-- A refusal names a fault that's really there. If the total is too large, it's only proved to name one of the products.
+**What you own is used, and never overused.** It changes no count and no server's method, and every license that's needed is either owned or bought. No entry gives more licenses than it has, or gives any for the wrong order or machine, or if it isn't valid on `needed_through`. Once each server's method is chosen, no pack is bought that an order's entries could have saved.
 
-**With what you already own**
-- The products, vendors, counts and methods don't change. Each owned entry is listed once, under the order that it counts toward.
-- Every license that an order needs is either owned or bought. Packs and discounts are as above, for just what's left to buy, and the orders add up to the total.
-- No entry gives more licenses than it has, or any if it starts after `needed_through` or expires before it. The entries that are tied to a machine never give more than that machine needs from their order.
-- An order never buys a pack that its own entries could have saved. But another method for a server might use more of what you own, and buying more to reach a volume tier might cost less.
-- Tied entries are used first. Among one machine's entries, and among the untied ones, the earlier are used up first.
-- An entry gives a reason just when some of it is unused. It's the first reason that applies, with the right dates.
-- A district that's refused without its owned licenses is refused with them, for the same reason. A repeated or faulty entry is refused too, and the refusal names a fault that it really has.
-- Otherwise there's a quote. That's only tested if the list prices, before what you own, add up to more cents than 64 bits hold.
+**The schools' shares are fair, and add up.** Asking for them changes no quote. A school never pays for a product that none of its staff have, and each share is less than a cent from its exact part of the cost. With the devices and servers, the shares add up to the total.
 
-**Each school's share**
-- Asking for the shares changes no quote, and no refusal.
-- Each school in the roster is listed once, in the order that they first appear, as it was first typed.
-- A school has a share of just the per-staff products that its own jobs list, in the terms' order, and its amount is the sum of those. So it never pays for a product that none of its staff have.
-- Each person's weight is divided by hours among their jobs that list the product, and a school's weight is the sum for its jobs. The schools' exact weights add up to the district's.
-- A weight is reported rounded up to two places, and says whether it's exact.
-- Each share is less than a cent from the school's exact part of the product's cost, and the shares add up to that cost. Which schools get the spare cents is only tested.
-- The last row is the cost of the per-device and per-server products, and with the schools it adds up to the quote's total.
+**Just the faulty input is refused.** The faults are a repeated machine or job, more than 168 hours a week, an installation that no terms can count, a repeated or faulty owned entry, and a count or an amount that doesn't fit in 64 bits. A refusal names a fault that's really there, though for a total that's too large, it's only proved to name one of the products. All other input gets a quote, which is proved except for one huge case below.
 
 **None of the four functions crashes or hangs,** as long as there's enough memory. Working out the shares also needs enough stack for Stet's big integers.
 
-## What's only tested
-- Reading the files, the exit codes, and all that's printed, including that printing doesn't crash. For generated districts, each printed figure is compared with the quote's data, and the JSON is read back. The wording has fixed examples.
-- Which ids or schools are the same, with generated spellings for people, schools, machines and owned entries, and that each is shown as it was first typed, in a quote or in a roster's refusal.
-- Time and memory. A script quotes 100,000 people, 500,000 devices and 2,000 servers, and checks the counts. Measured by hand, that takes the command about a second and 600 MB. Another checks that thousands of products take about as long as a few. One server's virtual machines are still searched once for each product on that server. A third quotes 100,000 devices with a tied entry each, which takes under a second. By hand, the large district with 500,000 tied entries takes about 3 seconds and 1.2 GB. A fourth divides the cost of 100,000 people among 300 schools, and checks every share. That takes about a second, or 2 if everyone has two jobs with odd hours. By hand, giving each of those jobs 20 products takes about 11 seconds and 1 GB.
-- That another project can add the library, run the example above, and do all that the command does, and that programs from before `--owned` and from before `starts` still work.
+For the exact claims, and some finer ones, run `stet prove --list-claims`.
 
-As a second check on the claims, generated districts with up to six products are compared with a plain model, down to each person, machine and amount. So are their net quotes, with a model that hands out owned licenses one at a time, and the schools' shares of both. Generated rosters, sound and doubtful, go through `make_quote`, and each refusal is compared with the faults that the roster has.
+## What's only tested
+- Reading the files, the exit codes and all that's printed are only tested, and so is that printing doesn't crash. For generated districts, each printed figure is compared with the quote's data, and the JSON is read back. The wording has fixed examples, including those on this page.
+- Which ids or schools are the same is tested with generated spellings for people, schools, machines and owned entries. It's also only tested that a quote, or a roster's refusal, shows each as it was first typed.
+- Which schools get the spare cents of a product's cost is only tested.
+- That sound input with `--owned` gets a quote is only tested if its list prices, before what you own, add up to more cents than 64 bits hold.
+- A script checks that another project can add the library, run the example above and do all that the command does, and that programs from before `--owned` and from before `starts` still work.
+- Scripts run the command on the large districts below, and check its answers. Another checks that thousands of products take about as long as a few. But one server's virtual machines are searched once for each product on that server, so thousands of products on virtual machines can take half a minute.
+
+| District | Measured by hand |
+|-|-|
+| 100,000 people, 500,000 devices and 2,000 servers | It takes about a second and 600 MB, or 3 seconds and 1.2 GB with 500,000 tied entries. |
+| 100,000 devices with a tied entry each | It takes under a second. |
+| 100,000 people at 300 schools, with `--by-school` | It takes about a second, or 2 if everyone has two jobs with odd hours. With 20 products on each of those jobs, it takes about 11 seconds and 1 GB. |
+
+As a second check on the proofs, generated districts with up to six products are compared with a plain model, down to each person, machine, owned entry, share and amount. Generated rosters, sound and doubtful, go through `make_quote`, and each refusal is compared with the faults that the roster has.
 
 ## What's checked at run time
 The ranges of the numbers in the input, that names aren't blank, that dates are real, that no entry starts after it expires, and that a product's terms make sense, including that cores don't share a pricing with another unit, are checked as the files are read. A program that builds such a value itself, out of range, panics there.
