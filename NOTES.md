@@ -25,23 +25,19 @@ None.
 ## Other rules
 - Any name with nothing visible is blank, even a product's or a vendor's.
 - In a name, a vertical tab, a form feed and U+0085 are line breaks, and so count as spaces. A zero-width space is invisible, and doesn't. A combining dot above an i is ignored, since that's a way to type İ.
+- In the text of a quote, a name's control characters are shown as "�", so that it can't add a row.
 - With `--json`, the keys of a count's `people` are their ids as they're compared, such as "yildiz" for "Yıldız". Each person's `id` is as it was first typed.
-- A refused person's id and school are shown as they were first typed for that person. If a district has several faults, any one may be named.
-- Devices, servers and virtual machines share one set of ids, and a repeated id is refused. So a virtual machine belongs to one server, and moving among a cluster's hosts isn't priced.
+- If a district has several faults, any one may be named, but it's the same one with `--owned` as without. A refused person's id and school are shown as they were first typed for that person.
 - A job has more than 0 hours a week, and at most 168. Hours, prices and percentages have at most two decimal places.
-- Staff weights are added up exactly, and rounded up once for each product. The quote shows them rounded up to two places, with "about" if that isn't exact.
+- Staff weights are added up exactly, and rounded up to licenses once for each product. Each weight that's shown is rounded up by itself, with "about" if that isn't exact, so the schools' can add up to more than the district's.
 - A product that's listed twice on one machine or person is one installation.
 - A product that's installed on the host itself needs the whole server licensed, and uses up one of a set's `installations_covered`.
-- Packs are rounded once for the whole district, so after packs and discounts another mix of methods can be cheaper than the quote's. Two licenses at $9 beat four at $10, even if the first come only in a $900 pack of 100.
 - If both methods have the same list price, the server is licensed as a whole. A difference of less than a cent isn't a tie.
-- A volume tier is reached by the licenses that one order buys, spare ones included and owned ones left out, and its discount applies to all of them. Products aren't pooled, and no extra pack is bought to reach a tier.
-- The education discount comes off what's left after the volume discount. Half a cent of discount is rounded up.
-- A count, or an amount in cents, that doesn't fit in 64 bits is refused. That includes a method's licenses times its pack price, whether or not the server takes that method, and a product's staff weights, counted in parts of a license.
-- A district that's refused without `--owned` is refused with it, for the same fault, even if we own all of an order that's too large.
+- Packs are rounded once for the whole district. An order's spare licenses count toward a volume tier, whose discount applies to all of its licenses. Half a cent of discount is rounded up.
+- The numbers that have to fit in 64 bits include each amount in cents, a method's licenses times its pack price, whether or not the server takes that method, and a product's staff weights, counted in parts of a license. An order that's too large is refused even if we own all of it.
 - Owned entries have their own set of ids, so one may have the same id as a machine or a person.
 - The owned file must have its `owned` list, which may be empty.
 - An entry that's tied to a machine with no part in its order isn't needed. That includes a per-server entry that's tied to a device, and a per-device entry that's tied to a server which has the product only on its virtual machines.
 - All of a product's entries are shown before its first order, with those for virtual machines last. An order counts as having entries even if none of them is used.
 - A repeated `--owned` is refused even if it names the same file. `--json` and `--by-school` may be repeated.
 - A school's share is its exact part of the cost, rounded down to a cent. The cents that are left go to the schools that lost the most by that, or to the one that's first in the roster if two lost the same. Each product is divided by itself.
-- Each school's weight is rounded up by itself to be shown, so those that are shown can add up to more than the district's.
