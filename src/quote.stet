@@ -26,7 +26,7 @@ pub data ServerLicensing { count: ServerCount, order: Order, guest_order: Order?
 pub data Line { vendor: Name, licensing: Licensing, total: Price }
 
 // What a Line and a NetLine both have, so that the same code can explain or divide either.
-pub trait AnyLine {
+internal trait AnyLine {
   sold_by(self) -> Str
   working(self) -> read Licensing
   cost(self) -> Price
